@@ -1,0 +1,114 @@
+// One UTC day of history, and the file that holds it. A line is a raw reading or a summary:
+//
+//     TIME VALUE CHECKSUM
+//     FIRST LAST MIN MAX SUM COUNT CHECKSUM
+import crc
+import time
+import ./readings { Degrees, Entry, Temperature, format_degrees, format_time }
+
+pub type Day {
+  pub readonly date: time.Date,
+  raw: Set<Entry> = Set(),
+  summaries: List<Entry> = [],
+  // Lines that failed their checksum. They count for nothing, but are kept for a person to look at.
+  pub readonly damaged: List<List<u8>> = [],
+}
+
+pub fn Day.new(date: time.Date) -> Day { Day { date } }
+
+// Whether the entry has been counted already. A summary no longer knows its readings, so it stands
+// for every reading that could have been one of them.
+pub fn Day.holds(self, entry: Entry) -> Bool {
+  @raw.has(entry) or @summaries.any(summary => summary.covers(entry))
+}
+
+// Returns false, and changes nothing, if the entry has been counted already.
+pub fn Day.add(edit self, entry: Entry) -> Bool {
+  if @holds(entry) { return false }
+  if entry.is_raw() { _ = @raw.add(entry) } else { @summaries.push(entry) }
+  true
+}
+
+// In order of their first times. They can overlap, if the sender's clock was set back.
+pub fn Day.entries(self) -> List<Entry> {
+  (@summaries + @raw.keys()).sorted_by(entry => entry.first)
+}
+
+// The size of a file's whole lines. Anything after them is a write that a power cut tore.
+pub fn whole_size(file: [u8]) -> Size {
+  if file.find_last('\n') is some(at) { at + 1 } else { 0 }
+}
+
+pub fn decode(date: time.Date, file: [u8]) -> Day {
+  var day = Day(date)
+  for line in file[..whole_size(file)].split('\n') {
+    if decode_line(date, line) is some(entry) {
+      // After a power cut, some disks show a freed block at the end of a file. It may have valid
+      // lines from before this day was condensed, and `add` keeps those from counting again.
+      _ = day.add(entry)
+    } else if not line.is_empty() {
+      day.damaged.push(line)
+    }
+  }
+
+  day
+}
+
+pub fn encode(entries: [Entry], damaged: [List<u8>] = []) -> List<u8> {
+  var file = List<u8>()
+  for line in damaged { file.append(concat([line, "\n"])) }
+  for entry in entries {
+    fields = format_fields(entry)
+    file.extend("{fields} {checksum(entry.date(), fields)}\n")
+  }
+
+  file
+}
+
+// The date is part of the checksum, so that a line is only valid in its own day's file.
+fn checksum(date: time.Date, fields: [u8]) -> Text {
+  Int(crc.crc32(u32.wrap(date.day_number()), fields)).hex(8)
+}
+
+fn format_fields(entry: Entry) -> Text {
+  first = format_clock(entry.first)
+  if entry.is_raw() { return "{first} {format_degrees(entry.min)}" }
+  values = [entry.min, entry.max, entry.sum].map(format_degrees).join(" ")
+  "{first} {format_clock(entry.last)} {values} {entry.count}"
+}
+
+fn format_clock(at: Moment) -> Text { format_time(at)["2027-01-07T".size..].trim_suffix("Z") }
+
+fn decode_line(date: time.Date, line: [u8]) -> Entry? {
+  (fields, stated) = line.cut_last(' ')
+  if try stated != checksum(date, fields).bytes { return none }
+  text = try fields.utf8()
+  match text.words().list() {
+    [at, value] => Entry.raw(try parse_clock(date, at), try parse_temperature(value))
+    [first, last, min, max, sum, count] => summary_of(
+      try parse_clock(date, first),
+      try parse_clock(date, last),
+      try parse_temperature(min),
+      try parse_temperature(max),
+      try Degrees.read(sum),
+      try count.to_int(),
+    )
+    else => none
+  }
+}
+
+fn summary_of(
+  first: Moment,
+  last: Moment,
+  min: Temperature,
+  max: Temperature,
+  sum: Degrees,
+  count: Int,
+) -> Entry? {
+  if first > last or min > max or count < 2 { return none }
+  Entry { first, last, min, max, sum, count }
+}
+
+fn parse_clock(date: time.Date, text: Str) -> Moment? { time.parse("{date}T{text}Z") }
+
+fn parse_temperature(text: Str) -> Temperature? { Temperature.of(try Degrees.read(text)) }
