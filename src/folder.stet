@@ -4,11 +4,16 @@ import io
 import json
 import system
 import time
+import ./day { Day }
+import ./readings { Entry }
 import ./rules { Rules }
 
 pub type Folder { path: Path }
 
 pub data DayFile { date: time.Date, size: Int }
+
+// The day that was last added to, so that its file needn't be read again for each reading.
+pub type OpenDay { day: Day, bookmark: io.Bookmark? }
 
 pub fn Folder.new(path: Path) -> Folder { Folder { path } }
 
@@ -44,4 +49,38 @@ pub fn Folder.days(self) -> List<DayFile> {
     date = try time.Date.parse(try entry.name.strip_suffix(".day"))
     DayFile { date, size: entry.stat.size }
   })
+}
+
+fn Folder.path_of(self, date: time.Date) -> Path { "{@path}/{date}.day" }
+
+// Adds the readings that their day doesn't hold yet, and returns how many those were. All have to
+// be of one day. When it returns, they'll survive a power cut.
+pub fn Folder.append(self, edit open: OpenDay?, batch: [Entry]) -> Int {
+  require batch.size > 0
+
+  // Taking it means that after a failure, the next call goes by what's in the file.
+  date = batch[0].date()
+  var known = Day(date), bookmark: io.Bookmark? = none
+  if open.take() is some(last) and last.day.date == date {
+    (known, bookmark) = (last.day, last.bookmark)
+  }
+
+  var file = io.open_appender(@path_of(date), bookmark)
+  if file.change is not :same {
+    contents = file.file.read_all()
+    known = day.decode(date, contents)
+    file.cut_to(day.whole_size(contents))
+  }
+
+  var fresh = List<Entry>()
+  for reading in batch {
+    if known.add(reading) { fresh.push(reading) }
+  }
+
+  file.add(day.encode(fresh))
+
+  // Even repeats need this, since the run that wrote them may have been killed before its sync.
+  file.sync()
+  open = OpenDay { day: known, bookmark: file.into_bookmark() }
+  fresh.size
 }

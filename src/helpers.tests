@@ -1,8 +1,18 @@
 // Short ways for the tests to write times and readings.
-import ./readings { Entry, Temperature }
+import ./readings { Entry, Temperature, format_degrees, format_time }
 
 pub const midnight = Moment.from_seconds(1_799_280_000)  // The start of 2027-01-07.
 
 pub fn minute(n: Int) -> Moment { midnight + 1m * n }
 
 pub fn reading(at_minute: Int, value: Temperature) -> Entry { Entry.raw(minute(at_minute), value) }
+
+// A reading of `value` for each minute from `from` up to, but not including, `to`.
+pub fn steady(from: Int, to: Int, value: Temperature) -> List<Entry> {
+  List.filled_by(to - from, i => reading(from + i, value))
+}
+
+// The readings as they arrive on standard input.
+pub fn lines(all: [Entry]) -> Text {
+  all.map(one => "{format_time(one.first)} {format_degrees(one.min)}\n").join("")
+}

@@ -3,12 +3,14 @@ import cli
 import io
 import settings
 import ./folder { Folder }
+import ./logger
 import ./readings { Temperature }
 import ./rules { Budget, Rules }
 
 // Keeps a fridge's temperature history in a fixed amount of disk.
 type Command =
   | setup(folder: cli.File, Setup)  // choose the range and the budget
+  | log(folder: cli.File)  // save readings from standard input, one "TIME DEGREES" to a line
 
 data Setup {
   low: Temperature,            // the lowest temperature that's in range
@@ -28,6 +30,7 @@ Setup is cli.Cli {
 }
 
 const success: u8 = 0
+const bad_data: u8 = 1
 const failure: u8 = 3
 
 fn set_up(folder: Folder, setup: Setup) -> u8 {
@@ -40,9 +43,16 @@ fn set_up(folder: Folder, setup: Setup) -> u8 {
 
 fn parse_budget(text: Str) -> Budget? { Budget.of(try settings.SizeBase.binary.parse_size(text)) }
 
+fn log(folder: Folder) -> u8 {
+  logger.Tally { saved, repeated, refused } = logger.run(folder)
+  Console.print("{saved} saved, {repeated} already recorded, {refused} refused")
+  if refused > 0 { bad_data } else { success }
+}
+
 fn run(command: Command) -> u8 {
   match command {
     :setup(folder, setup) => set_up(Folder(folder.path()), setup)
+    :log(folder) => log(Folder(folder.path()))
   }
 }
 

@@ -1,5 +1,11 @@
 // These tests run the real main on a simulated machine.
-import server/scenarios { CommandResult, check_all_or_nothing, read_file, run_command, write_file }
+import server/scenarios {
+  CommandResult, check_all_or_nothing, check_concurrent, power_loss, read_file, run_command,
+  start_command, wait, write_file,
+}
+import ./day
+import ./helpers { lines, reading, steady }
+import ./readings { Entry }
 
 const setup = "setup van --low 2 --high 8"
 
@@ -9,6 +15,16 @@ fn with_van(budget: Str, scene: fn()) {
     expect run_command("{setup} --budget {budget}") == CommandResult {}
     scene()
   })
+}
+
+fn log_readings(all: [Entry]) -> CommandResult { run_command("log van", input: lines(all)) }
+
+fn tally(saved: Int, repeated: Int) -> CommandResult {
+  CommandResult { stdout: "{saved} saved, {repeated} already recorded, 0 refused\n" }
+}
+
+fn expect_file(date: Str, entries: [Entry]) {
+  expect read_file("van/{date}.day") == day.encode(entries).utf8_lossy()
 }
 
 test "setup saves the rules" with scenarios {
@@ -53,4 +69,78 @@ test "once there are readings, only the budget and the margin can change" with s
 
 test "whatever fails, the rules are the old ones or the new ones" with scenarios {
   with_van("1M", () => check_all_or_nothing("{setup} --budget 2M"))
+}
+
+test "each reading goes into its day's file, once" with scenarios {
+  with_van("1M", () => {
+    expect log_readings(steady(-2, 2, 4)) == tally(4, 0)
+    expect log_readings(steady(-3, 3, 4) + [reading(2, 4)]) == tally(2, 5)
+    expect_file("2027-01-06", steady(-2, 0, 4) + [reading(-3, 4)])
+    expect_file("2027-01-07", steady(0, 3, 4))
+  })
+}
+
+test "a time far in the future doesn't keep later readings out" with scenarios {
+  with_van("1M", () => {
+    input = "9999-12-31T23:59:59Z 4\n0000-01-01T00:00:00Z 4\n" + lines(steady(0, 2, 4))
+    expect run_command("log van", input: input) == tally(4, 0)
+    expect_file("2027-01-07", steady(0, 2, 4))
+  })
+}
+
+test "a bad line is reported, and logging goes on" with scenarios {
+  with_van("1M", () => {
+    input = "ERR\n2027-01-07T00:00:00Z 4\n2027-01-07T00:01:00Z 4"
+    expect run_command("log van", input: input) == CommandResult {
+      exit_code: 1,
+      stdout: "1 saved, 0 already recorded, 2 refused\n",
+      stderr: "fridge: line 1: expected a time and a temperature\n"
+        + "fridge: line 3: the input ended in the middle of this line\n",
+    }
+
+    expect_file("2027-01-07", [reading(0, 4)])
+  })
+}
+
+test "a reading survives a power cut while the input is still open" with scenarios {
+  with_van("1M", () => {
+    process = start_command("log van")
+    for one in steady(0, 3, 4) {
+      process.type_text(lines([one]))
+      wait(1s)
+    }
+
+    power_loss()
+    expect_file("2027-01-07", steady(0, 3, 4))
+  })
+}
+
+test "a torn line is cut off before more is added" with scenarios {
+  with_van("1M", () => {
+    write_file("van/2027-01-07.day", concat([day.encode([reading(0, 4)]), "00:01:00 4"]))
+    expect log_readings([reading(2, 4)]) == tally(1, 0)
+    expect_file("2027-01-07", [reading(0, 4), reading(2, 4)])
+  })
+}
+
+test "logging needs a folder that has been set up" with scenarios {
+  with_van("1M", () => {
+    expect run_command("log typo") == CommandResult {
+      exit_code: 3,
+      stderr: "fridge: this folder has no rules.json, so run `fridge setup` first\n",
+    }
+  })
+}
+
+test "two writers at once act as if one ran after the other" with scenarios {
+  with_van(
+    "1M",
+    () => check_concurrent(
+      "log van",
+      each("log van", "setup van --low 0 --high 9 --budget 1M"),
+      busy: ["already using"],
+      first_input: lines(steady(0, 2, 4)),
+      second_input: lines(steady(1, 3, 4)),
+    ),
+  )
 }

@@ -45,6 +45,8 @@ pub table Problem | message: LogLine {
   bad_shape       | "expected a time and a temperature"
   bad_time        | "expected a time such as 2027-01-07T08:00:00Z"
   bad_temperature | "expected a temperature such as 4.5"
+  too_long        | "the line is too long"
+  cut_off         | "the input ended in the middle of this line"
 }
 
 // Reads a line such as "2027-01-07T08:00:00Z 4.5".
