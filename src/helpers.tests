@@ -1,5 +1,6 @@
 // Short ways for the tests to write times and readings.
 import ./readings { Entry, Temperature, format_degrees, format_time }
+import ./rules { Rules }
 
 pub const midnight = Moment.from_seconds(1_799_280_000)  // The start of 2027-01-07.
 
@@ -16,3 +17,5 @@ pub fn steady(from: Int, to: Int, value: Temperature) -> List<Entry> {
 pub fn lines(all: [Entry]) -> Text {
   all.map(one => "{format_time(one.first)} {format_degrees(one.min)}\n").join("")
 }
+
+pub const usual_rules = Rules { low: 2, high: 8, max_gap: 2m, margin: 3m, budget: 1 << 20 }

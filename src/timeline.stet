@@ -1,0 +1,46 @@
+// Decides which time was recorded, and which of that was in range.
+import ./readings { Entry }
+import ./rules { Rules }
+
+// Recorded time. `excursion` summarizes the readings that put it out of range, if there are any.
+pub data Span { from: Moment, to: Moment, excursion: Entry? } where from <= to
+
+pub fn Span.is_safe(self) -> Bool { @excursion is none }
+
+// Merges entries that share any time, so that where they disagree, the one out of range decides.
+// They have to be in order of their first times.
+pub fn untangle(entries: [Entry]) -> List<Entry> {
+  var apart = List<Entry>()
+  for entry in entries {
+    if edit apart.last() is some(last) and entry.first <= last.last {
+      last = last.merged(entry)
+    } else {
+      apart.push(entry)
+    }
+  }
+
+  apart
+}
+
+// The time that untangled entries account for, in order. All other time is unrecorded.
+pub fn spans(rules: Rules, entries: [Entry]) -> List<Span> {
+  var found = List<Span>()
+  for at, entry in entries {
+    if at > 0 and between(rules, entries[at - 1], entry) is some(span) { found.push(span) }
+    found.push(Span { from: entry.first, to: entry.last, excursion: excursion_in(rules, entry) })
+  }
+
+  found
+}
+
+// Nobody knows just when the fridge crossed a limit, so the whole wait between a reading in range
+// and one out of range counts as out of range.
+fn between(rules: Rules, before: Entry, after: Entry) -> Span? {
+  if after.first - before.last > rules.max_gap { return none }
+  excursion = excursion_in(rules, before) else excursion_in(rules, after)
+  Span { from: before.last, to: after.first, excursion }
+}
+
+fn excursion_in(rules: Rules, entry: Entry) -> Entry? {
+  if rules.is_calm(entry) { none } else { entry }
+}
