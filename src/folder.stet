@@ -53,6 +53,13 @@ pub fn Folder.days(self) -> List<DayFile> {
 
 fn Folder.path_of(self, date: time.Date) -> Path { "{@path}/{date}.day" }
 
+// A day that has no file is empty. This needs no lock, since a file only grows or is replaced
+// whole.
+pub fn Folder.read(self, date: time.Date) -> Day {
+  contents = io.read(@path_of(date)) catch io.Error { reason: :missing, .. } { return Day(date) }
+  day.decode(date, contents)
+}
+
 // Adds the readings that their day doesn't hold yet, and returns how many those were. All have to
 // be of one day. When it returns, they'll survive a power cut.
 pub fn Folder.append(self, edit open: OpenDay?, batch: [Entry]) -> Int {

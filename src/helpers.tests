@@ -1,4 +1,5 @@
 // Short ways for the tests to write times and readings.
+import ./day { Day }
 import ./readings { Entry, Temperature, format_degrees, format_time }
 import ./rules { Rules }
 
@@ -19,3 +20,15 @@ pub fn lines(all: [Entry]) -> Text {
 }
 
 pub const usual_rules = Rules { low: 2, high: 8, max_gap: 2m, margin: 3m, budget: 1 << 20 }
+
+// The days that these readings make, oldest first.
+pub fn days_of(all: [Entry]) -> List<Day> {
+  var days = List<Day>()
+  for same_day in all.sorted_by(one => one.date()).chunks_by(one => one.date()) {
+    var day = Day(same_day[0].date())
+    for one in same_day { _ = day.add(one) }
+    days.push(day)
+  }
+
+  days
+}

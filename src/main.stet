@@ -2,15 +2,18 @@
 import cli
 import io
 import settings
+import time
 import ./folder { Folder }
 import ./logger
 import ./readings { Temperature }
+import ./report { Period, Report }
 import ./rules { Budget, Rules }
 
 // Keeps a fridge's temperature history in a fixed amount of disk.
 type Command =
   | setup(folder: cli.File, Setup)  // choose the range and the budget
   | log(folder: cli.File)  // save readings from standard input, one "TIME DEGREES" to a line
+  | report(folder: cli.File, Days)  // show time in range, out of range and unrecorded
 
 data Setup {
   low: Temperature,            // the lowest temperature that's in range
@@ -20,10 +23,16 @@ data Setup {
   margin: MarginOption = 15m,  // how much detail to keep on each side of an excursion
 } where low <= high, "--low is above --high"
 
+data Days {
+  from: time.Date?,  // the first day, in UTC (by default, from the first reading)
+  to: time.Date?,    // the last day, in UTC (by default, until now)
+} where not (from is some(first) and to is some(last) and first > last), "--from is after --to"
+
 type GapOption = Duration where 0s < it <= 24h, "must be above 0s, and at most 24h"
 type MarginOption = Duration where 0s <= it <= 24h, "must be from 0s to 24h"
 
 Command is cli.Cli
+Days is cli.Cli { from as "--from DATE", to as "--to DATE" }
 
 Setup is cli.Cli {
   low as "--low DEGREES", high as "--high DEGREES", budget as "--budget SIZE"
@@ -49,10 +58,28 @@ fn log(folder: Folder) -> u8 {
   if refused > 0 { bad_data } else { success }
 }
 
+fn print_report(folder: Folder, period: Period) -> u8 {
+  var report = Report(folder.rules(), period), warnings = ""
+  for file in folder.days() {
+    if not period.needs(file.date) { continue }
+    day = folder.read(file.date)
+    report.add(day)
+    if not day.damaged.is_empty() {
+      lines = day.damaged.size.with_noun("damaged line", "damaged lines")
+      warnings += "Warning: {day.date}.day has {lines}, so readings may be missing.\n"
+    }
+  }
+
+  io.write_stdout(warnings + report.finish(Clock.now()))
+  if warnings.is_empty() { success } else { bad_data }
+}
+
 fn run(command: Command) -> u8 {
   match command {
     :setup(folder, setup) => set_up(Folder(folder.path()), setup)
     :log(folder) => log(Folder(folder.path()))
+    :report(folder, days) =>
+      print_report(Folder(folder.path()), Period { from: days.from, to: days.to })
   }
 }
 

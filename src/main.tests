@@ -144,3 +144,41 @@ test "two writers at once act as if one ran after the other" with scenarios {
     ),
   )
 }
+
+const report_today = "report van --from 2027-01-07 --to 2027-01-07"
+
+test "a report covers the days that were asked for" with scenarios {
+  with_van("1M", () => {
+    _ = log_readings(steady(-5, 0, 9) + steady(0, 61, 4))
+    expect run_command(report_today) == CommandResult {
+      stdout: """
+        Period:        2027-01-07T00:00:00Z to 2027-01-08T00:00:00Z
+        Range:         2 to 8
+        In range:      1h0m0s
+        Out of range:  0s
+        Unrecorded:    23h0m0s
+        Readings:      61 (min 4, max 4, mean 4)
+        Kept raw:      61
+
+        Nothing recorded:
+          2027-01-07T01:00:00Z to 2027-01-08T00:00:00Z, 23h0m0s
+
+        """,
+    }
+
+    expect run_command("report van --from 2027-01-08 --to 2027-01-07").exit_code == 2
+  })
+}
+
+test "a report warns of damage, and doesn't count the lost time as safe" with scenarios {
+  with_van("1M", () => {
+    write_file(
+      "van/2027-01-07.day",
+      day.encode(steady(0, 1, 4) + steady(1, 4, 45) + steady(4, 6, 4)).replace(" 45 ", " 5 "),
+    )
+    result = run_command(report_today)
+    expect result.exit_code == 1
+    expect result.stdout.starts_with("Warning: 2027-01-07.day has 3 damaged lines")
+    expect result.stdout.contains("In range:      1m0s\n")
+  })
+}

@@ -1,0 +1,146 @@
+// Adds up a period's time and readings, a day at a time.
+import time
+import ./day { Day }
+import ./readings { Entry, Temperature, format_degrees, format_time }
+import ./rules { Rules }
+import ./timeline { Span }
+
+// Whole UTC days, including both ends. An end that's left out is open.
+pub data Period { from: time.Date? = none, to: time.Date? = none }
+
+fn Period.start(self) -> Moment? { @from.map(date => date.start_of_day()) }
+
+fn Period.end(self) -> Moment? { @to.map(date => date.start_of_day() + 24h) }
+
+// Whether the date is in the period, or within `slack` days of it.
+fn Period.has(self, date: time.Date, slack: Int = 0) -> Bool {
+  time.days_between(@from else date, date) >= -slack
+    and time.days_between(date, @to else date) >= -slack
+}
+
+// The days on each side are needed too, for the time between their readings and the period's.
+pub fn Period.needs(self, date: time.Date) -> Bool { @has(date, slack: 1) }
+
+// The part of the span that's in the period.
+fn Period.clip(self, span: Span) -> Span? {
+  from = max(span.from, @start() else span.from)
+  to = min(span.to, @end() else span.to)
+
+  // A lone reading takes no time, but an excursion of one reading still has to be listed.
+  is_inside = if span.from == span.to { @has(time.date(span.from)) } else { from < to }
+  if is_inside { Span { ..span, from, to } } else { none }
+}
+
+data Gap { from: Moment, to: Moment }
+data Excursion { from: Moment, to: Moment, min: Temperature, max: Temperature }
+
+// What became of all the time from `start` to `reached`.
+type Ledger {
+  start: Moment,
+  reached: Moment,
+  safe: Duration = 0s,
+  out_of_range: Duration = 0s,
+  unrecorded: Duration = 0s,
+  excursions: List<Excursion> = [],
+  gaps: List<Gap> = [],
+}
+
+fn Ledger.new(start: Moment) -> Ledger { Ledger { start, reached: start } }
+
+fn Ledger.skip_to(edit self, to: Moment) {
+  if to <= @reached { return }
+  @unrecorded += to - @reached
+  @gaps.push(Gap { from: @reached, to })
+  @reached = to
+}
+
+fn Ledger.add(edit self, span: Span) {
+  require span.from >= @reached
+
+  @skip_to(span.from)
+  @reached = span.to
+  some(entry) = span.excursion else {
+    @safe += span.to - span.from
+    return
+  }
+
+  @out_of_range += span.to - span.from
+  if edit @excursions.last() is some(last) and last.to == span.from {
+    (last.to, last.min, last.max) = (span.to, min(last.min, entry.min), max(last.max, entry.max))
+  } else {
+    @excursions.push(Excursion { from: span.from, to: span.to, min: entry.min, max: entry.max })
+  }
+}
+
+pub type Report {
+  rules: Rules,
+  period: Period,
+  ledger: Ledger?,  // If the period has no start, this begins at the first reading.
+  previous: Entry? = none,
+  total: Entry? = none,
+  raw_count: Int = 0,
+}
+
+pub fn Report.new(rules: Rules, period: Period) -> Report {
+  Report { rules, period, ledger: period.start().map(start => Ledger(start)) }
+}
+
+// Days have to be added oldest first.
+pub fn Report.add(edit self, day: Day) {
+  entries = day.entries()
+  if @period.has(day.date) {
+    for entry in entries { @total = @total.map(total => total.merged(entry)) else entry }
+    @raw_count += entries.count(entry => entry.is_raw())
+  }
+
+  var apart = timeline.untangle(entries)
+  if @previous is some(previous) { apart.insert(0, previous) }
+  spans = timeline.spans(@rules, apart)
+
+  // The previous entry's own span was added with its day.
+  for span in spans[if @previous is none { 0 } else { 1 }..] {
+    inside = @period.clip(span) else continue
+    if @ledger is none { @ledger = Ledger(inside.from) }
+    if edit @ledger is some(ledger) { ledger.add(inside) }
+  }
+
+  @previous = apart.last()
+}
+
+// If the period has no end, it runs until `now`, so that a logger that has stopped is noticed.
+pub fn Report.finish(take self, now: Moment) -> Text {
+  var ledger = take @ledger else return "Nothing was recorded.\n"
+  ledger.skip_to(@period.end() else now)
+  var text = """
+    Period:        {format_time(ledger.start)} to {format_time(ledger.reached)}
+    Range:         {format_degrees(@rules.low)} to {format_degrees(@rules.high)}
+    In range:      {time.format_duration(ledger.safe)}
+    Out of range:  {time.format_duration(ledger.out_of_range)}
+    Unrecorded:    {time.format_duration(ledger.unrecorded)}
+    Readings:      {describe_readings(@total)}
+    Kept raw:      {@raw_count}
+
+    """
+
+  if not ledger.excursions.is_empty() { text += "\nExcursions:\n" }
+  for each in ledger.excursions {
+    text += "  {describe_time(each.from, each.to)}"
+    if each.min < @rules.low { text += ", down to {format_degrees(each.min)}" }
+    if each.max > @rules.high { text += ", up to {format_degrees(each.max)}" }
+    text += "\n"
+  }
+
+  if not ledger.gaps.is_empty() { text += "\nNothing recorded:\n" }
+  for gap in ledger.gaps { text += "  {describe_time(gap.from, gap.to)}\n" }
+  text
+}
+
+fn describe_readings(total: Entry?) -> Text {
+  all = total else return "0"
+  "{all.count} (min {format_degrees(all.min)}, max {format_degrees(all.max)}, "
+    + "mean {format_degrees(all.sum.div(all.count, :half_even))})"
+}
+
+fn describe_time(from: Moment, to: Moment) -> Text {
+  "{format_time(from)} to {format_time(to)}, {time.format_duration(to - from)}"
+}
