@@ -24,6 +24,8 @@ pub fn Day.holds(self, entry: Entry) -> Bool {
 
 // Returns false, and changes nothing, if the entry has been counted already.
 pub fn Day.add(edit self, entry: Entry) -> Bool {
+  require entry.date() == @date
+
   if @holds(entry) { return false }
   if entry.is_raw() { _ = @raw.add(entry) } else { @summaries.push(entry) }
   true

@@ -1,0 +1,107 @@
+import ./day { Day }
+import ./helpers { days_of, midnight, minute, reading, steady, usual_rules }
+import ./readings { Degrees, Temperature }
+import ./report { Period, Report }
+
+fn summary(from: Int, to: Int) -> Entry {
+  count = to - from
+  Entry {
+    first: minute(from),
+    last: minute(to - 1),
+    min: 4,
+    max: 4,
+    sum: Degrees.units(40_000 * count),
+    count,
+  }
+}
+
+fn condense_alone(entries: [Entry]) -> List<Entry> { condense(usual_rules, entries, entries, []) }
+
+test "a calm stretch becomes a summary for each hour" {
+  expect condense_alone(steady(30, 150, 4))
+    == [summary(30, 60), summary(60, 120), summary(120, 150)]
+}
+
+test "a summary doesn't reach across a gap" {
+  expect condense_alone(steady(0, 5, 4) + steady(7, 9, 4)) == [summary(0, 5), summary(7, 9)]
+}
+
+test "an excursion keeps its readings, and those within the margin" {
+  excursion = steady(10, 12, each(9, 1))
+  expect condense_alone(steady(0, 10, 4) + excursion + steady(12, 20, 4))
+    == [summary(0, 7)] + steady(7, 10, 4) + excursion + steady(12, 15, 4) + [summary(15, 20)]
+}
+
+test "the margin reaches across midnight" {
+  entries = steady(0, 10, 4)
+  expect condense(usual_rules, entries, [reading(-1, 9)] + entries, [])
+    == steady(0, 3, 4) + [summary(3, 10)]
+}
+
+test "the latest readings stay raw, in case an excursion comes next" {
+  entries = steady(0, 10, 4)
+  expect condense(usual_rules, entries, entries, [reading(9, 4)])
+    == [summary(0, 6)] + steady(6, 10, 4)
+}
+
+// The sender's clock moves by a few minutes at a time, and sometimes backward.
+type Move = Int where -4 <= it <= 3
+
+table Level | value: Temperature {
+  cold      | 1
+  low       | 2
+  mild      | 4
+  fine      | 5
+  high      | 8
+  warm      | 9
+}
+
+type Step = tick(Level) | jump(Move, Level) | calm_run | condense_all
+type MarginMinutes = Int where 0 <= it <= 3
+
+// What a report says, apart from how many readings are raw.
+fn figures(rules: Rules, days: [Day]) -> List<Text> {
+  var report = Report(rules, Period {})
+  for each in days { report.add(each) }
+  text = report.finish(midnight)
+  text.lines().filter(line => not line.starts_with("Kept raw")).map(line => copy line)
+}
+
+// Condenses each day, and reads it back from its file.
+fn condense_days(rules: Rules, days: [Day]) -> List<Day> {
+  nearby = days.flat_map(each => each.entries())
+  days.map(each => day.decode(each.date, day.encode(condense(rules, each.entries(), nearby, []))))
+}
+
+test "condensing changes no figure, and no reading can then be counted again" (
+  steps: List<Step>,
+  margin: MarginMinutes,
+) {
+  rules = Rules { ..usual_rules, margin: 1m * margin }
+  var days = List<Day>(), sent = List<Entry>(), at = -8
+  for step in steps + [:condense_all] {
+    arriving: List<Entry> = match step {
+      :tick(level) => [reading(at + 1, level.value)]
+      :jump(move, level) => [reading(at + move, level.value)]
+      :calm_run => steady(at + 1, at + 6, 4)
+      :condense_all => {
+        condensed = condense_days(rules, days)
+        expect figures(rules, condensed) == figures(rules, days)
+        days = condensed
+        []
+      }
+    }
+
+    for one in arriving {
+      at = (one.first - midnight) / 1m
+      place = days.partition_point(each => each.date < one.date())
+      if days.get(place)?.date != one.date() { days.insert(place, Day(one.date())) }
+      _ = days[place].add(one)
+      sent.push(one)
+    }
+  }
+
+  expect sent.all(one => days.any(each => each.holds(one)))
+  kept = days.flat_map(each => each.entries())
+  expect sent.all(one => 2 <= one.min <= 8 or kept.has(one))
+}
