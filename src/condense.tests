@@ -70,7 +70,9 @@ fn figures(rules: Rules, days: [Day]) -> List<Text> {
 // Condenses each day, and reads it back from its file.
 fn condense_days(rules: Rules, days: [Day]) -> List<Day> {
   nearby = days.flat_map(each => each.entries())
-  days.map(each => day.decode(each.date, day.encode(condense(rules, each.entries(), nearby, []))))
+  days.map(
+    each => day.decode(each.date, each.encode_with(condense(rules, each.entries(), nearby, [])))
+  )
 }
 
 test "condensing changes no figure, and no reading can then be counted again" (

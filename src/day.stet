@@ -56,9 +56,16 @@ pub fn decode(date: time.Date, file: [u8]) -> Day {
   day
 }
 
-pub fn encode(entries: [Entry], damaged: [List<u8>] = []) -> List<u8> {
+// The file for this day with `entries` in place of its own. It's about to replace the only copy of
+// the readings, so it's read back first.
+pub fn Day.encode_with(self, entries: [Entry]) -> List<u8> {
+  file = @damaged.flat_map(line => concat([line, "\n"])) + encode(entries)
+  if Set.of(decode(@date, file).entries()) != Set.of(entries) { panic("a day has to read back") }
+  file
+}
+
+pub fn encode(entries: [Entry]) -> List<u8> {
   var file = List<u8>()
-  for line in damaged { file.append(concat([line, "\n"])) }
   for entry in entries {
     fields = format_fields(entry)
     file.extend("{fields} {checksum(entry.date(), fields)}\n")

@@ -50,7 +50,7 @@ test "a damaged byte is noticed, and never changes a reading" (position: u8, byt
   day = decode(today, file)
   expect not day.damaged.is_empty()
   expect day.entries().all(entry => sample().has(entry))
-  expect decode(today, encode(day.entries(), day.damaged)).damaged == day.damaged
+  expect decode(today, day.encode_with(day.entries())).damaged == day.damaged
 }
 
 test "stale lines at the end of a file don't count again" {

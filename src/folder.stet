@@ -1,5 +1,6 @@
 // The folder that holds one fridge's history: its rules, and a file for each day.
 import error
+import file_changes
 import io
 import json
 import system
@@ -7,10 +8,12 @@ import time
 import ./day { Day }
 import ./readings { Entry }
 import ./rules { Rules }
+import ./space { DayFile, on_disk }
 
 pub type Folder { path: Path }
 
-pub data DayFile { date: time.Date, size: Int }
+// `growth` is how much more disk the file takes.
+pub data Appended { count: Int, growth: Int }
 
 // The day that was last added to, so that its file needn't be read again for each reading.
 pub type OpenDay { day: Day, bookmark: io.Bookmark? }
@@ -60,9 +63,9 @@ pub fn Folder.read(self, date: time.Date) -> Day {
   day.decode(date, contents)
 }
 
-// Adds the readings that their day doesn't hold yet, and returns how many those were. All have to
-// be of one day. When it returns, they'll survive a power cut.
-pub fn Folder.append(self, edit open: OpenDay?, batch: [Entry]) -> Int {
+// Adds the readings that their day doesn't hold yet. All have to be of one day. When it returns,
+// they'll survive a power cut.
+pub fn Folder.append(self, edit open: OpenDay?, batch: [Entry]) -> Appended {
   require batch.size > 0
 
   // Taking it means that after a failure, the next call goes by what's in the file.
@@ -73,6 +76,7 @@ pub fn Folder.append(self, edit open: OpenDay?, batch: [Entry]) -> Int {
   }
 
   var file = io.open_appender(@path_of(date), bookmark)
+  size_before = file.size
   if file.change is not :same {
     contents = file.file.read_all()
     known = day.decode(date, contents)
@@ -88,6 +92,17 @@ pub fn Folder.append(self, edit open: OpenDay?, batch: [Entry]) -> Int {
 
   // Even repeats need this, since the run that wrote them may have been killed before its sync.
   file.sync()
+  growth = on_disk(file.size) - on_disk(size_before)
   open = OpenDay { day: known, bookmark: file.into_bookmark() }
-  fresh.size
+  Appended { count: fresh.size, growth }
+}
+
+// A day's raw readings and summaries share one file, and this swaps it in a single rename. So after
+// a kill or a power cut, each reading is in the old file or the new one, and never in both.
+pub fn Folder.replace(self, date: time.Date, contents: [u8]) { io.save(@path_of(date), contents) }
+
+// Removes any copy that a killed run was writing, and finishes saving any rename that it made.
+pub fn Folder.recover(self) {
+  _ = file_changes.remove_temps(@path)
+  io.sync(@path)
 }

@@ -1,33 +1,50 @@
 // Saves readings as they arrive.
 import io
+import ./budget { Keeper }
 import ./folder { Folder, OpenDay }
 import ./input { Input, Refusal }
 import ./readings { Entry }
 
-pub data Tally { saved: Int = 0, repeated: Int = 0, refused: Int = 0 }
+pub data Tally {
+  saved: Int = 0,
+  repeated: Int = 0,
+  refused: Int = 0,
+  was_over_budget: Bool = false,
+}
 
-type Logger { folder: Folder, open_day: OpenDay? = none, tally: Tally = Tally {} }
+// This many readings fit in a block, so a backlog can't run far past the budget before it's
+// condensed.
+const max_batch = 100
+
+type Logger { folder: Folder, keeper: Keeper, open_day: OpenDay? = none, tally: Tally = Tally {} }
 
 // Logs standard input until it ends. What has been read is on the disk before any more is read, so
 // there's nothing to do when the program is stopped.
 pub fn run(folder: Folder) -> Tally {
-  _ = folder.rules()
   _lock = folder.lock()
-  var logger = Logger { folder }, input = Input()
+  rules = folder.rules()
+  folder.recover()
+  var logger = Logger { folder, keeper: Keeper(folder, rules) }, input = Input()
+  logger.keeper.fit()
   while io.read_stdin_chunk() is some(chunk) {
     arrivals = input.feed(chunk)
-    for batch in arrivals.readings.chunks_by(reading => reading.date()) { logger.save(batch) }
+    for same_day in arrivals.readings.chunks_by(reading => reading.date()) {
+      for batch in same_day.chunks(max_batch) { logger.save(batch) }
+    }
+
     for refusal in arrivals.refusals { logger.refuse(refusal) }
   }
 
   if input.finish() is some(refusal) { logger.refuse(refusal) }
-  logger.tally
+  Tally { ..logger.tally, was_over_budget: logger.keeper.has_warned() }
 }
 
 fn Logger.save(edit self, batch: [Entry]) {
-  saved = @folder.append(edit @open_day, batch)
-  @tally.saved += saved
-  @tally.repeated += batch.size - saved
+  appended = @folder.append(edit @open_day, batch)
+  @tally.saved += appended.count
+  @tally.repeated += batch.size - appended.count
+  @keeper.note_arrivals(batch, appended.growth)
+  @keeper.fit()
 }
 
 fn Logger.refuse(edit self, refusal: Refusal) {

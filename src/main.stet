@@ -8,6 +8,7 @@ import ./logger
 import ./readings { Temperature }
 import ./report { Period, Report }
 import ./rules { Budget, Rules }
+import ./space { format_size }
 
 // Keeps a fridge's temperature history in a fixed amount of disk.
 type Command =
@@ -39,7 +40,7 @@ Setup is cli.Cli {
 }
 
 const success: u8 = 0
-const bad_data: u8 = 1
+const needs_attention: u8 = 1
 const failure: u8 = 3
 
 fn set_up(folder: Folder, setup: Setup) -> u8 {
@@ -53,14 +54,22 @@ fn set_up(folder: Folder, setup: Setup) -> u8 {
 fn parse_budget(text: Str) -> Budget? { Budget.of(try settings.SizeBase.binary.parse_size(text)) }
 
 fn log(folder: Folder) -> u8 {
-  logger.Tally { saved, repeated, refused } = logger.run(folder)
+  logger.Tally { saved, repeated, refused, was_over_budget } = logger.run(folder)
   Console.print("{saved} saved, {repeated} already recorded, {refused} refused")
-  if refused > 0 { bad_data } else { success }
+  if refused > 0 or was_over_budget { needs_attention } else { success }
 }
 
 fn print_report(folder: Folder, period: Period) -> u8 {
-  var report = Report(folder.rules(), period), warnings = ""
-  for file in folder.days() {
+  rules = folder.rules()
+  files = folder.days()
+  var report = Report(rules, period), warnings = ""
+  needed = space.needed(files)
+  if needed > rules.budget {
+    warnings += "Warning: the history needs {format_size(needed)}, "
+      + "and its budget is {format_size(rules.budget)}.\n"
+  }
+
+  for file in files {
     if not period.needs(file.date) { continue }
     day = folder.read(file.date)
     report.add(day)
@@ -71,7 +80,7 @@ fn print_report(folder: Folder, period: Period) -> u8 {
   }
 
   io.write_stdout(warnings + report.finish(Clock.now()))
-  if warnings.is_empty() { success } else { bad_data }
+  if warnings.is_empty() { success } else { needs_attention }
 }
 
 fn run(command: Command) -> u8 {

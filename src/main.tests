@@ -1,11 +1,11 @@
 // These tests run the real main on a simulated machine.
 import server/scenarios {
-  CommandResult, check_all_or_nothing, check_concurrent, power_loss, read_file, run_command,
-  start_command, wait, write_file,
+  CommandResult, check_all_or_nothing, check_concurrent, power_loss, read_file, remove_file,
+  run_command, start_command, wait, write_file,
 }
 import ./day
 import ./helpers { lines, reading, steady }
-import ./readings { Entry }
+import ./readings { Entry, Temperature }
 
 const setup = "setup van --low 2 --high 8"
 
@@ -125,6 +125,7 @@ test "a torn line is cut off before more is added" with scenarios {
 
 test "logging needs a folder that has been set up" with scenarios {
   with_van("1M", () => {
+    write_file("typo/notes", "")
     expect run_command("log typo") == CommandResult {
       exit_code: 3,
       stderr: "fridge: this folder has no rules.json, so run `fridge setup` first\n",
@@ -180,5 +181,93 @@ test "a report warns of damage, and doesn't count the lost time as safe" with sc
     expect result.exit_code == 1
     expect result.stdout.starts_with("Warning: 2027-01-07.day has 3 damaged lines")
     expect result.stdout.contains("In range:      1m0s\n")
+  })
+}
+
+fn entries_on(day_number: Int) -> List<Entry> {
+  date = reading(day_number * 1440, 4).date()
+  day.decode(date, (read_file("van/{date}.day") else "").bytes).entries()
+}
+
+// The first four hours of a day, which take two blocks until they're condensed.
+fn morning(day_number: Int, value: Temperature) -> List<Entry> {
+  steady(day_number * 1440, day_number * 1440 + 240, value)
+}
+
+// A report, apart from warnings and how many readings are raw.
+fn figures() -> List<Text> {
+  text = run_command("report van --from 2027-01-07 --to 2027-01-10").stdout
+  text.lines().filter_map(line => if line.starts_with("Kept") or line.starts_with("Warn") {
+    none
+  } else {
+    copy line
+  })
+}
+
+test "the oldest days are condensed first, and only when space is short" with scenarios {
+  with_van("52K", () => {
+    expect log_readings(morning(0, 4) + morning(1, 4)) == tally(480, 0)
+    expect entries_on(0) == morning(0, 4)
+    expect log_readings(morning(2, 4)) == tally(240, 0)
+    expect entries_on(0).map(entry => entry.count) == [60, 60, 60, 60]
+    expect entries_on(1) == morning(1, 4)
+    expect log_readings(morning(0, 4) + morning(1, 4)) == tally(0, 480)
+  })
+}
+
+test "a lower budget takes effect when the logger starts, and changes no figure" with scenarios {
+  with_van("1M", () => {
+    _ = log_readings(steady(0, 1439, 4) + [reading(1439, 9)] + steady(1440, 2400, 4))
+    write_file("van/2027-01-09.day", "")  // A crash can leave a day's file empty.
+    before = figures()
+    _ = run_command("{setup} --budget 48K")
+    expect log_readings([]) == tally(0, 0)
+    expect figures() == before
+
+    // What stays raw is the margin of yesterday's excursion, and that of the newest reading.
+    expect entries_on(1).filter(entry => entry.is_raw())
+      == steady(1440, 1455, 4) + steady(2384, 2400, 4)
+  })
+}
+
+test "a budget that's smaller than a day still holds, and the margin stays raw" with scenarios {
+  with_van("48K", () => {
+    all = steady(0, 700, 4) + steady(700, 710, 9) + steady(710, 1440, 4)
+    expect log_readings(all) == tally(1440, 0)
+    expect Set.of(entries_on(0)).has_all(Set.of(all[685..725]))
+    expect entries_on(0).sum(entry => entry.count) == 1440
+    expect run_command(report_today).exit_code == 0
+  })
+}
+
+const full_warning =
+  "fridge: warning: the budget of 48K is full, and what's left can't be condensed "
+
+test "when excursions fill the budget, the logger warns and keeps them all" with scenarios {
+  with_van("48K", () => {
+    expect log_readings(steady(0, 1000, 9)) == CommandResult {
+      ..tally(1000, 0),
+      exit_code: 1,
+      stderr: full_warning
+        + "(900 excursion readings in 1 day). Logging goes on past it. "
+        + "Raise --budget, or move old days elsewhere.\n",
+    }
+
+    expect entries_on(0) == steady(0, 1000, 9)
+    expect run_command(report_today).stdout
+      .starts_with("Warning: the history needs 52K, and its budget is 48K.\n")
+  })
+}
+
+test "the warning is repeated each hour, until old days are moved away" with scenarios {
+  with_van("48K", () => {
+    _ = log_readings(steady(0, 1000, 9))
+    process = start_command("log van")
+    for at, expected_warnings in [1, 1, 2, 2, 2] {
+      if at == 3 { remove_file("van/2027-01-07.day") }
+      process.type_text(lines([reading(1440 + at, 4)]))
+      wait(40m)
+      expect process.stderr().count(full_warning) == expected_warnings
+    }
   })
 }

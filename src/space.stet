@@ -1,0 +1,19 @@
+// How much of the budget a history uses.
+import time
+
+pub data DayFile { date: time.Date, size: Int }
+
+// Linux's usual file systems give out space in blocks of this size.
+pub const block = 4096
+
+// The part of the budget that's for rules.json, the readings that have just arrived and the copy of
+// a day that's being condensed.
+pub const set_aside = 32 * 1024
+
+pub fn on_disk(size: Int) -> Int { size.round_up(block) }
+
+pub fn needed(files: [DayFile]) -> Int { set_aside + files.sum(file => on_disk(file.size)) }
+
+pub fn format_size(size: Int) -> Text { "{size.ceil_div(1024)}K" }
+
+expect [0, 1, 4096, 4097].map(on_disk) == [0, 4096, 4096, 8192]
