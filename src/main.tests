@@ -1,7 +1,7 @@
 // These tests run the real main on a simulated machine.
 import server/scenarios {
   CommandResult, check_all_or_nothing, check_concurrent, power_loss, read_file, remove_file,
-  run_command, start_command, wait, write_file,
+  run_command, main_host, start_command, wait, write_file,
 }
 import ./day
 import ./helpers { lines, reading, steady }
@@ -269,5 +269,66 @@ test "the warning is repeated each hour, until old days are moved away" with sce
       wait(40m)
       expect process.stderr().count(full_warning) == expected_warnings
     }
+  })
+}
+
+// Two days that fill a budget of 48K, the first with an excursion.
+fn full_history() -> List<Entry> {
+  steady(0, 100, 4) + [reading(100, 9)] + steady(101, 240, 5) + morning(1, 4)
+}
+
+fn file_names() -> List<Text> {
+  main_host().edit_disk(disk => disk.files.keys()).filter(name => name.contains("van/")).sorted()
+}
+
+test "whatever fails during condensing, a day is the old one or the new one" with scenarios {
+  set_time_limit(120s)
+  with_van("1M", () => {
+    _ = log_readings(full_history() + [reading(2880, 4)])
+    _ = run_command("{setup} --budget 48K")
+    check_all_or_nothing("log van", reads: [report_today])
+  })
+}
+
+test "whatever fails while logging and condensing, each reading counts once" with scenarios {
+  set_time_limit(120s)
+  with_van("48K", () => {
+    expect log_readings(full_history()) == tally(480, 0)
+    arriving = [reading(1680, 4), reading(2880, 9), reading(2881, 4)]
+    result = simulate(() => log_readings(arriving))
+    if each(false, true) { power_loss() }
+
+    // What was saved before is still there, and no more than what was sent has been added.
+    expect entries_on(0).sum(entry => entry.count) == 240 and entries_on(0).has(reading(100, 9))
+    expect entries_on(1).sum(entry => entry.count) is 240 | 241
+    expect entries_on(2).all(entry => arriving.has(entry))
+    if result.exit_code == 0 { expect entries_on(2) == arriving[1..] }
+
+    // The sender can't tell what was saved, so it sends the same again.
+    expect log_readings(arriving).exit_code == 0
+    power_loss()
+    expect entries_on(0).filter(entry => entry.is_raw()) == full_history()[85..116]
+    expect entries_on(0).sum(entry => entry.sum) == 1104
+    expect entries_on(1) == morning(1, 4) + arriving[..1]
+    expect entries_on(2) == arriving[1..]
+    expect file_names()
+      == ["van/2027-01-07.day", "van/2027-01-08.day", "van/2027-01-09.day", "van/rules.json"]
+  })
+}
+
+test "a report that runs during condensing counts each reading once" with scenarios {
+  with_van("48K", () => {
+    _ = log_readings(full_history())
+    simulate(only: [], () => {
+      process = start_command("log van", piped_input: lines([reading(2880, 4)]).bytes)
+      for _ in 0..3 {
+        report = run_command(report_today).stdout
+        expect report.contains("Readings:      240 (min 4, max 9, mean 4.6)")
+      }
+
+      expect process.wait_for_exit(1h) == 0
+    })
+
+    expect entries_on(0).size < 240
   })
 }
