@@ -1,4 +1,5 @@
-// Keeps a folder within its budget, by condensing the oldest days first.
+// Keeps a folder within its budget and its disk, by condensing the oldest days first.
+import io
 import system
 import time
 import ./condense { condense }
@@ -8,6 +9,8 @@ import ./rules { Rules }
 import ./space { DayFile, block, format_size, on_disk }
 
 const warning_interval = 1h
+
+type Limit = budget | disk
 
 // Only whoever holds the folder's lock may have one.
 pub type Keeper {
@@ -20,7 +23,8 @@ pub type Keeper {
   last_arrival: Entry? = none,
   // Files that have no block to give up, and won't have unless they change.
   settled: Set<DayFile> = Set(),
-  warned_at: MonotonicTime? = none,
+  has_spare: Bool = false,
+  warned_at: Map<Limit, MonotonicTime> = Map(),
 }
 
 pub fn Keeper.new(folder: Folder, rules: Rules) -> Keeper {
@@ -34,7 +38,7 @@ pub fn Keeper.new(folder: Folder, rules: Rules) -> Keeper {
   Keeper { folder, rules, needed: space.needed(files), newest }
 }
 
-pub fn Keeper.has_warned(self) -> Bool { @warned_at is not none }
+pub fn Keeper.has_warned(self) -> Bool { not @warned_at.is_empty() }
 
 pub fn Keeper.note_arrivals(edit self, batch: [Entry], growth: Int) {
   for reading in batch {
@@ -45,10 +49,22 @@ pub fn Keeper.note_arrivals(edit self, batch: [Entry], growth: Int) {
   @needed += growth
 }
 
-// Condenses no more than it takes to fit the budget, and warns if that can't be done.
+// Condenses no more than it takes to fit, and warns if that can't be done.
 pub fn Keeper.fit(edit self) {
-  if @needed <= @rules.budget { return }
+  if @needed > @rules.budget { @fit_budget() }
+  if not @has_spare { @fit_disk() }
+}
 
+// Runs `write`, and if the disk is full, runs it again with the spare file's room.
+pub fn Keeper.with_room<T: Owned>(edit self, write: fn() -> T fails io.Error) -> T {
+  write() catch io.Error { reason: :full, .. } {
+    @has_spare = false
+    @folder.release_spare()
+    write()
+  }
+}
+
+fn Keeper.fit_budget(edit self) {
   // Someone may have moved old days elsewhere.
   files = @folder.days()
   @needed = space.needed(files)
@@ -57,7 +73,22 @@ pub fn Keeper.fit(edit self) {
     @needed -= @shrink(file)
   }
 
-  if @needed > @rules.budget { @warn(files) }
+  if @needed > @rules.budget { @warn(:budget, files) }
+}
+
+// The disk can fill before the budget does, so this condenses until the spare file fits again.
+fn Keeper.fit_disk(edit self) {
+  @has_spare = @folder.hold_spare()
+  if @has_spare { return }
+  files = @folder.days()
+  for file in files {
+    freed = @shrink(file)
+    @needed -= freed
+    @has_spare = freed > 0 and @folder.hold_spare()
+    if @has_spare { return }
+  }
+
+  @warn(:disk, files)
 }
 
 // Condenses a day if that frees any disk, and returns how much it freed.
@@ -70,7 +101,12 @@ fn Keeper.shrink(edit self, file: DayFile) -> Int {
   contents = day.encode_with(condense(@rules, entries, nearby, recent))
   freed = on_disk(file.size) - on_disk(contents.size)
   if freed > 0 {
-    @folder.replace(file.date, contents)
+    // If even the spare room is too little for this day's copy, a calmer day's may fit.
+    folder = @folder
+    @with_room(() => folder.replace(file.date, contents)) catch io.Error { reason: :full, .. } {
+      return 0
+    }
+
     return freed
   }
 
@@ -87,19 +123,23 @@ fn Keeper.holds_back(self, recent: Entry, date: time.Date) -> Bool {
   time.date(recent.first - @rules.margin) <= date <= time.date(recent.last + @rules.margin)
 }
 
-fn Keeper.warn(edit self, files: [DayFile]) {
+fn Keeper.warn(edit self, limit: Limit, files: [DayFile]) {
   now = Clock.monotonic()
-  if @warned_at is some(then) and now - then < warning_interval { return }
-  @warned_at = now
+  if @warned_at.get(limit) is some(then) and now - then < warning_interval { return }
+  @warned_at[limit] = now
   var out_of_range = 0
   for file in files {
     out_of_range += @entries_of(file.date).count(entry => not @rules.is_calm(entry))
   }
 
-  message =
-    "the budget of {format_size(@rules.budget)} is full, and what's left can't be condensed "
-      + "({out_of_range.with_noun("excursion reading", "excursion readings")} in "
-      + "{files.size.with_noun("day", "days")}). Logging goes on past it. "
-      + "Raise --budget, or move old days elsewhere."
+  what_is_full = match limit {
+    :budget => "the budget of {format_size(@rules.budget)}"
+    :disk => "the disk"
+  }
+
+  message = "{what_is_full} is full, and what's left can't be condensed "
+    + "({out_of_range.with_noun("excursion reading", "excursion readings")} in "
+    + "{files.size.with_noun("day", "days")}). Logging goes on while the disk has room. "
+    + "Give it more space, or move old days elsewhere."
   Log.line("fridge: warning: {system.unquoted_line(message)}")
 }

@@ -8,7 +8,7 @@ import time
 import ./day { Day }
 import ./readings { Entry }
 import ./rules { Rules }
-import ./space { DayFile, on_disk }
+import ./space { DayFile, on_disk, spare_size }
 
 pub type Folder { path: Path }
 
@@ -106,3 +106,17 @@ pub fn Folder.recover(self) {
   _ = file_changes.remove_temps(@path)
   io.sync(@path)
 }
+
+// Makes sure that the spare file is there. Returns false if the disk has no room for it.
+pub fn Folder.hold_spare(self) -> Bool {
+  if io.exists("{@path}/spare") { return true }
+
+  // A disk that compresses its files would give zeros no space.
+  io.save("{@path}/spare", Random.bytes(spare_size)) catch io.Error { reason: :full, .. } {
+    return false
+  }
+
+  true
+}
+
+pub fn Folder.release_spare(self) { io.remove("{@path}/spare") }

@@ -5,12 +5,7 @@ import ./folder { Folder, OpenDay }
 import ./input { Input, Refusal }
 import ./readings { Entry }
 
-pub data Tally {
-  saved: Int = 0,
-  repeated: Int = 0,
-  refused: Int = 0,
-  was_over_budget: Bool = false,
-}
+pub data Tally { saved: Int = 0, repeated: Int = 0, refused: Int = 0, was_full: Bool = false }
 
 // This many readings fit in a block, so a backlog can't run far past the budget before it's
 // condensed.
@@ -36,11 +31,11 @@ pub fn run(folder: Folder) -> Tally {
   }
 
   if input.finish() is some(refusal) { logger.refuse(refusal) }
-  Tally { ..logger.tally, was_over_budget: logger.keeper.has_warned() }
+  Tally { ..logger.tally, was_full: logger.keeper.has_warned() }
 }
 
 fn Logger.save(edit self, batch: [Entry]) {
-  appended = @folder.append(edit @open_day, batch)
+  appended = @keeper.with_room(() => @folder.append(edit @open_day, batch))
   @tally.saved += appended.count
   @tally.repeated += batch.size - appended.count
   @keeper.note_arrivals(batch, appended.growth)

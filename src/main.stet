@@ -54,9 +54,9 @@ fn set_up(folder: Folder, setup: Setup) -> u8 {
 fn parse_budget(text: Str) -> Budget? { Budget.of(try settings.SizeBase.binary.parse_size(text)) }
 
 fn log(folder: Folder) -> u8 {
-  logger.Tally { saved, repeated, refused, was_over_budget } = logger.run(folder)
+  logger.Tally { saved, repeated, refused, was_full } = logger.run(folder)
   Console.print("{saved} saved, {repeated} already recorded, {refused} refused")
-  if refused > 0 or was_over_budget { needs_attention } else { success }
+  if refused > 0 or was_full { needs_attention } else { success }
 }
 
 fn print_report(folder: Folder, period: Period) -> u8 {

@@ -1,7 +1,7 @@
 // These tests run the real main on a simulated machine.
 import server/scenarios {
-  CommandResult, check_all_or_nothing, check_concurrent, power_loss, read_file, remove_file,
-  run_command, main_host, start_command, wait, write_file,
+  CommandResult, check_all_or_nothing, check_concurrent, power_loss, read_file, read_file_bytes,
+  remove_file, run_command, main_host, start_command, wait, write_file,
 }
 import ./day
 import ./helpers { lines, reading, steady }
@@ -249,8 +249,8 @@ test "when excursions fill the budget, the logger warns and keeps them all" with
       ..tally(1000, 0),
       exit_code: 1,
       stderr: full_warning
-        + "(900 excursion readings in 1 day). Logging goes on past it. "
-        + "Raise --budget, or move old days elsewhere.\n",
+        + "(900 excursion readings in 1 day). Logging goes on while the disk has room. "
+        + "Give it more space, or move old days elsewhere.\n",
     }
 
     expect entries_on(0) == steady(0, 1000, 9)
@@ -311,8 +311,10 @@ test "whatever fails while logging and condensing, each reading counts once" wit
     expect entries_on(0).sum(entry => entry.sum) == 1104
     expect entries_on(1) == morning(1, 4) + arriving[..1]
     expect entries_on(2) == arriving[1..]
-    expect file_names()
-      == ["van/2027-01-07.day", "van/2027-01-08.day", "van/2027-01-09.day", "van/rules.json"]
+    expect file_names() == [
+      "van/2027-01-07.day", "van/2027-01-08.day", "van/2027-01-09.day", "van/rules.json",
+      "van/spare",
+    ]
   })
 }
 
@@ -330,5 +332,61 @@ test "a report that runs during condensing counts each reading once" with scenar
     })
 
     expect entries_on(0).size < 240
+  })
+}
+
+fn leave_free(bytes: Int) {
+  main_host().edit_disk(disk => { disk.free_bytes = bytes })
+}
+
+test "a disk that's smaller than the budget is kept from filling" with scenarios {
+  with_van("1M", () => {
+    leave_free(40_000)
+    expect log_readings(steady(0, 4 * 1440, 4)) == tally(4 * 1440, 0)
+    for day_number in 0..4 {
+      expect entries_on(day_number).sum(entry => entry.count) == 1440
+    }
+  })
+}
+
+test "when something else fills the disk, a calm day makes room" with scenarios {
+  with_van("1M", () => {
+    // The first day's copy would be larger than the spare file.
+    first_day = steady(0, 1000, 9) + steady(1000, 1440, 4)
+    _ = log_readings(first_day + morning(1, 4))
+    leave_free(0)
+    expect log_readings([reading(2880, 4)]) == tally(1, 0)
+    expect entries_on(0) == first_day and entries_on(1).size == 4
+    expect read_file_bytes("van/spare") is not none
+  })
+}
+
+test "when excursions fill the disk, the logger warns, and then stops with none lost"
+    with scenarios {
+  with_van("1M", () => {
+    leave_free(20_000)
+    result = log_readings(steady(0, 1440, 9))
+    expect result.exit_code == 3
+    expect result.stderr.starts_with("fridge: warning: the disk is full")
+    expect result.stderr.ends_with("fridge: \"van/2027-01-07.day\": the disk is full\n")
+
+    // There's room for 1,000 lines, and the batch of up to 100 that doesn't fit is left out whole.
+    saved = entries_on(0).size
+    expect 900 < saved <= 1000 and entries_on(0) == steady(0, saved, 9)
+
+    leave_free(1_000_000)
+    expect log_readings(steady(0, 1440, 9)) == tally(1440 - saved, saved)
+  })
+}
+
+test "whatever fails while making room on a full disk, each reading counts once" with scenarios {
+  set_time_limit(120s)
+  with_van("1M", () => {
+    _ = log_readings(full_history())
+    leave_free(0)
+    _ = simulate(() => log_readings([reading(2880, 4)]))
+    expect log_readings([reading(2880, 4)]).exit_code == 0
+    power_loss()
+    expect [0, 1, 2].map(number => entries_on(number).sum(entry => entry.count)) == [240, 240, 1]
   })
 }

@@ -6,8 +6,11 @@ pub data DayFile { date: time.Date, size: Int }
 // Linux's usual file systems give out space in blocks of this size.
 pub const block = 4096
 
-// The part of the budget that's for rules.json, the readings that have just arrived and the copy of
-// a day that's being condensed.
+// Condensing has to write before it can free anything, so a file holds this much for a full disk.
+pub const spare_size = 16 * 1024
+
+// The part of the budget that's for the spare file, rules.json, the readings that have just arrived
+// and the copy of a day that's being condensed.
 pub const set_aside = 32 * 1024
 
 pub fn on_disk(size: Int) -> Int { size.round_up(block) }
