@@ -8,7 +8,7 @@ import time
 import ./day { Day }
 import ./readings { Entry }
 import ./rules { Rules }
-import ./space { DayFile, on_disk, spare_size }
+import ./space { DayFile, name_size, on_disk, spare_size }
 
 pub type Folder { path: Path }
 
@@ -92,7 +92,7 @@ pub fn Folder.append(self, edit open: OpenDay?, batch: [Entry]) -> Appended {
 
   // Even repeats need this, since the run that wrote them may have been killed before its sync.
   file.sync()
-  growth = on_disk(file.size) - on_disk(size_before)
+  growth = on_disk(file.size) - on_disk(size_before) + if size_before == 0 { name_size } else { 0 }
   open = OpenDay { day: known, bookmark: file.into_bookmark() }
   Appended { count: fresh.size, growth }
 }

@@ -15,8 +15,20 @@ pub const set_aside = 32 * 1024
 
 pub fn on_disk(size: Int) -> Int { size.round_up(block) }
 
-pub fn needed(files: [DayFile]) -> Int { set_aside + files.sum(file => on_disk(file.size)) }
+// What a file's name takes in its folder. Ten years of them come to about 130K on ext4.
+pub const name_size = 64
+
+// The folder's first block is among what's set aside.
+pub fn needed(files: [DayFile]) -> Int {
+  set_aside + files.sum(file => on_disk(file.size)) + files.size * name_size / block * block
+}
 
 pub fn format_size(size: Int) -> Text { "{size.ceil_div(1024)}K" }
 
 expect [0, 1, 4096, 4097].map(on_disk) == [0, 4096, 4096, 8192]
+
+test "the names of many days take blocks too" {
+  file = DayFile { date: time.date(Moment.epoch()), size: 100 }
+  expect needed(List.filled(63, file)) == set_aside + 63 * 4096
+  expect needed(List.filled(64, file)) == set_aside + 65 * 4096
+}
