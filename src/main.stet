@@ -79,7 +79,7 @@ fn print_report(folder: Folder, period: Period) -> u8 {
     }
   }
 
-  io.write_stdout(warnings + report.finish(Clock.now()))
+  io.write_stdout(warnings + report.finish(Clock.now().round_down(1s)))
   if warnings.is_empty() { success } else { needs_attention }
 }
 
