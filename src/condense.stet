@@ -1,6 +1,6 @@
 // Replaces calm stretches with summaries.
 import ./readings { Entry }
-import ./rules { Rules }
+import ./rules { Rules, is_out }
 import ./timeline
 
 // Condenses one day's entries, which are in order of their first times.
@@ -9,6 +9,32 @@ import ./timeline
 // day and of the days on each side. The same goes for the margin around `recent` readings, since
 // the next reading after one of those may begin an excursion.
 pub fn condense(rules: Rules, entries: [Entry], nearby: [Entry], recent: [Entry]) -> List<Entry> {
+  // Each reading counts exactly once.
+  claim result.sum(entry => entry.count) == entries.sum(entry => entry.count)
+  claim result.sum(entry => entry.sum.units) == entries.sum(entry => entry.sum.units)
+
+  // No extreme is lost, and a reading that's sent again is still known.
+  claim every entry in entries {
+    any kept in result { kept.covers(entry) }
+  }
+
+  // Excursions keep their readings, and no summary is made that's out of range.
+  claim every entry in entries {
+    if is_out(rules, entry) { result.has(entry) }
+  }
+
+  claim every kept in result {
+    if is_out(rules, kept) { entries.has(kept) }
+  }
+
+  // So does everything within the margin.
+  claim every entry in entries {
+    if nearby.any(other => is_out(rules, other) and is_within(entry, other, rules.margin))
+        or recent.any(other => is_within(entry, other, rules.margin)) {
+      result.has(entry)
+    }
+  }
+
   excursions = timeline.untangle(in_order(nearby)).filter(entry => not rules.is_calm(entry))
   summarize(rules, entries, timeline.untangle(in_order(excursions + recent)))
 }
@@ -17,23 +43,64 @@ fn in_order(entries: [Entry]) -> List<Entry> { entries.sorted_by(entry => entry.
 
 // `protected` is untangled.
 fn summarize(rules: Rules, entries: [Entry], protected: [Entry]) -> List<Entry> {
-  var condensed = List<Entry>(), stretch: Entry? = none
-  for entry in entries {
-    is_kept = not rules.is_calm(entry) or is_near(entry, protected, rules.margin)
-    if stretch is some(summary) {
-      if not is_kept and continues(rules, summary, entry) {
-        stretch = summary.merged(entry)
-        continue
-      }
+  proved require timeline.is_untangled(protected)
 
-      condensed.push(summary)
-    }
+  // Each reading counts exactly once.
+  claim result.sum(entry => entry.count) == entries.sum(entry => entry.count)
+  claim result.sum(entry => entry.sum.units) == entries.sum(entry => entry.sum.units)
 
-    if is_kept { condensed.push(entry) }
-    stretch = if is_kept { none } else { entry }
+  // No extreme is lost, and a reading that's sent again is still known.
+  claim every entry in entries {
+    any kept in result { kept.covers(entry) }
   }
 
-  if stretch is some(summary) { condensed.push(summary) }
+  // Excursions keep their readings, and no summary is made that's out of range.
+  claim every entry in entries {
+    if is_out(rules, entry) { result.has(entry) }
+  }
+
+  claim every kept in result {
+    if is_out(rules, kept) { entries.has(kept) }
+  }
+
+  claim every entry in entries {
+    if protected.any(other => is_within(entry, other, rules.margin)) { result.has(entry) }
+  }
+
+  // `is_open` says that the last condensed entry may take in more.
+  var condensed = List<Entry>(), is_open = false
+  for at, entry in entries {
+    invariant condensed.sum(each => each.count) == entries[..at].sum(each => each.count)
+    invariant condensed.sum(each => each.sum.units) == entries[..at].sum(each => each.sum.units)
+    invariant if is_open {
+      condensed.size > 0 and not is_out(rules, condensed[condensed.size - 1])
+    }
+
+    invariant every done in entries[..at] {
+      any kept in condensed { kept.covers(done) }
+    }
+
+    invariant every kept in condensed {
+      if is_out(rules, kept) { entries.has(kept) }
+    }
+
+    invariant every done in entries[..at] {
+      if is_out(rules, done) or protected.any(other => is_within(done, other, rules.margin)) {
+        condensed[..if is_open { condensed.size - 1 } else { condensed.size }].has(done)
+      }
+    }
+
+    is_kept = not rules.is_calm(entry) or is_near(entry, protected, rules.margin)
+    last = condensed.size - 1
+    if is_open and not is_kept and continues(rules, condensed[last], entry) {
+      condensed[last] = condensed[last].merged(entry)
+    } else {
+      condensed.push(entry)
+    }
+
+    is_open = not is_kept
+  }
+
   condensed
 }
 
@@ -45,6 +112,13 @@ fn continues(rules: Rules, summary: Entry, next: Entry) -> Bool {
 }
 
 fn is_near(entry: Entry, protected: [Entry], margin: Duration) -> Bool {
+  proved require timeline.is_untangled(protected)
+  claim result == protected.any(other => is_within(entry, other, margin))
+
   at = protected.partition_point(other => entry.first - other.last > margin)
   protected.get(at) is some(other) and other.first - entry.last <= margin
+}
+
+spec fn is_within(a: Entry, b: Entry, margin: Duration) -> Bool {
+  a.first - b.last <= margin and b.first - a.last <= margin
 }

@@ -31,3 +31,8 @@ pub fn Rules.is_calm(self, entry: Entry) -> Bool { @low <= entry.min and entry.m
 pub fn Rules.judges_like(self, other: Rules) -> Bool {
   @low == other.low and @high == other.high and @max_gap == other.max_gap
 }
+
+// For claims, which shouldn't rely on `is_calm`: some reading of the entry is out of range.
+pub spec fn is_out(rules: Rules, entry: Entry) -> Bool {
+  entry.min < rules.low or entry.max > rules.high
+}

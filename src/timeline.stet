@@ -1,17 +1,38 @@
 // Decides which time was recorded, and which of that was in range.
 import ./readings { Entry }
-import ./rules { Rules }
+import ./rules { Rules, is_out }
 
 // Recorded time. `excursion` summarizes the readings that put it out of range, if there are any.
 pub data Span { from: Moment, to: Moment, excursion: Entry? } where from <= to
 
 pub fn Span.is_safe(self) -> Bool { @excursion is none }
 
+pub spec fn is_in_order(entries: [Entry]) -> Bool {
+  every j in 0..entries.size {
+    every i in 0..j { entries[i].first <= entries[j].first }
+  }
+}
+
+pub spec fn is_untangled(entries: [Entry]) -> Bool {
+  every j in 0..entries.size {
+    every i in 0..j { entries[i].last < entries[j].first }
+  }
+}
+
 // Merges entries that share any time, so that where they disagree, the one out of range decides.
 // They have to be in order of their first times.
 pub fn untangle(entries: [Entry]) -> List<Entry> {
+  proved require is_in_order(entries)
+  claim is_untangled(result)
+  claim every entry in entries {
+    any merged in result { merged.covers(entry) }
+  }
+
   var apart = List<Entry>()
-  for entry in entries {
+  for at, entry in entries {
+    invariant is_untangled(apart)
+    invariant every merged in apart { at > 0 and merged.first <= entries[at - 1].first }
+
     if edit apart.last() is some(last) and entry.first <= last.last {
       last = last.merged(entry)
     } else {
