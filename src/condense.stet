@@ -1,7 +1,7 @@
 // Replaces calm stretches with summaries.
 import ./readings { Entry }
 import ./rules { Rules, is_out }
-import ./timeline
+import ./timeline { is_in_order, is_recorded, is_untangled }
 
 // Condenses one day's entries, which are in order of their first times.
 //
@@ -9,6 +9,8 @@ import ./timeline
 // day and of the days on each side. The same goes for the margin around `recent` readings, since
 // the next reading after one of those may begin an excursion.
 pub fn condense(rules: Rules, entries: [Entry], nearby: [Entry], recent: [Entry]) -> List<Entry> {
+  proved require is_in_order(entries)
+
   // Each reading counts exactly once.
   claim result.sum(entry => entry.count) == entries.sum(entry => entry.count)
   claim result.sum(entry => entry.sum.units) == entries.sum(entry => entry.sum.units)
@@ -35,6 +37,13 @@ pub fn condense(rules: Rules, entries: [Entry], nearby: [Entry], recent: [Entry]
     }
   }
 
+  // No summary covers time when nothing was recorded.
+  claim every kept in result {
+    every moment: Moment {
+      if kept.first <= moment <= kept.last { is_recorded(rules, entries, moment) }
+    }
+  }
+
   excursions = timeline.untangle(in_order(nearby)).filter(entry => not rules.is_calm(entry))
   summarize(rules, entries, timeline.untangle(in_order(excursions + recent)))
 }
@@ -43,7 +52,7 @@ fn in_order(entries: [Entry]) -> List<Entry> { entries.sorted_by(entry => entry.
 
 // `protected` is untangled.
 fn summarize(rules: Rules, entries: [Entry], protected: [Entry]) -> List<Entry> {
-  proved require timeline.is_untangled(protected)
+  proved require is_in_order(entries) and is_untangled(protected)
 
   // Each reading counts exactly once.
   claim result.sum(entry => entry.count) == entries.sum(entry => entry.count)
@@ -67,6 +76,12 @@ fn summarize(rules: Rules, entries: [Entry], protected: [Entry]) -> List<Entry> 
     if protected.any(other => is_within(entry, other, rules.margin)) { result.has(entry) }
   }
 
+  claim every kept in result {
+    every moment: Moment {
+      if kept.first <= moment <= kept.last { is_recorded(rules, entries, moment) }
+    }
+  }
+
   // `is_open` says that the last condensed entry may take in more.
   var condensed = List<Entry>(), is_open = false
   for at, entry in entries {
@@ -74,6 +89,18 @@ fn summarize(rules: Rules, entries: [Entry], protected: [Entry]) -> List<Entry> 
     invariant condensed.sum(each => each.sum.units) == entries[..at].sum(each => each.sum.units)
     invariant if is_open {
       condensed.size > 0 and not is_out(rules, condensed[condensed.size - 1])
+    }
+
+    invariant every kept in condensed {
+      at > 0
+        and kept.first <= entries[at - 1].first
+        and any source in entries { source.last == kept.last }
+    }
+
+    invariant every kept in condensed {
+      every moment: Moment {
+        if kept.first <= moment <= kept.last { is_recorded(rules, entries, moment) }
+      }
     }
 
     invariant every done in entries[..at] {
@@ -112,7 +139,7 @@ fn continues(rules: Rules, summary: Entry, next: Entry) -> Bool {
 }
 
 fn is_near(entry: Entry, protected: [Entry], margin: Duration) -> Bool {
-  proved require timeline.is_untangled(protected)
+  proved require is_untangled(protected)
   claim result == protected.any(other => is_within(entry, other, margin))
 
   at = protected.partition_point(other => entry.first - other.last > margin)

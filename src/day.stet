@@ -25,6 +25,11 @@ pub fn Day.holds(self, entry: Entry) -> Bool {
 // Returns false, and changes nothing, if the entry has been counted already.
 pub fn Day.add(edit self, entry: Entry) -> Bool {
   require entry.date() == @date
+  claim result == not (old self).holds(entry) and @holds(entry)
+  claim if not result { identical(self, old self) }
+  claim every other: Entry {
+    if (old self).holds(other) { @holds(other) }
+  }
 
   if @holds(entry) { return false }
   if entry.is_raw() { _ = @raw.add(entry) } else { @summaries.push(entry) }

@@ -44,10 +44,16 @@ type Ledger {
   excursions: List<Excursion> = [],
   gaps: List<Gap> = [],
 }
+  // Every moment is counted as just one of the three.
+  claim @safe >= 0s and @out_of_range >= 0s and @unrecorded >= 0s
+  claim @safe.micros() + @out_of_range.micros() + @unrecorded.micros()
+    == @reached.micros() - @start.micros()
 
 fn Ledger.new(start: Moment) -> Ledger { Ledger { start, reached: start } }
 
 fn Ledger.skip_to(edit self, to: Moment) {
+  claim @safe == old @safe
+
   if to <= @reached { return }
   @unrecorded += to - @reached
   @gaps.push(Gap { from: @reached, to })
@@ -56,6 +62,7 @@ fn Ledger.skip_to(edit self, to: Moment) {
 
 fn Ledger.add(edit self, span: Span) {
   require span.from >= @reached
+  claim @safe == old @safe + if span.is_safe() { span.to - span.from } else { 0s }
 
   @skip_to(span.from)
   @reached = span.to

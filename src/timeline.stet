@@ -19,6 +19,15 @@ pub spec fn is_untangled(entries: [Entry]) -> Bool {
   }
 }
 
+// The moment is within an entry, or between two that are no more than the allowed gap apart.
+pub spec fn is_recorded(rules: Rules, entries: [Entry], moment: Moment) -> Bool {
+  any before in entries {
+    any after in entries {
+      before.first <= moment <= after.last and after.first - before.last <= rules.max_gap
+    }
+  }
+}
+
 // Merges entries that share any time, so that where they disagree, the one out of range decides.
 // They have to be in order of their first times.
 pub fn untangle(entries: [Entry]) -> List<Entry> {
@@ -45,6 +54,24 @@ pub fn untangle(entries: [Entry]) -> List<Entry> {
 
 // The time that untangled entries account for, in order. All other time is unrecorded.
 pub fn spans(rules: Rules, entries: [Entry]) -> List<Span> {
+  // Time when nothing was recorded is in no span, so it can't be taken for safe.
+  claim every span in result {
+    every moment: Moment {
+      if span.from <= moment <= span.to { is_recorded(rules, entries, moment) }
+    }
+  }
+
+  // No safe span so much as touches a reading that's out of range.
+  claim if is_untangled(entries) {
+    every span in result {
+      every entry in entries {
+        if span.excursion is none and is_out(rules, entry) {
+          entry.last < span.from or span.to < entry.first
+        }
+      }
+    }
+  }
+
   var found = List<Span>()
   for at, entry in entries {
     if at > 0 and between(rules, entries[at - 1], entry) is some(span) { found.push(span) }
