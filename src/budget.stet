@@ -3,6 +3,7 @@ import io
 import system
 import time
 import ./condense { condense }
+import ./day { Day }
 import ./folder { Folder }
 import ./readings { Entry }
 import ./rules { Rules }
@@ -11,6 +12,7 @@ import ./space { DayFile, block, format_size, on_disk }
 const warning_interval = 1h
 
 type Limit = budget | disk
+type TryLater {}
 
 // Only whoever holds the folder's lock may have one.
 pub type Keeper {
@@ -22,23 +24,28 @@ pub type Keeper {
   newest: Entry?,
   last_arrival: Entry? = none,
   // Files that have no block to give up, and won't have unless they change.
-  settled: Set<DayFile> = Set(),
+  settled: Set<DayFile>,
+  failed_reads: Set<DayFile> = Set(),
   has_spare: Bool = false,
   warned_at: Map<Limit, MonotonicTime> = Map(),
+  pub readonly has_warned: Bool = false,
 }
 
 pub fn Keeper.new(folder: Folder, rules: Rules) -> Keeper {
   files = folder.days()
-  var newest: Entry? = none
+  var newest: Entry? = none, settled = Set<DayFile>()
   for file in reverse files {
-    newest = folder.read(file.date).entries().max_by(entry => entry.last)
+    day = folder.read(file.date) catch io.Error(_) {
+      _ = settled.add(file)  // It may have the newest readings, so it's left as it is.
+      continue
+    }
+
+    newest = day.entries().max_by(entry => entry.last)
     if newest is not none { break }
   }
 
-  Keeper { folder, rules, needed: space.needed(files), newest }
+  Keeper { folder, rules, needed: space.needed(files), newest, settled }
 }
-
-pub fn Keeper.has_warned(self) -> Bool { not @warned_at.is_empty() }
 
 pub fn Keeper.note_arrivals(edit self, batch: [Entry], growth: Int) {
   for reading in batch {
@@ -51,8 +58,13 @@ pub fn Keeper.note_arrivals(edit self, batch: [Entry], growth: Int) {
 
 // Condenses no more than it takes to fit, and warns if that can't be done.
 pub fn Keeper.fit(edit self) {
-  if @needed > @rules.budget { @fit_budget() }
-  if not @has_spare { @fit_disk() }
+  if @needed > @rules.budget {
+    @fit_budget() catch TryLater(_) {}
+  }
+
+  if not @has_spare {
+    @fit_disk() catch TryLater(_) {}
+  }
 }
 
 // Runs `write`, and if the disk is full, runs it again with the spare file's room.
@@ -94,11 +106,20 @@ fn Keeper.fit_disk(edit self) {
 // Condenses a day if that frees any disk, and returns how much it freed.
 fn Keeper.shrink(edit self, file: DayFile) -> Int {
   if file.size <= block or @settled.has(file) { return 0 }
-  day = @folder.read(file.date)
+
+  // One bad old file mustn't stop the logging. But condensing a newer day in its place can't be
+  // undone, so it's only passed over when it fails a second time.
+  (day, neighbors) = @read_with_neighbors(file.date) catch io.Error(e) {
+    Log.line("fridge: warning: can't condense {file.date}: {e}")
+    @has_warned = true
+    if @failed_reads.add(file) { fail TryLater {} }
+    _ = @settled.add(file)
+    return 0
+  }
+
   entries = day.entries()
-  nearby = @entries_of(file.date.plus_days(-1)) + entries + @entries_of(file.date.plus_days(1))
   recent = [@newest, @last_arrival].filter_map(entry => entry)
-  contents = day.encode_with(condense(@rules, entries, nearby, recent))
+  contents = day.encode_with(condense(@rules, entries, entries + neighbors, recent))
   freed = on_disk(file.size) - on_disk(contents.size)
   if freed > 0 {
     // If even the spare room is too little for this day's copy, a calmer day's may fit.
@@ -114,8 +135,14 @@ fn Keeper.shrink(edit self, file: DayFile) -> Int {
   0
 }
 
-fn Keeper.entries_of(self, date: time.Date?) -> List<Entry> {
-  if date is some(valid) { @folder.read(valid).entries() } else { [] }
+// The day, and the entries of the days on each side of it.
+fn Keeper.read_with_neighbors(self, date: time.Date) -> (Day, List<Entry>) {
+  var neighbors = List<Entry>()
+  for step in [-1, 1] {
+    if date.plus_days(step) is some(other) { neighbors += @folder.read(other).entries() }
+  }
+
+  (@folder.read(date), neighbors)
 }
 
 // Whether some of the day may be within the margin of this recent reading.
@@ -127,9 +154,11 @@ fn Keeper.warn(edit self, limit: Limit, files: [DayFile]) {
   now = Clock.monotonic()
   if @warned_at.get(limit) is some(then) and now - then < warning_interval { return }
   @warned_at[limit] = now
+  @has_warned = true
   var out_of_range = 0
   for file in files {
-    out_of_range += @entries_of(file.date).count(entry => not @rules.is_calm(entry))
+    day = @folder.read(file.date) catch io.Error(_) { continue }  // This only words the warning.
+    out_of_range += day.entries().count(entry => not @rules.is_calm(entry))
   }
 
   what_is_full = match limit {

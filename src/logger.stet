@@ -5,7 +5,7 @@ import ./folder { Folder, OpenDay }
 import ./input { Input, Refusal }
 import ./readings { Entry }
 
-pub data Tally { saved: Int = 0, repeated: Int = 0, refused: Int = 0, was_full: Bool = false }
+pub data Tally { saved: Int = 0, repeated: Int = 0, refused: Int = 0, has_warned: Bool = false }
 
 // This many readings fit in a block, so a backlog can't run far past the budget before it's
 // condensed.
@@ -31,7 +31,7 @@ pub fn run(folder: Folder) -> Tally {
   }
 
   if input.finish() is some(refusal) { logger.refuse(refusal) }
-  Tally { ..logger.tally, was_full: logger.keeper.has_warned() }
+  Tally { ..logger.tally, has_warned: logger.keeper.has_warned }
 }
 
 fn Logger.save(edit self, batch: [Entry]) {

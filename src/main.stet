@@ -54,9 +54,9 @@ fn set_up(folder: Folder, setup: Setup) -> u8 {
 fn parse_budget(text: Str) -> Budget? { Budget.of(try settings.SizeBase.binary.parse_size(text)) }
 
 fn log(folder: Folder) -> u8 {
-  logger.Tally { saved, repeated, refused, was_full } = logger.run(folder)
+  logger.Tally { saved, repeated, refused, has_warned } = logger.run(folder)
   Console.print("{saved} saved, {repeated} already recorded, {refused} refused")
-  if refused > 0 or was_full { needs_attention } else { success }
+  if refused > 0 or has_warned { needs_attention } else { success }
 }
 
 fn print_report(folder: Folder, period: Period) -> u8 {
@@ -71,7 +71,11 @@ fn print_report(folder: Folder, period: Period) -> u8 {
 
   for file in files {
     if not period.needs(file.date) { continue }
-    day = folder.read(file.date)
+    day = folder.read(file.date) catch io.Error(e) {
+      warnings += "Warning: {e}, so that day counts as unrecorded.\n"
+      continue
+    }
+
     report.add(day)
     if not day.damaged.is_empty() {
       lines = day.damaged.size.with_noun("damaged line", "damaged lines")

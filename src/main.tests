@@ -1,4 +1,5 @@
 // These tests run the real main on a simulated machine.
+import file_details
 import server/scenarios {
   CommandResult, check_all_or_nothing, check_concurrent, power_loss, read_file, read_file_bytes,
   remove_file, run_command, main_host, start_command, wait, write_file,
@@ -388,5 +389,20 @@ test "whatever fails while making room on a full disk, each reading counts once"
     expect log_readings([reading(2880, 4)]).exit_code == 0
     power_loss()
     expect [0, 1, 2].map(number => entries_on(number).sum(entry => entry.count)) == [240, 240, 1]
+  })
+}
+
+test "a day that can't be read stops neither logging nor reports" with scenarios {
+  with_van("52K", () => {
+    _ = log_readings(morning(0, 4) + morning(2, 4))
+    main_host().run_function(() => file_details.chmod("van/2027-01-07.day", 0))
+    warning =
+      "fridge: warning: can't condense 2027-01-07: \"van/2027-01-07.day\": access is denied\n"
+    expect log_readings(morning(3, 4) + morning(4, 4)[..1])
+      == CommandResult { ..tally(241, 0), exit_code: 1, stderr: warning.repeat(2) }
+    expect entries_on(2).size == 4
+    result = run_command(report_today)
+    expect result.exit_code == 1 and result.stdout.contains("Unrecorded:    24h0m0s")
+    expect result.stdout.starts_with("Warning: \"van/2027-01-07.day\": access is denied, so")
   })
 }
