@@ -4,6 +4,8 @@
 - **What happens once excursions have filled the budget?** The spec asks for fixed space, and also
   that excursions keep their raw readings. Here the readings win: the logger warns, and goes on past
   the budget for as long as the disk has room. It never deletes history.
+- **May old days be dropped or merged?** They aren't. A daily file takes at least one 4K block, so
+  even a calm history fills any budget in the end, at 1.5M a year, and gets the same warning.
 - **Who says when a reading was taken?** Each input line has to. A computer that loses power may
   come back with its clock where it stopped, and stamping readings with that clock would hide the
   outage.
@@ -17,3 +19,27 @@
 4. Time when nothing was recorded is never reported as safe, and nor is time out of range.
 5. Condensing changes no figure in a report, apart from how many readings are raw and the space used.
 6. The history stays within its budget, or else the logger warns.
+
+## Other rules
+- The range includes its ends. Days and hours are in UTC.
+- The wait between two readings is in range only if both are. If either isn't, all of it is out of
+  range. If it's longer than `--max-gap`, all of it is unrecorded.
+- A lone reading out of range is listed as an excursion that lasted 0s.
+- The range and `--max-gap` can't change once there are readings, since summaries depend on them.
+- Readings may arrive in any order. One is a repeat if it has the time and the temperature of a raw
+  reading, or is within both the times and the temperatures of a summary.
+- Readings that disagree about a moment are all kept, and the one out of range decides. If it falls
+  within a summary, all of that summary's time is out of range. Its margin can't be made raw again.
+- Temperatures are rounded to four places, and are refused beyond 100,000 either way. A comma may
+  separate the two fields, and blank lines are skipped.
+- A line over 1,024 bytes is refused, and so is a last line with no newline, which may be cut short.
+- The budget counts files in 4K blocks, and sets 32K aside, so it's at least 48K. While a day with long
+  excursions is being condensed, its copy can briefly take the folder past the budget.
+- A day is only condensed if that frees a block. The margin around the latest reading stays raw.
+- A warning that the budget or the disk is full comes at most once an hour in each run. A report
+  warns whenever the history is over its budget.
+- If a reading can't be saved even with the spare file's room, the logger exits with 3.
+- A line that fails its checksum counts for nothing. It stays in the file, and reports warn of it. An
+  unfinished last line is taken for a torn write, and is dropped without a warning.
+- A day that can't be read is reported as unrecorded, and neither it nor its neighbors are condensed.
+- One logger or setup may use a folder at a time, and a second exits with 3.
