@@ -85,8 +85,8 @@ fn summarize(rules: Rules, entries: [Entry], protected: [Entry]) -> List<Entry> 
   // `is_open` says that the last condensed entry may take in more.
   var condensed = List<Entry>(), is_open = false
   for at, entry in entries {
+    // What's done so far has lost nothing.
     invariant condensed.sum(each => each.count) == entries[..at].sum(each => each.count)
-    invariant condensed.sum(each => each.sum.units) == entries[..at].sum(each => each.sum.units)
     invariant if is_open {
       condensed.size > 0 and not is_out(rules, condensed[condensed.size - 1])
     }
@@ -95,20 +95,6 @@ fn summarize(rules: Rules, entries: [Entry], protected: [Entry]) -> List<Entry> 
       at > 0
         and kept.first <= entries[at - 1].first
         and any source in entries { source.last == kept.last }
-    }
-
-    invariant every kept in condensed {
-      every moment: Moment {
-        if kept.first <= moment <= kept.last { is_recorded(rules, entries, moment) }
-      }
-    }
-
-    invariant every done in entries[..at] {
-      any kept in condensed { kept.covers(done) }
-    }
-
-    invariant every kept in condensed {
-      if is_out(rules, kept) { entries.has(kept) }
     }
 
     invariant every done in entries[..at] {

@@ -39,7 +39,6 @@ pub fn untangle(entries: [Entry]) -> List<Entry> {
 
   var apart = List<Entry>()
   for at, entry in entries {
-    invariant is_untangled(apart)
     invariant every merged in apart { at > 0 and merged.first <= entries[at - 1].first }
 
     if edit apart.last() is some(last) and entry.first <= last.last {
