@@ -45,7 +45,17 @@ pub fn condense(rules: Rules, entries: [Entry], nearby: [Entry], recent: [Entry]
   }
 
   excursions = timeline.untangle(in_order(nearby)).filter(entry => not rules.is_calm(entry))
-  summarize(rules, entries, timeline.untangle(in_order(excursions + recent)))
+  wanted = in_order(excursions + recent)
+  protected = timeline.untangle(wanted)
+
+  // Merging has lost no excursion and no recent reading.
+  prove every other in nearby + recent {
+    if is_out(rules, other) or recent.has(other) {
+      any whole in wanted { whole.covers(other) }
+    }
+  }
+
+  summarize(rules, entries, protected)
 }
 
 fn in_order(entries: [Entry]) -> List<Entry> { entries.sorted_by(entry => entry.first) }

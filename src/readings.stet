@@ -38,6 +38,13 @@ pub fn Entry.merged(self, other: Entry) -> Entry {
 
 // Whether `other` lies within this entry's times and temperatures, as all that went into it does.
 pub fn Entry.covers(self, other: Entry) -> Bool {
+  // The claims on condensing rely on this function, so it mustn't say yes too easily.
+  claim if result {
+    @first <= other.first <= @last and @first <= other.last <= @last
+  }
+
+  claim if result { @min <= other.min <= @max and @min <= other.max <= @max }
+
   @first <= other.first and other.last <= @last and @min <= other.min and other.max <= @max
 }
 

@@ -37,6 +37,15 @@ pub fn untangle(entries: [Entry]) -> List<Entry> {
     any merged in result { merged.covers(entry) }
   }
 
+  // It makes up no time.
+  claim every merged in result {
+    every moment: Moment {
+      if merged.first <= moment <= merged.last {
+        any entry in entries { entry.first <= moment <= entry.last }
+      }
+    }
+  }
+
   var apart = List<Entry>()
   for at, entry in entries {
     invariant every merged in apart { at > 0 and merged.first <= entries[at - 1].first }
