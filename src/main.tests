@@ -190,6 +190,8 @@ fn entries_on(day_number: Int) -> List<Entry> {
   day.decode(date, (read_file("van/{date}.day") else "").bytes).entries()
 }
 
+fn raw_on(day_number: Int) -> List<Entry> { entries_on(day_number).filter(entry => entry.is_raw()) }
+
 // The first four hours of a day, which take two blocks until they're condensed.
 fn morning(day_number: Int, value: Temperature) -> List<Entry> {
   steady(day_number * 1440, day_number * 1440 + 240, value)
@@ -226,8 +228,7 @@ test "a lower budget takes effect when the logger starts, and changes no figure"
     expect figures() == before
 
     // What stays raw is the margin of yesterday's excursion, and that of the newest reading.
-    expect entries_on(1).filter(entry => entry.is_raw())
-      == steady(1440, 1455, 4) + steady(2384, 2400, 4)
+    expect raw_on(1) == steady(1440, 1455, 4) + steady(2384, 2400, 4)
   })
 }
 
@@ -237,6 +238,53 @@ test "a budget that's smaller than a day still holds, and the margin stays raw" 
     expect log_readings(all) == tally(1440, 0)
     expect Set.of(entries_on(0)).has_all(Set.of(all[685..725]))
     expect entries_on(0).sum(entry => entry.count) == 1440
+    expect run_command(report_today).exit_code == 0
+  })
+}
+
+test "an excursion just after midnight keeps its margin before midnight" with scenarios {
+  with_van("1M", () => {
+    _ = log_readings(steady(0, 1440, 4) + [reading(1440, 9)] + steady(1441, 1500, 4))
+    _ = run_command("{setup} --budget 48K")
+    expect log_readings([]) == tally(0, 0)
+    expect raw_on(0) == steady(1425, 1440, 4)
+  })
+}
+
+test "after a reading that's dated in the future, the latest real ones stay raw" with scenarios {
+  with_van("48K", () => {
+    // The last batch is the one that fills the budget.
+    stray = reading(1440 * each(2, 36_500), 4)
+    expect log_readings([stray] + steady(0, 700, 4) + [reading(700, 9)]) == tally(702, 0)
+    expect raw_on(0) == steady(684, 700, 4) + [reading(700, 9)]
+  })
+}
+
+test "an old reading that arrives late leaves the newest ones raw" with scenarios {
+  with_van("48K", () => {
+    _ = log_readings(steady(0, 800, 4))
+    expect log_readings([reading(-1440, 4), reading(800, 9)]) == tally(2, 0)
+    expect raw_on(0) == steady(784, 800, 4) + [reading(800, 9)]
+  })
+}
+
+test "a day that a margin held back is condensed once the margin has moved on" with scenarios {
+  with_van("48K", () => {
+    _ = run_command("{setup} --budget 48K --margin 11h")
+    _ = log_readings(morning(-3, 9))
+    process = start_command("log van")
+
+    // The latest reading holds the day back, first from within it and then from the next day.
+    for arriving in [steady(840, 1440, 4), steady(1440, 1441, 4)] {
+      process.type_text(lines(arriving))
+      wait(1s)
+      expect entries_on(0) == steady(840, 1440, 4)
+      expect process.stderr().starts_with(full_warning)
+    }
+
+    process.type_text(lines([reading(2200, 4)]))
+    wait(1s)
+    expect entries_on(0).map(entry => entry.count) == List.filled(10, 60)
     expect run_command(report_today).exit_code == 0
   })
 }
@@ -308,7 +356,7 @@ test "whatever fails while logging and condensing, each reading counts once" wit
     // The sender can't tell what was saved, so it sends the same again.
     expect log_readings(arriving).exit_code == 0
     power_loss()
-    expect entries_on(0).filter(entry => entry.is_raw()) == full_history()[85..116]
+    expect raw_on(0) == full_history()[85..116]
     expect entries_on(0).sum(entry => entry.sum) == 1104
     expect entries_on(1) == morning(1, 4) + arriving[..1]
     expect entries_on(2) == arriving[1..]
