@@ -11,6 +11,9 @@
   outage.
 - **How long a silence is "nothing was recorded"?** The clinic chooses, with `--max-gap`. An outage
   shorter than that can't be told from the wait between two readings.
+- **Is a jump forward in time an outage, or a wrong clock?** Past 30 days it may be either, so the
+  margin before the jump stays raw for good. A shorter one is taken for an outage. If that clock then
+  comes back straight into an excursion, the margin before it may have been condensed.
 
 ## Rules that must always hold
 1. Each reading counts exactly once, raw or summarized, even if it's sent again.
@@ -35,7 +38,8 @@
 - A line over 1,024 bytes is refused, and so is a last line with no newline, which may be cut short.
 - The budget counts files in 4K blocks, and sets 32K aside, so it's at least 48K. While a day with long
   excursions is being condensed, its copy can briefly take the folder past the budget.
-- A day is only condensed if that frees a block. The margin around the latest reading stays raw.
+- A day is only condensed if that frees a block. The margins around the newest reading and around the
+  last one to arrive stay raw.
 - A warning that the budget or the disk is full comes at most once an hour in each run. A report
   warns whenever the history is over its budget.
 - If a reading can't be saved even with the spare file's room, the logger exits with 3.

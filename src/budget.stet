@@ -6,6 +6,7 @@ import ./condense { condense }
 import ./day { Day }
 import ./folder { Folder }
 import ./readings { Entry }
+import ./recent { Recent, long_jump }
 import ./rules { Rules }
 import ./space { DayFile, block, format_size, on_disk }
 
@@ -19,10 +20,7 @@ pub type Keeper {
   folder: Folder,
   rules: Rules,
   needed: Int,
-  // The next reading usually follows the newest. After the sender's clock has jumped forward and
-  // back, it follows the one that arrived last instead.
-  newest: Entry?,
-  last_arrival: Entry? = none,
+  recent: Recent,
   // Files that have no block to give up, and won't have unless they change.
   settled: Set<DayFile>,
   failed_reads: Set<DayFile> = Set(),
@@ -33,26 +31,27 @@ pub type Keeper {
 
 pub fn Keeper.new(folder: Folder, rules: Rules) -> Keeper {
   files = folder.days()
-  var newest: Entry? = none, settled = Set<DayFile>()
+  var recent = Recent(), settled = Set<DayFile>(), next_day: Moment? = none
   for file in reverse files {
-    day = folder.read(file.date) catch io.Error(_) {
-      _ = settled.add(file)  // It may have the newest readings, so it's left as it is.
-      continue
+    // Only the last day, and those that a long jump may follow, have to be read.
+    start = file.date.start_of_day()
+    if next_day is not some(next) or next + 24h - start > long_jump {
+      day = folder.read(file.date) catch io.Error(_) {
+        _ = settled.add(file)  // It may have the newest readings, so it's left as it is.
+        continue
+      }
+
+      recent.note_saved(day.entries().max_by(entry => entry.last) else continue)
     }
 
-    newest = day.entries().max_by(entry => entry.last)
-    if newest is not none { break }
+    next_day = start
   }
 
-  Keeper { folder, rules, needed: space.needed(files), newest, settled }
+  Keeper { folder, rules, needed: space.needed(files), recent, settled }
 }
 
 pub fn Keeper.note_arrivals(edit self, batch: [Entry], growth: Int) {
-  for reading in batch {
-    if reading.last >= (@newest?.last else reading.last) { @newest = reading }
-    @last_arrival = reading
-  }
-
+  for reading in batch { @recent.note_arrival(reading) }
   @needed += growth
 }
 
@@ -118,7 +117,7 @@ fn Keeper.shrink(edit self, file: DayFile) -> Int {
   }
 
   entries = day.entries()
-  recent = [@newest, @last_arrival].filter_map(entry => entry)
+  recent = @recent.readings()
   contents = day.encode_with(condense(@rules, entries, entries + neighbors, recent))
   freed = on_disk(file.size) - on_disk(contents.size)
   if freed > 0 {

@@ -260,6 +260,24 @@ test "after a reading that's dated in the future, the latest real ones stay raw"
   })
 }
 
+test "readings far in the future that fill the budget leave the real ones raw" with scenarios {
+  with_van("48K", () => {
+    strays = steady(1440 * 36_500, 1440 * 36_500 + each(1, 20), 4)
+    expect log_readings(steady(0, 800, 4) + strays + [reading(800, 9)]).exit_code == 0
+    expect raw_on(0) == steady(784, 800, 4) + [reading(800, 9)]
+  })
+}
+
+test "after a restart, readings far in the future still leave the real ones raw" with scenarios {
+  with_van("1M", () => {
+    strays = [31, 32, 36_500].map(day_number => reading(1440 * day_number, 4))
+    _ = log_readings(strays + steady(0, 800, 4))
+    _ = run_command("{setup} --budget 48K")
+    expect log_readings([reading(800, 9)]) == tally(1, 0)
+    expect raw_on(0) == steady(784, 800, 4) + [reading(800, 9)]
+  })
+}
+
 test "an old reading that arrives late leaves the newest ones raw" with scenarios {
   with_van("48K", () => {
     _ = log_readings(steady(0, 800, 4))

@@ -1,0 +1,41 @@
+// The readings that the next one is likely to follow. It may begin an excursion, so the margin
+// around these has to stay raw.
+import ./readings { Entry }
+
+// After a longer jump forward, the sender's clock may be wrong, and may come back to where it was.
+// A shorter one is taken for the van being switched off.
+pub const long_jump = 24h * 30
+
+pub type Recent {
+  // The newest reading, and the last one before each long jump.
+  ends: List<Entry> = [],
+  // After the sender's clock has been set back, the next reading follows this one instead.
+  last_arrival: Entry? = none,
+}
+
+pub fn Recent.new() -> Recent { Recent {} }
+
+pub fn Recent.readings(self) -> List<Entry> {
+  if @last_arrival is some(last) { @ends + [last] } else { @ends }
+}
+
+pub fn Recent.note_arrival(edit self, reading: Entry) {
+  claim @readings().has(reading)
+
+  @note_saved(reading)
+  @last_arrival = reading
+}
+
+pub fn Recent.note_saved(edit self, entry: Entry) {
+  // Neither an old reading nor one that's far in the future displaces the newest.
+  claim every end in old @ends {
+    if entry.last < end.last or entry.last - end.last > long_jump { @ends.has(end) }
+  }
+
+  claim any end in @ends { 0s <= end.last - entry.last <= long_jump }
+
+  @ends.retain(end => not follows(entry, end))
+  if not @ends.any(end => follows(end, entry)) { @ends.push(entry) }
+}
+
+fn follows(later: Entry, earlier: Entry) -> Bool { 0s <= later.last - earlier.last <= long_jump }
