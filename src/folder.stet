@@ -8,11 +8,11 @@ import time
 import ./day { Day }
 import ./readings { Entry }
 import ./rules { Rules }
-import ./space { DayFile, name_size, on_disk, spare_size }
+import ./space { DayFile, spare_size }
 
 pub type Folder { path: Path }
 
-// `growth` is how much more disk the file takes.
+// `growth` is at least how much more disk the history takes.
 pub data Appended { count: Int, growth: Int }
 
 // The day that was last added to, so that its file needn't be read again for each reading.
@@ -92,7 +92,7 @@ pub fn Folder.append(self, edit open: OpenDay?, batch: [Entry]) -> Appended {
 
   // Even repeats need this, since the run that wrote them may have been killed before its sync.
   file.sync()
-  growth = on_disk(file.size) - on_disk(size_before) + if size_before == 0 { name_size } else { 0 }
+  growth = space.growth(size_before, file.size)
   open = OpenDay { day: known, bookmark: file.into_bookmark() }
   Appended { count: fresh.size, growth }
 }

@@ -326,6 +326,19 @@ test "when excursions fill the budget, the logger warns and keeps them all" with
   })
 }
 
+test "the logger warns when a new day's name takes the folder past the budget" with scenarios {
+  with_van("290K", () => {
+    for number in 1..=63 {
+      one = reading(-1440 * number, 4)
+      write_file("van/{one.date()}.day", day.encode([one]))
+    }
+
+    expect log_readings([]) == tally(0, 0)
+    expect log_readings([reading(0, 4)]).stderr.contains("the budget of 290K is full")
+    expect run_command(report_today).stdout.starts_with("Warning: the history needs 292K")
+  })
+}
+
 test "the warning is repeated each hour, until old days are moved away" with scenarios {
   with_van("48K", () => {
     _ = log_readings(steady(0, 1000, 9))

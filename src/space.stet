@@ -16,11 +16,26 @@ pub const set_aside = 32 * 1024
 pub fn on_disk(size: Int) -> Int { size.round_up(block) }
 
 // What a file's name takes in its folder. Ten years of them come to about 130K on ext4.
-pub const name_size = 64
+const name_size = 64
 
 // The folder's first block is among what's set aside.
 pub fn needed(files: [DayFile]) -> Int {
   set_aside + files.sum(file => on_disk(file.size)) + files.size * name_size / block * block
+}
+
+// The most that `needed` can rise by when a day's file grows. A file that was empty may be new, and
+// its name may begin another of the folder's blocks.
+pub fn growth(size_before: Int, size_after: Int) -> Int {
+  on_disk(size_after) - on_disk(size_before) + if size_before == 0 { block } else { 0 }
+}
+
+// The logger adds up `growth`, and only measures the folder once that total is over the budget. So
+// it must never fall short, whether the file is new or not.
+pub proof fn growth_is_enough(others: [DayFile], before: DayFile, after: DayFile) {
+  require others.size < 4_000_000  // There are fewer dates than this.
+
+  claim needed(others + [after]) <= needed(others) + growth(0, after.size)
+  claim needed(others + [after]) <= needed(others + [before]) + growth(before.size, after.size)
 }
 
 pub fn format_size(size: Int) -> Text { "{size.ceil_div(1024)}K" }
