@@ -55,14 +55,42 @@ pub fn condense(rules: Rules, entries: [Entry], nearby: [Entry], recent: [Entry]
     }
   }
 
-  summarize(rules, entries, protected)
+  summarize(rules, entries, held_back(entries, protected, rules.margin))
+}
+
+// The stretches of time that have to stay as they are. Entries that overlap stay or go together.
+// Otherwise a new summary could cover one that stays, which would then be taken for a repeat.
+fn held_back(entries: [Entry], protected: [Entry], margin: Duration) -> List<Entry> {
+  proved require is_in_order(entries) and is_untangled(protected)
+  claim is_untangled(result)
+  claim every entry in entries {
+    if protected.any(other => is_within(entry, other, margin)) {
+      result.any(group => is_within(entry, group, 0s))
+    }
+  }
+
+  groups = timeline.untangle(entries)
+  held = groups.filter(group => is_near(group, protected, margin))
+  prove every group in groups {
+    if protected.any(other => is_within(group, other, margin)) { held.has(group) }
+  }
+
+  prove every entry in entries {
+    every group in groups {
+      if group.covers(entry) and protected.any(other => is_within(entry, other, margin)) {
+        held.has(group) and is_within(entry, group, 0s)
+      }
+    }
+  }
+
+  held
 }
 
 fn in_order(entries: [Entry]) -> List<Entry> { entries.sorted_by(entry => entry.first) }
 
-// `protected` is untangled.
-fn summarize(rules: Rules, entries: [Entry], protected: [Entry]) -> List<Entry> {
-  proved require is_in_order(entries) and is_untangled(protected)
+// Leaves alone whatever is out of range, or shares any time with `held`.
+fn summarize(rules: Rules, entries: [Entry], held: [Entry]) -> List<Entry> {
+  proved require is_in_order(entries) and is_untangled(held)
 
   // Each reading counts exactly once.
   claim result.sum(entry => entry.count) == entries.sum(entry => entry.count)
@@ -83,7 +111,7 @@ fn summarize(rules: Rules, entries: [Entry], protected: [Entry]) -> List<Entry> 
   }
 
   claim every entry in entries {
-    if protected.any(other => is_within(entry, other, rules.margin)) { result.has(entry) }
+    if held.any(other => is_within(entry, other, 0s)) { result.has(entry) }
   }
 
   claim every kept in result {
@@ -108,12 +136,12 @@ fn summarize(rules: Rules, entries: [Entry], protected: [Entry]) -> List<Entry> 
     }
 
     invariant every done in entries[..at] {
-      if is_out(rules, done) or protected.any(other => is_within(done, other, rules.margin)) {
+      if is_out(rules, done) or held.any(other => is_within(done, other, 0s)) {
         condensed[..if is_open { condensed.size - 1 } else { condensed.size }].has(done)
       }
     }
 
-    is_kept = not rules.is_calm(entry) or is_near(entry, protected, rules.margin)
+    is_kept = not rules.is_calm(entry) or is_near(entry, held, 0s)
     last = condensed.size - 1
     if is_open and not is_kept and continues(rules, condensed[last], entry) {
       condensed[last] = condensed[last].merged(entry)

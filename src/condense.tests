@@ -44,6 +44,20 @@ test "the latest readings stay raw, in case an excursion comes next" {
     == [summary(0, 6)] + steady(6, 10, 4)
 }
 
+test "a day still reads back after the clock has gone over the same minutes three times" {
+  var days = days_of(steady(10, 21, 4))
+  for (arriving, latest) in [
+    (steady(0, 0, 4), reading(40, 4)),
+    (steady(12, 23, 5), reading(7, 4)),
+    (steady(9, 10, 7) + steady(15, 16, 7), reading(25, 4)),
+  ] {
+    for one in arriving + [latest] { expect days[0].add(one) }
+    days = condense_days(usual_rules, days, [latest])
+  }
+
+  expect days[0].entries().sum(entry => entry.count) == 27
+}
+
 // The sender's clock moves by a few minutes at a time, and sometimes backward.
 type Move = Int where -4 <= it <= 3
 
@@ -68,10 +82,10 @@ fn figures(rules: Rules, days: [Day]) -> List<Text> {
 }
 
 // Condenses each day, and reads it back from its file.
-fn condense_days(rules: Rules, days: [Day]) -> List<Day> {
+fn condense_days(rules: Rules, days: [Day], recent: [Entry]) -> List<Day> {
   nearby = days.flat_map(each => each.entries())
   days.map(
-    each => day.decode(each.date, each.encode_with(condense(rules, each.entries(), nearby, [])))
+    each => day.decode(each.date, each.encode_with(condense(rules, each.entries(), nearby, recent)))
   )
 }
 
@@ -87,7 +101,7 @@ test "condensing changes no figure, and no reading can then be counted again" (
       :jump(move, level) => [reading(at + move, level.value)]
       :calm_run => steady(at + 1, at + 6, 4)
       :condense_all => {
-        condensed = condense_days(rules, days)
+        condensed = condense_days(rules, days, sent.last_items(1))
         expect figures(rules, condensed) == figures(rules, days)
         days = condensed
         []
@@ -106,4 +120,26 @@ test "condensing changes no figure, and no reading can then be counted again" (
   expect sent.all(one => days.any(each => each.holds(one)))
   kept = days.flat_map(each => each.entries())
   expect sent.all(one => 2 <= one.min <= 8 or kept.has(one))
+}
+
+// Few times, so that entries often overlap, as they do once the sender's clock has been set back.
+type Start = Int where 0 <= it <= 9
+type Length = Int where 0 <= it <= 4
+
+test "condensing entries that overlap changes no figure" (drawn: [(Start, Length, Level)]) {
+  rules = Rules { ..usual_rules, margin: 0s }
+  made = drawn.map(((start, length, level)) => {
+    one = reading(start, level.value)
+    if length > 0 and rules.is_calm(one) {
+      one.merged(reading(start + length, level.value))
+    } else {
+      one
+    }
+  })
+
+  file = day.encode(made.sorted_by(entry => (entry.first, entry.is_raw())))
+  days = [day.decode(reading(0, 4).date(), file)]
+  for latest in 0..14 {
+    expect figures(rules, condense_days(rules, days, [reading(latest, 4)])) == figures(rules, days)
+  }
 }

@@ -65,7 +65,11 @@ pub fn decode(date: time.Date, file: [u8]) -> Day {
 // the readings, so it's read back first.
 pub fn Day.encode_with(self, entries: [Entry]) -> List<u8> {
   file = @damaged.flat_map(line => concat([line, "\n"])) + encode(entries)
-  if Set.of(decode(@date, file).entries()) != Set.of(entries) { panic("a day has to read back") }
+  read_back = decode(@date, file).entries()
+  if read_back.size != entries.size or Set.of(read_back) != Set.of(entries) {
+    panic("a day has to read back")
+  }
+
   file
 }
 
