@@ -20,6 +20,9 @@ pub fn condense(rules: Rules, entries: [Entry], nearby: [Entry], recent: [Entry]
     any kept in result { kept.covers(entry) }
   }
 
+  // Nothing is made up. A summary that's too wide would take new readings for repeats.
+  claim every kept in result { stands_for_a_run(kept, entries) }
+
   // Excursions keep their readings, and no summary is made that's out of range.
   claim every entry in entries {
     if is_out(rules, entry) { result.has(entry) }
@@ -101,6 +104,9 @@ fn summarize(rules: Rules, entries: [Entry], held: [Entry]) -> List<Entry> {
     any kept in result { kept.covers(entry) }
   }
 
+  // Nothing is made up. A summary that's too wide would take new readings for repeats.
+  claim every kept in result { stands_for_a_run(kept, entries) }
+
   // Excursions keep their readings, and no summary is made that's out of range.
   claim every entry in entries {
     if is_out(rules, entry) { result.has(entry) }
@@ -122,6 +128,7 @@ fn summarize(rules: Rules, entries: [Entry], held: [Entry]) -> List<Entry> {
 
   // `is_open` says that the last condensed entry may take in more.
   var condensed = List<Entry>(), is_open = false
+  spec var run_start = 0
   for at, entry in entries {
     // What's done so far has lost nothing.
     invariant condensed.sum(each => each.count) == entries[..at].sum(each => each.count)
@@ -135,6 +142,14 @@ fn summarize(rules: Rules, entries: [Entry], held: [Entry]) -> List<Entry> {
         and any source in entries { source.last == kept.last }
     }
 
+    // The last entry stands for the run that's being gathered.
+    invariant 0 <= run_start <= at
+    invariant if is_open {
+      is_summary_of(condensed[condensed.size - 1], entries[run_start..at])
+    }
+
+    invariant every kept in condensed { stands_for_a_run(kept, entries) }
+
     invariant every done in entries[..at] {
       if is_out(rules, done) or held.any(other => is_within(done, other, 0s)) {
         condensed[..if is_open { condensed.size - 1 } else { condensed.size }].has(done)
@@ -147,7 +162,11 @@ fn summarize(rules: Rules, entries: [Entry], held: [Entry]) -> List<Entry> {
       condensed[last] = condensed[last].merged(entry)
     } else {
       condensed.push(entry)
+      spec run_start = at
     }
+
+    prove is_summary_of(condensed[condensed.size - 1], entries[run_start..at + 1])
+    proof is_a_run(condensed[condensed.size - 1], entries, run_start, at + 1)
 
     is_open = not is_kept
   }
@@ -172,4 +191,27 @@ fn is_near(entry: Entry, protected: [Entry], margin: Duration) -> Bool {
 
 spec fn is_within(a: Entry, b: Entry, margin: Duration) -> Bool {
   a.first - b.last <= margin and b.first - a.last <= margin
+}
+
+// The summary's times, minimum, maximum, sum and count are exactly those of `run`.
+spec fn is_summary_of(summary: Entry, run: [Entry]) -> Bool {
+  summary.count == run.sum(entry => entry.count)
+    and summary.sum.units == run.sum(entry => entry.sum.units)
+    and run.all(entry => summary.covers(entry))
+    and run.any(entry => entry.first == summary.first)
+    and run.any(entry => entry.last == summary.last)
+    and run.any(entry => entry.min == summary.min)
+    and run.any(entry => entry.max == summary.max)
+}
+
+spec fn stands_for_a_run(summary: Entry, entries: [Entry]) -> Bool {
+  opaque
+  any to in 0..=entries.size {
+    any from in 0..to { is_summary_of(summary, entries[from..to]) }
+  }
+}
+
+proof fn is_a_run(summary: Entry, entries: [Entry], from: Int, to: Int) {
+  require 0 <= from < to <= entries.size, is_summary_of(summary, entries[from..to])
+  claim stands_for_a_run(summary, entries)
 }
