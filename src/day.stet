@@ -31,6 +31,11 @@ pub fn Day.add(edit self, entry: Entry) -> Bool {
     if (old self).holds(other) { @holds(other) }
   }
 
+  // It's only refused if it could be a repeat, and otherwise it's counted once.
+  claim if not result { (old self).entries().any(kept => kept.covers(entry)) }
+  claim if result { @entries().has(entry) }
+  claim @reading_count() == (old self).reading_count() + if result { entry.count } else { 0 }
+
   if @holds(entry) { return false }
   if entry.is_raw() { _ = @raw.add(entry) } else { @summaries.push(entry) }
   true
@@ -38,7 +43,13 @@ pub fn Day.add(edit self, entry: Entry) -> Bool {
 
 // In order of their first times. They can overlap, if the sender's clock was set back.
 pub fn Day.entries(self) -> List<Entry> {
+  claim result.sum(entry => entry.count) == @reading_count()
+
   (@summaries + @raw.keys()).sorted_by(entry => entry.first)
+}
+
+pub spec fn Day.reading_count(self) -> Int {
+  @summaries.sum(entry => entry.count) + @raw.keys().sum(entry => entry.count)
 }
 
 // The size of a file's whole lines. Anything after them is a write that a power cut tore.
