@@ -3,7 +3,7 @@ import time
 import ./day { Day }
 import ./readings { Entry, Temperature, format_degrees, format_time }
 import ./rules { Rules }
-import ./timeline { Span }
+import ./timeline { Span, Timeline }
 
 // Whole UTC days, including both ends. An end that's left out is open.
 pub data Period { from: time.Date? = none, to: time.Date? = none }
@@ -83,7 +83,7 @@ pub type Report {
   rules: Rules,
   period: Period,
   ledger: Ledger?,  // If the period has no start, this begins at the first reading.
-  previous: Entry? = none,
+  timeline: Timeline = Timeline(),
   total: Entry? = none,
   raw_count: Int = 0,
 }
@@ -100,18 +100,11 @@ pub fn Report.add(edit self, day: Day) {
     @raw_count += entries.count(entry => entry.is_raw())
   }
 
-  var apart = timeline.untangle(entries)
-  if @previous is some(previous) { apart.insert(0, previous) }
-  spans = timeline.spans(@rules, apart)
-
-  // The previous entry's own span was added with its day.
-  for span in spans[if @previous is none { 0 } else { 1 }..] {
+  for span in @timeline.add(@rules, entries) {
     inside = @period.clip(span) else continue
     if @ledger is none { @ledger = Ledger(inside.from) }
     if edit @ledger is some(ledger) { ledger.add(inside) }
   }
-
-  @previous = apart.last()
 }
 
 // If the period has no end, it runs until `now`, so that a logger that has stopped is noticed.
