@@ -3,7 +3,7 @@ import time
 import ./day { Day }
 import ./readings { Entry, Temperature, format_degrees, format_time }
 import ./rules { Rules }
-import ./timeline { Span, Timeline }
+import ./timeline { Span, Timeline, is_safe_throughout }
 
 // Whole UTC days, including both ends. An end that's left out is open.
 pub data Period { from: time.Date? = none, to: time.Date? = none }
@@ -21,8 +21,20 @@ fn Period.has(self, date: time.Date, slack: Int = 0) -> Bool {
 // The days on each side are needed too, for the time between their readings and the period's.
 pub fn Period.needs(self, date: time.Date) -> Bool { @has(date, slack: 1) }
 
+spec fn Period.contains(self, span: Span) -> Bool {
+  (if @from is some(date) { span.from >= date.start_of_day() })
+    and (if @to is some(date) { span.to - date.start_of_day() <= 24h })
+}
+
 // The part of the span that's in the period.
 fn Period.clip(self, span: Span) -> Span? {
+  claim if result is some(part) {
+    @contains(part)
+      and span.from <= part.from
+      and part.to <= span.to
+      and part.excursion == span.excursion
+  }
+
   from = max(span.from, @start() else span.from)
   to = min(span.to, @end() else span.to)
 
@@ -43,16 +55,24 @@ type Ledger {
   unrecorded: Duration = 0s,
   excursions: List<Excursion> = [],
   gaps: List<Gap> = [],
+  safe_spans: ProofOnly<List<Span>> = proof_only([]),
 }
   // Every moment is counted as just one of the three.
   claim @safe >= 0s and @out_of_range >= 0s and @unrecorded >= 0s
   claim @safe.micros() + @out_of_range.micros() + @unrecorded.micros()
     == @reached.micros() - @start.micros()
 
+  // The safe time is the length of spans that don't overlap, between `start` and `reached`.
+  claim @safe.micros() == @safe_spans.sum(span => span.to.micros() - span.from.micros())
+  claim every span in @safe_spans { @start <= span.from and span.to <= @reached }
+  claim every j in 0..@safe_spans.size {
+    every i in 0..j { @safe_spans[i].to <= @safe_spans[j].from }
+  }
+
 fn Ledger.new(start: Moment) -> Ledger { Ledger { start, reached: start } }
 
 fn Ledger.skip_to(edit self, to: Moment) {
-  claim @safe == old @safe
+  claim @safe == old @safe and @safe_spans == old @safe_spans
 
   if to <= @reached { return }
   @unrecorded += to - @reached
@@ -63,11 +83,14 @@ fn Ledger.skip_to(edit self, to: Moment) {
 fn Ledger.add(edit self, span: Span) {
   require span.from >= @reached
   claim @safe == old @safe + if span.is_safe() { span.to - span.from } else { 0s }
+  claim @safe_spans
+    == if span.excursion is none { old @safe_spans + [span] } else { old @safe_spans }
 
   @skip_to(span.from)
   @reached = span.to
   some(entry) = span.excursion else {
     @safe += span.to - span.from
+    @safe_spans = proof_only(@safe_spans + [span])
     return
   }
 
@@ -87,13 +110,28 @@ pub type Report {
   total: Entry? = none,
   raw_count: Int = 0,
 }
+  // All the time that counts as in range is in the period, and the readings show that it was safe.
+  claim if @ledger is some(ledger) {
+    every span in ledger.safe_spans {
+      @period.contains(span) and is_safe_throughout(@rules, @timeline.seen, span)
+    }
+  }
+
+// The report's claim is about these rules, this period and these entries, and no others.
+pub spec fn Report.judges(self, rules: Rules, period: Period, entries: [Entry]) -> Bool {
+  @rules == rules and @period == period and @timeline.seen == entries
+}
 
 pub fn Report.new(rules: Rules, period: Period) -> Report {
+  claim result.judges(rules, period, [])
+
   Report { rules, period, ledger: period.start().map(start => Ledger(start)) }
 }
 
 // Days have to be added oldest first.
 pub fn Report.add(edit self, day: Day) {
+  claim @judges(old @rules, old @period, old @timeline.seen + day.entries())
+
   entries = day.entries()
   if @period.has(day.date) {
     for entry in entries { @total = @total.map(total => total.merged(entry)) else entry }
@@ -109,6 +147,10 @@ pub fn Report.add(edit self, day: Day) {
 
 // If the period has no end, it runs until `now`, so that a logger that has stopped is noticed.
 pub fn Report.finish(take self, now: Moment) -> Text {
+  claim if old @ledger is some(counted) {
+    result.contains("In range:      {time.format_duration(counted.safe)}\n")
+  }
+
   var ledger = take @ledger else return "Nothing was recorded.\n"
   ledger.skip_to(@period.end() else now)
   var text = """
