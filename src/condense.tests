@@ -26,6 +26,10 @@ test "a summary doesn't reach across a gap" {
   expect condense_alone(steady(0, 5, 4) + steady(7, 9, 4)) == [summary(0, 5), summary(7, 9)]
 }
 
+test "a wait of just the allowed gap doesn't end a summary" {
+  expect condense_alone([reading(0, 4), reading(2, 4)]) == [reading(0, 4).merged(reading(2, 4))]
+}
+
 test "an excursion keeps its readings, and those within the margin" {
   excursion = steady(10, 12, each(9, 1))
   expect condense_alone(steady(0, 10, 4) + excursion + steady(12, 20, 4))

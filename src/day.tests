@@ -53,6 +53,17 @@ test "a damaged byte is noticed, and never changes a reading" (position: u8, byt
   expect decode(today, day.encode_with(day.entries())).damaged == day.damaged
 }
 
+test "a line that makes no sense is damage, even with the right checksum" {
+  fields = each(
+    "00:00:00 00:01:00 4 5 9 1",
+    "00:01:00 00:00:00 4 5 9 2",
+    "00:00:00 00:01:00 5 4 9 2",
+    "00:00:00 4 5",
+  )
+  day = decode(today, "{fields} {checksum(today, fields)}\n")
+  expect day.entries().is_empty() and day.damaged.size == 1
+}
+
 test "stale lines at the end of a file don't count again" {
   stale = encode([reading(0, 4), reading(2, 5.5), reading(24 * 60 + 9, 4)] + sample())
   expect decode(today, encode(sample()) + stale).entries() == sample()

@@ -68,6 +68,18 @@ test "once there are readings, only the budget and the margin can change" with s
   })
 }
 
+test "rules that can't be read aren't taken for missing, so the range can't change" with scenarios {
+  with_van("1M", () => {
+    write_file("van/2027-01-07.day", "")
+    _ = simulate(() => run_command("setup van --low 0 --high 9 --budget 1M"))
+    expect read_file("van/rules.json") is some(saved) and saved.starts_with(`{"low":2.0000,`)
+
+    write_file("van/rules.json", "garbled")
+    result = run_command(each("log van", "report van", "{setup} --budget 1M"))
+    expect result.exit_code == 3 and result.stderr.starts_with("fridge: rules.json can't be read")
+  })
+}
+
 test "whatever fails, the rules are the old ones or the new ones" with scenarios {
   with_van("1M", () => check_all_or_nothing("{setup} --budget 2M"))
 }
@@ -172,6 +184,23 @@ test "a report covers the days that were asked for" with scenarios {
   })
 }
 
+test "a report counts the waits that cross into its period and out of it" with scenarios {
+  with_van("1M", () => {
+    _ = log_readings([reading(-1, 9), reading(1, 4), reading(1439, 4), reading(1441, 4)])
+    expect run_command(report_today).stdout.contains("In range:      1m0s\nOut of range:  1m0s\n")
+  })
+}
+
+test "a report with no end shows the time since the logger stopped as unrecorded" with scenarios {
+  with_van("1M", () => {
+    // The simulated clock starts on 2027-03-01, just after 09:00.
+    _ = log_readings(steady(0, 2, 4))
+    report = run_command("report van").stdout
+    expect report.contains("In range:      1m0s\n")
+    expect report.contains("Nothing recorded:\n  2027-01-07T00:01:00Z to 2027-03-01T09:")
+  })
+}
+
 test "a report warns of damage, and doesn't count the lost time as safe" with scenarios {
   with_van("1M", () => {
     write_file(
@@ -270,7 +299,8 @@ test "readings far in the future that fill the budget leave the real ones raw" w
 
 test "after a restart, readings far in the future still leave the real ones raw" with scenarios {
   with_van("1M", () => {
-    strays = [31, 32, 36_500].map(day_number => reading(1440 * day_number, 4))
+    // The first is 30 days and a minute after the last real reading.
+    strays = [30, 32, 36_500].map(day_number => reading(1440 * day_number + 800, 4))
     _ = log_readings(strays + steady(0, 800, 4))
     _ = run_command("{setup} --budget 48K")
     expect log_readings([reading(800, 9)]) == tally(1, 0)
@@ -307,6 +337,19 @@ test "a day that a margin held back is condensed once the margin has moved on" w
   })
 }
 
+test "a day that a late reading held back from the day before is condensed too" with scenarios {
+  with_van("48K", () => {
+    _ = run_command("{setup} --budget 48K --margin 11h")
+    _ = log_readings(steady(0, 600, 4) + [reading(2880, 4)])
+    process = start_command("log van")
+    for (at_minute, entry_count) in [(-1, 600), (2881, 10)] {
+      process.type_text(lines([reading(at_minute, 4)]))
+      wait(1s)
+      expect entries_on(0).size == entry_count
+    }
+  })
+}
+
 const full_warning =
   "fridge: warning: the budget of 48K is full, and what's left can't be condensed "
 
@@ -336,6 +379,14 @@ test "the logger warns when a new day's name takes the folder past the budget" w
     expect log_readings([]) == tally(0, 0)
     expect log_readings([reading(0, 4)]).stderr.contains("the budget of 290K is full")
     expect run_command(report_today).stdout.starts_with("Warning: the history needs 292K")
+  })
+}
+
+test "a day is left as it is if condensing it would free no block" with scenarios {
+  with_van("48K", () => {
+    all = steady(0, 40, 4) + steady(40, 1000, 9)
+    expect log_readings(all).stderr.starts_with(full_warning)
+    expect entries_on(0) == all
   })
 }
 
@@ -441,6 +492,21 @@ test "when something else fills the disk, a calm day makes room" with scenarios 
   })
 }
 
+test "the logger warns of the budget if the disk has no room to condense in" with scenarios {
+  with_van("1M", () => {
+    all = steady(0, 1000, 9) + steady(1000, 1440, 4)
+    _ = log_readings(all)
+    _ = run_command("{setup} --budget 56K")
+    leave_free(0)
+    expect log_readings([]).stderr.contains("the budget of 56K is full")
+    expect entries_on(0) == all
+
+    leave_free(1_000_000)
+    expect log_readings([]) == tally(0, 0)
+    expect run_command(report_today).exit_code == 0
+  })
+}
+
 test "when excursions fill the disk, the logger warns, and then stops with none lost"
     with scenarios {
   with_van("1M", () => {
@@ -483,5 +549,27 @@ test "a day that can't be read stops neither logging nor reports" with scenarios
     result = run_command(report_today)
     expect result.exit_code == 1 and result.stdout.contains("Unrecorded:    24h0m0s")
     expect result.stdout.starts_with("Warning: \"van/2027-01-07.day\": access is denied, so")
+  })
+}
+
+test "a day isn't condensed while the one next to it can't be read" with scenarios {
+  with_van("1M", () => {
+    next_door = reading(each(-1, 1440), 9)
+    _ = log_readings(steady(0, 1440, 4) + [next_door, reading(4000, 4)])
+    _ = run_command("{setup} --budget 48K")
+    main_host().run_function(() => file_details.chmod("van/{next_door.date()}.day", 0))
+    expect log_readings([reading(4001, 4)]).stderr.contains(full_warning)
+    expect entries_on(0) == steady(0, 1440, 4)
+  })
+}
+
+test "whatever fails as the logger starts, the newest readings stay raw" with scenarios {
+  set_time_limit(120s)
+  with_van("1M", () => {
+    _ = log_readings(steady(0, 840, 4))
+    _ = run_command("{setup} --budget 48K")
+    _ = simulate(() => log_readings([]))
+    expect log_readings([]) == tally(0, 0)
+    expect raw_on(0) == steady(824, 840, 4)
   })
 }

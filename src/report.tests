@@ -56,6 +56,24 @@ test "time across midnight is split between the days, and readings aren't" {
     """)
 }
 
+test "a lone reading out of range at midnight is listed on its own day only" {
+  listed = "Excursions:\n  2027-01-07T00:00:00Z to 2027-01-07T00:00:00Z, 0s, up to 9\n\n"
+  expect report_on([reading(0, 9), reading(1440, 12)], today).finish(midnight).contains(listed)
+}
+
+test "an excursion doesn't name a limit that was only reached" {
+  all = [reading(0, 9), reading(0, 2), reading(10, 1), reading(10, 8)]
+  text = report_on(all, today).finish(midnight)
+  expect text.contains("0s, up to 9\n") and text.contains("0s, down to 1\n")
+}
+
+test "a summary's readings are counted, but not as raw" {
+  all = [reading(0, 3).merged(reading(1, 5)), reading(2, 7)]
+  expect report_on(all, today)
+    .finish(midnight)
+    .contains("Readings:      3 (min 3, max 7, mean 5)\nKept raw:      1\n")
+}
+
 test "a clock that's behind the readings hides none of them" {
   expect report_on(steady(0, 3, 9), Period {})
     .finish(Moment.epoch())
