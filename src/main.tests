@@ -573,3 +573,81 @@ test "whatever fails as the logger starts, the newest readings stay raw" with sc
     expect raw_on(0) == steady(824, 840, 4)
   })
 }
+
+// A van's life, around midnight. Each stretch of calm is more than a block of readings.
+type Event = calm | warm_spell | cold_reading | switch_off | next_evening | stray | restart | resend
+type Events = List<Event> where it.size <= 10
+
+const calm_values: List<Temperature> = [2, 4.5, 8]
+
+// The lines of a report that condensing mustn't change.
+fn figures_of(folder: Str) -> List<Text> {
+  text = run_command("report {folder} --from 2027-01-07 --to 2027-01-20").stdout
+  text.cut_text("Period:").1
+      ?.lines()
+      .filter(line => not line.starts_with("Kept"))
+      .map(line => copy line)
+    else []
+}
+
+// `sent` is in order, and has at most one reading for each minute.
+fn expect_faithful_history(sent: [Entry]) {
+  saved = List.filled_by(14, entries_on).join([])
+  excursions = sent.filter(one => one.min < 2 or one.min > 8)
+  var rest = sent[..]
+  for entry in saved {
+    // It stands for exactly the next readings, with no outage among them and no excursion near.
+    expect entry.count <= rest.size
+    run = rest[..entry.count]
+    rest = rest[entry.count..]
+    values = run.map(one => one.min)
+    expect entry.first == run[0].first and entry.last == run.last()?.first
+    expect entry.min == values.min() and entry.max == values.max() and entry.sum == values.sum()
+    if entry.count > 1 {
+      expect entry.last - entry.first == 1m * (entry.count - 1)
+      expect excursions.all(one => entry.first - one.first > 15m or one.first - entry.last > 15m)
+    }
+  }
+
+  expect rest.is_empty()
+}
+
+test "on a tight budget, any history keeps its readings, margins and figures" (events: Events)
+    with scenarios {
+  set_time_limit(120s)
+  with_van("48K", () => {
+    _ = run_command("setup roomy --low 2 --high 8 --budget 1M")
+    var sent = List<Entry>(), pending = List<Entry>(), all = List<Entry>(), now = 1140
+    for event in [:calm] + events + [:restart] {
+      var arriving = List<Entry>()
+      match event {
+        :calm => arriving = List.filled_by(300, i => reading(now + i, calm_values[i % 3]))
+        :warm_spell => arriving = steady(now, now + 5, 8.0001)
+        :cold_reading => arriving = [reading(now, 1)]
+        :switch_off => now += 2
+        :next_evening => now += 1440 - (now + 300) % 1440
+        :stray => pending.push(reading(1440 * 36_500, 4))
+        :resend => pending += sent.first_items(3) + sent.last_items(3)
+        :restart => {
+          result = log_readings(pending)
+          all += pending
+          pending.clear()
+          expect_faithful_history(sent)
+
+          // The days have 16K, beside the spare file and the rules, or else the logger has warned.
+          sizes = file_names().map(name => read_file_bytes(name)?.size else 0)
+          is_over = sizes.sum(size => size.round_up(4096)) > 36 * 1024
+          expect result.exit_code == if result.stderr.is_empty() { 0 } else { 1 }
+          if is_over { expect result.stderr.starts_with(full_warning) }
+        }
+      }
+
+      now += arriving.size
+      sent += arriving
+      pending += arriving
+    }
+
+    expect run_command("log roomy", input: lines(all)).exit_code == 0
+    expect figures_of("van") == figures_of("roomy") and not figures_of("van").is_empty()
+  })
+}
