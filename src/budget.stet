@@ -28,6 +28,7 @@ pub type Keeper {
   warned_at: Map<Limit, MonotonicTime> = Map(),
   pub readonly has_warned: Bool = false,
 }
+  claim @has_warned or @warned_at.is_empty()
 
 pub fn Keeper.new(folder: Folder, rules: Rules) -> Keeper {
   files = folder.days()
@@ -57,6 +58,8 @@ pub fn Keeper.note_arrivals(edit self, batch: [Entry], growth: Int) {
 
 // Condenses no more than it takes to fit, and warns if that can't be done.
 pub fn Keeper.fit(edit self) {
+  claim if succeeds { @needed <= @rules.budget or @has_warned }
+
   if @needed > @rules.budget {
     @fit_budget() catch TryLater(_) {}
   }
@@ -81,7 +84,7 @@ fn Keeper.fit_budget(edit self) {
   @needed = space.needed(files)
   for file in files {
     if @needed <= @rules.budget { return }
-    @needed -= @shrink(file)
+    _ = @shrink(file)
   }
 
   if @needed > @rules.budget { @warn(:budget, files) }
@@ -93,18 +96,16 @@ fn Keeper.fit_disk(edit self) {
   if @has_spare { return }
   files = @folder.days()
   for file in files {
-    freed = @shrink(file)
-    @needed -= freed
-    @has_spare = freed > 0 and @folder.hold_spare()
+    @has_spare = @shrink(file) and @folder.hold_spare()
     if @has_spare { return }
   }
 
   @warn(:disk, files)
 }
 
-// Condenses a day if that frees any disk, and returns how much it freed.
-fn Keeper.shrink(edit self, file: DayFile) -> Int {
-  if file.size <= block or @settled.has(file) { return 0 }
+// Condenses a day if that frees any disk, and returns whether it did.
+fn Keeper.shrink(edit self, file: DayFile) -> Bool {
+  if file.size <= block or @settled.has(file) { return false }
 
   // One bad old file mustn't stop the logging. But condensing a newer day in its place can't be
   // undone, so it's only passed over when it fails a second time.
@@ -113,7 +114,7 @@ fn Keeper.shrink(edit self, file: DayFile) -> Int {
     @has_warned = true
     if @failed_reads.add(file) { fail TryLater {} }
     _ = @settled.add(file)
-    return 0
+    return false
   }
 
   entries = day.entries()
@@ -124,14 +125,15 @@ fn Keeper.shrink(edit self, file: DayFile) -> Int {
     // If even the spare room is too little for this day's copy, a calmer day's may fit.
     folder = @folder
     @with_room(() => folder.replace(file.date, contents)) catch io.Error { reason: :full, .. } {
-      return 0
+      return false
     }
 
-    return freed
+    @needed -= freed
+    return true
   }
 
   if not recent.any(entry => @holds_back(entry, file.date)) { _ = @settled.add(file) }
-  0
+  false
 }
 
 // The day, and the entries of the days on each side of it.
