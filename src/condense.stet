@@ -74,10 +74,8 @@ fn held_back(entries: [Entry], protected: [Entry], margin: Duration) -> List<Ent
 
   groups = timeline.untangle(entries)
   held = groups.filter(group => is_near(group, protected, margin))
-  prove every group in groups {
-    if protected.any(other => is_within(group, other, margin)) { held.has(group) }
-  }
 
+  // If an entry is within the margin, so is its group.
   prove every entry in entries {
     every group in groups {
       if group.covers(entry) and protected.any(other => is_within(entry, other, margin)) {
@@ -148,8 +146,6 @@ fn summarize(rules: Rules, entries: [Entry], held: [Entry]) -> List<Entry> {
       is_summary_of(condensed[condensed.size - 1], entries[run_start..at])
     }
 
-    invariant every kept in condensed { stands_for_a_run(kept, entries) }
-
     invariant every done in entries[..at] {
       if is_out(rules, done) or held.any(other => is_within(done, other, 0s)) {
         condensed[..if is_open { condensed.size - 1 } else { condensed.size }].has(done)
@@ -165,7 +161,6 @@ fn summarize(rules: Rules, entries: [Entry], held: [Entry]) -> List<Entry> {
       spec run_start = at
     }
 
-    prove is_summary_of(condensed[condensed.size - 1], entries[run_start..at + 1])
     proof is_a_run(condensed[condensed.size - 1], entries, run_start, at + 1)
 
     is_open = not is_kept

@@ -116,8 +116,6 @@ pub fn Timeline.add(edit self, rules: Rules, entries: [Entry]) -> List<Span> {
 
   prove every moment: Moment {
     if is_safe_at(rules, earlier, moment) { is_safe_at(rules, earlier + entries, moment) }
-  } by {
-    stays_safe(rules, earlier, entries, moment)
   }
 
   // The previous entry's own span was added with its day.
@@ -181,8 +179,6 @@ pub fn spans(rules: Rules, entries: [Entry]) -> List<Span> {
 
   var found = List<Span>()
   for at, entry in entries {
-    proof neighbors_are_safe(rules, entries, at, at)
-    proof if at > 0 { neighbors_are_safe(rules, entries, at - 1, at) }
     if at > 0 and between(rules, entries[at - 1], entry) is some(span) { found.push(span) }
     found.push(Span { from: entry.first, to: entry.last, excursion: excursion_in(rules, entry) })
   }

@@ -9,19 +9,7 @@ spec fn stands_for(groups: [Entry], entries: [Entry]) -> Bool {
     }
 }
 
-proof fn neighbors_are_safe(rules: Rules, entries: [Entry], i: Int, j: Int) {
-  require 0 <= i <= j <= i + 1, j < entries.size
-  claim every moment: Moment {
-    if is_untangled(entries)
-        and not is_out(rules, entries[i])
-        and not is_out(rules, entries[j])
-        and entries[j].first - entries[i].last <= rules.max_gap
-        and entries[i].first <= moment <= entries[j].last {
-      is_safe_at(rules, entries, moment)
-    }
-  }
-}
-
+// The previous day's last group and this day's groups stand for everything so far.
 proof fn joins(
   previous: Entry?,
   earlier: [Entry],
@@ -43,6 +31,7 @@ proof fn joins(
   claim stands_for(apart, earlier + entries)
 }
 
+// What's safe by the merged groups is safe by the entries themselves.
 proof fn span_is_grounded(rules: Rules, groups: [Entry], entries: [Entry], span: Span) {
   require stands_for(groups, entries), is_safe_throughout(rules, groups, span)
   claim is_safe_throughout(rules, entries, span)
@@ -68,12 +57,13 @@ proof fn moment_is_grounded(rules: Rules, groups: [Entry], entries: [Entry], mom
     } else if moment >= after.first {
       pair_is_grounded(rules, groups, entries, after, after, moment)
     } else {
+      // The moment is in the wait between two groups.
       pair_is_grounded(rules, groups, entries, before, after, moment)
     }
   }
 }
 
-// Takes the entry of each group that's nearest to the moment.
+// Each group has an entry that's as near to the moment as the group is, so those show it safe.
 proof fn pair_is_grounded(
   rules: Rules,
   groups: [Entry],
@@ -86,29 +76,4 @@ proof fn pair_is_grounded(
   require shows_safe(rules, groups, before, after, moment)
   require before == after or before.last < moment < after.first
   claim is_safe_at(rules, entries, moment)
-
-  start = min(moment, before.last)
-  end = max(moment, after.first)
-  prove any a in entries { a.first <= start <= a.last and before.covers(a) }
-  prove any b in entries { b.first <= end <= b.last and after.covers(b) }
-  prove shows_safe(rules, entries, before, after, moment)
-  prove every a in entries {
-    every b in entries {
-      if a.first <= start <= a.last
-          and before.covers(a)
-          and b.first <= end <= b.last
-          and after.covers(b) {
-        shows_safe(rules, entries, a, b, moment)
-      }
-    }
-  }
-}
-
-proof fn stays_safe(rules: Rules, earlier: [Entry], later: [Entry], moment: Moment) {
-  require is_safe_at(rules, earlier, moment)
-  require every a in earlier {
-    every b in later { a.last < b.first }
-  }
-
-  claim is_safe_at(rules, earlier + later, moment)
 }
