@@ -33,6 +33,7 @@
   reading, or is within both the times and the temperatures of a summary.
 - Readings that disagree about a moment are all kept, and the one out of range decides. If it falls
   within a summary, all of that summary's time is out of range. Its margin can't be made raw again.
+- Entries that overlap in time are condensed together, so if one is within a margin, all stay.
 - Temperatures are rounded to four places, and are refused beyond 100,000 either way. A comma may
   separate the two fields, and blank lines are skipped.
 - A line over 1,024 bytes is refused, and so is a last line with no newline, which may be cut short.
