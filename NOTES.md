@@ -39,6 +39,8 @@
 - A line over 1,024 bytes is refused, and so is a last line with no newline, which may be cut short.
 - The budget counts files in 4K blocks, and sets 32K aside, so it's at least 48K. While a day with long
   excursions is being condensed, its copy can briefly take the folder past the budget.
+- Before the logger goes back to a day's file, it saves a fresh copy, in case an earlier sync of it
+  failed. That copy can briefly pass the budget too. It's skipped if the disk has no room for it.
 - A day is only condensed if that frees a block. The margins around the newest reading and around the
   last one to arrive stay raw.
 - A warning that the budget or the disk is full comes at most once an hour in each run. A report

@@ -75,6 +75,7 @@ pub fn Folder.append(self, edit open: OpenDay?, batch: [Entry]) -> Appended {
     (known, bookmark) = (last.day, last.bookmark)
   }
 
+  if bookmark is none { @rewrite(date) }
   var file = io.open_appender(@path_of(date), bookmark)
   size_before = file.size
   if file.change is not :same {
@@ -95,6 +96,14 @@ pub fn Folder.append(self, edit open: OpenDay?, batch: [Entry]) -> Appended {
   growth = space.growth(size_before, file.size)
   open = OpenDay { day: known, bookmark: file.into_bookmark() }
   Appended { count: fresh.size, growth }
+}
+
+// If a sync failed, and its writer was stopped before it could cut those lines off, they read back
+// but no later sync saves them. A fresh copy does. With no room for one, logging still has to go
+// on.
+fn Folder.rewrite(self, date: time.Date) {
+  contents = io.read(@path_of(date)) catch io.Error { reason: :missing, .. } { return }
+  @replace(date, contents) catch io.Error { reason: :full, .. } {}
 }
 
 // A day's raw readings and summaries share one file, and this swaps it in a single rename. So after

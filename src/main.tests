@@ -449,6 +449,21 @@ test "whatever fails while logging and condensing, each reading counts once" wit
   })
 }
 
+test "a reading whose sync failed, and which couldn't be cut off, is saved by the next run"
+    with scenarios {
+  with_van("1M", () => {
+    _ = log_readings([reading(0, 4)])
+
+    // These hit the append's sync, and then the call that begins to undo it.
+    faults = "error(Disk.sync_yielding, 4, failed(other)), error(Disk.size, 2, failed(other)), "
+      + "late_power_loss(after_failed_sync, 1)"
+    expect simulate(replay: faults, () => log_readings([reading(1, 4)])).exit_code == 3
+    expect log_readings(steady(0, 2, 4)) == tally(0, 2)
+    power_loss()
+    expect_file("2027-01-07", steady(0, 2, 4))
+  })
+}
+
 test "a report that runs during condensing counts each reading once" with scenarios {
   with_van("48K", () => {
     _ = log_readings(full_history())
