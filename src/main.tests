@@ -415,9 +415,23 @@ fn file_names() -> List<Text> {
 test "whatever fails during condensing, a day is the old one or the new one" with scenarios {
   set_time_limit(120s)
   with_van("1M", () => {
+    // With three later days, failed reads can't make the first look like the newest, as below.
+    _ = log_readings(full_history() + [2, 3, 4].map(day_number => reading(1440 * day_number, 4)))
+    _ = run_command("{setup} --budget 56K")
+    check_all_or_nothing("log van", reads: [report_today])
+    _ = log_readings([])
+    expect raw_on(0) == full_history()[85..116]
+  })
+}
+
+test "if no later day can be read at the start, a day's last readings stay raw" with scenarios {
+  with_van("1M", () => {
     _ = log_readings(full_history() + [reading(2880, 4)])
     _ = run_command("{setup} --budget 48K")
-    check_all_or_nothing("log van", reads: [report_today])
+    faults = "error(Fs.read, 2, failed(other)), error(Fs.read, 3, failed(other))"
+    expect simulate(replay: faults, () => log_readings([])) == tally(0, 0)
+    expect raw_on(0) == full_history()[85..116] + full_history()[224..240]
+    expect entries_on(0).sum(entry => entry.count) == 240
   })
 }
 
