@@ -4,6 +4,7 @@ import server/scenarios {
   CommandResult, check_all_or_nothing, check_concurrent, power_loss, read_file, read_file_bytes,
   remove_file, run_command, main_host, start_command, wait, write_file,
 }
+import sim
 import ./day
 import ./helpers { lines, reading, steady }
 import ./readings { Entry, Temperature }
@@ -415,9 +416,11 @@ fn file_names() -> List<Text> {
 test "whatever fails during condensing, a day is the old one or the new one" with scenarios {
   set_time_limit(120s)
   with_van("1M", () => {
-    // With three later days, failed reads can't make the first look like the newest, as below.
-    _ = log_readings(full_history() + [2, 3, 4].map(day_number => reading(1440 * day_number, 4)))
-    _ = run_command("{setup} --budget 56K")
+    // Only the first day can be condensed, since a full disk would make the logger try another.
+    // With three later days, failed reads can't make it look like the newest, as they do below.
+    later = [1, 2, 3].map(day_number => reading(1440 * day_number, 4))
+    _ = log_readings(full_history()[..240] + later)
+    _ = run_command("{setup} --budget 48K")
     check_all_or_nothing("log van", reads: [report_today])
     _ = log_readings([])
     expect raw_on(0) == full_history()[85..116]
@@ -440,7 +443,10 @@ test "whatever fails while logging and condensing, each reading counts once" wit
   with_van("48K", () => {
     expect log_readings(full_history()) == tally(480, 0)
     arriving = [reading(1680, 4), reading(2880, 9), reading(2881, 4)]
-    result = simulate(() => log_readings(arriving))
+    may_fill = each(false, true)
+    left_out: List<sim.FaultKind> = if may_fill { [] } else { [:disk_full, :cut_short] }
+    result = simulate(except: left_out, () => log_readings(arriving))
+    failed_reads = Fs.read.calls.count(call => call.result is :failed(:other))
     if each(false, true) { power_loss() }
 
     // What was saved before is still there, and no more than what was sent has been added.
@@ -452,9 +458,15 @@ test "whatever fails while logging and condensing, each reading counts once" wit
     // The sender can't tell what was saved, so it sends the same again.
     expect log_readings(arriving).exit_code == 0
     power_loss()
-    expect raw_on(0) == full_history()[85..116]
     expect entries_on(0).sum(entry => entry.sum) == 1104
-    expect entries_on(1) == morning(1, 4) + arriving[..1]
+    expect_faithful_history(full_history() + arriving)
+
+    // The first day is condensed and the second isn't, unless reads keep failing or the disk fills.
+    if failed_reads < 2 and not may_fill {
+      expect raw_on(0) == full_history()[85..116]
+      expect entries_on(1) == morning(1, 4) + arriving[..1]
+    }
+
     expect entries_on(2) == arriving[1..]
     expect file_names() == [
       "van/2027-01-07.day", "van/2027-01-08.day", "van/2027-01-09.day", "van/rules.json",
