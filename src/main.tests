@@ -692,3 +692,23 @@ test "on a tight budget, any history keeps its readings, margins and figures" (e
     expect figures_of("van") == figures_of("roomy") and not figures_of("van").is_empty()
   })
 }
+
+// Moves a day out of the folder, as a person might, and returns what its file held.
+fn move_away(date: Str) -> List<u8> {
+  contents = read_file_bytes("van/{date}.day") else panic("the day has a file")
+  remove_file("van/{date}.day")
+  contents
+}
+
+test "a day that's moved away while an older one is condensed doesn't come back" with scenarios {
+  with_van("1M", () => {
+    _ = log_readings(morning(0, 4) + morning(1, 4) + morning(2, 4) + [reading(4320, 4)])
+    _ = run_command("{setup} --budget 48K")
+
+    // By then the logger has listed the days, and hasn't read the third.
+    (result, _) =
+      sim.pause_at_file_operation(20, 1m, () => log_readings([]), _ => move_away("2027-01-09"))
+    expect read_file("van/2027-01-09.day") is none
+    expect result == tally(0, 0)
+  })
+}
