@@ -712,3 +712,34 @@ test "a day that's moved away while an older one is condensed doesn't come back"
     expect result == tally(0, 0)
   })
 }
+
+test "whenever a day is moved away, the logger goes on and leaves no other in its place"
+    with scenarios {
+  set_time_limit(120s)
+  with_van("48K", () => {
+    days = [0, 1, 2].map(number => morning(number, 4))
+    moved = each(0, 1)
+    date = "{days[moved][0].date()}"
+    _ = log_readings([reading(4320, 4)])
+    var operation = 0, returns = 0
+    loop {
+      operation += 1
+      for one in days { write_file("van/{one[0].date()}.day", day.encode(one)) }
+      (result, some(_)) = sim.pause_at_file_operation(
+        operation,
+        1m,
+        () => log_readings([]),
+        _ => move_away(date),
+      ) else break
+      expect result == tally(0, 0)
+      for number, sent in days {
+        if number == moved and read_file("van/{date}.day") is none { continue }
+        if number == moved { returns += 1 }
+        expect entries_on(number).sum(entry => entry.count) == sent.size
+      }
+    }
+
+    // Nothing can notice a move just before the rename, and then a whole copy comes back.
+    expect returns <= 1 and operation > 20
+  })
+}
