@@ -3,8 +3,7 @@ import io
 import system
 import time
 import ./condense { condense }
-import ./day { Day }
-import ./folder { Folder }
+import ./folder { Folder, Original }
 import ./readings { Entry }
 import ./recent { Recent, long_jump }
 import ./rules { Rules }
@@ -103,13 +102,13 @@ fn Keeper.fit_disk(edit self) {
   @warn(:disk, files)
 }
 
-// Condenses a day if that frees any disk, and returns whether it did.
+// Condenses a day if that frees any disk. Returns whether there may be more room now.
 fn Keeper.shrink(edit self, file: DayFile) -> Bool {
   if file.size <= block or @settled.has(file) { return false }
 
   // One bad old file mustn't stop the logging. But condensing a newer day in its place can't be
   // undone, so it's only passed over when it fails a second time.
-  (day, neighbors) = @read_with_neighbors(file.date) catch io.Error(e) {
+  (found, neighbors) = @read_with_neighbors(file.date) catch io.Error(e) {
     Log.line("fridge: warning: can't condense {file.date}: {e}")
     @has_warned = true
     if @failed_reads.add(file) { fail TryLater {} }
@@ -117,6 +116,8 @@ fn Keeper.shrink(edit self, file: DayFile) -> Bool {
     return false
   }
 
+  original = found else return @note_moved()
+  day = original.day()
   entries = day.entries()
   recent = @recent.readings()
   contents = day.encode_with(condense(@rules, entries, entries + neighbors, recent))
@@ -124,8 +125,12 @@ fn Keeper.shrink(edit self, file: DayFile) -> Bool {
   if freed > 0 {
     // If even the spare room is too little for this day's copy, a calmer day's may fit.
     folder = @folder
-    @with_room(() => folder.replace(file.date, contents)) catch io.Error { reason: :full, .. } {
-      return false
+    @with_room(() => folder.replace(original, contents)) catch io.Error(e) {
+      match e.reason {
+        :full => return false
+        :changed => return @note_moved()
+        else => fail e
+      }
     }
 
     @needed -= freed
@@ -136,14 +141,20 @@ fn Keeper.shrink(edit self, file: DayFile) -> Bool {
   false
 }
 
+// A day has gone since the folder was listed, so others may have too.
+fn Keeper.note_moved(edit self) -> Bool {
+  @needed = space.needed(@folder.days())
+  true
+}
+
 // The day, and the entries of the days on each side of it.
-fn Keeper.read_with_neighbors(self, date: time.Date) -> (Day, List<Entry>) {
+fn Keeper.read_with_neighbors(self, date: time.Date) -> (Original?, List<Entry>) {
   var neighbors = List<Entry>()
   for step in [-1, 1] {
     if date.plus_days(step) is some(other) { neighbors += @folder.read(other).entries() }
   }
 
-  (@folder.read(date), neighbors)
+  (@folder.original(date), neighbors)
 }
 
 // Whether some of the day may be within the margin of this recent reading.

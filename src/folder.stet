@@ -18,6 +18,15 @@ pub data Appended { count: Int, growth: Int }
 // The day that was last added to, so that its file needn't be read again for each reading.
 pub type OpenDay { day: Day, bookmark: io.Bookmark? }
 
+// A day's file as it was read. Only one of these can be replaced, so a day that has been moved
+// elsewhere can't be saved under its old name.
+pub type Original { date: time.Date, snapshot: file_changes.Snapshot }
+  where snapshot.bytes is not none
+
+fn Original.contents(self) -> [u8] { @snapshot.bytes else panic("the file was there") }
+
+pub fn Original.day(self) -> Day { day.decode(@date, @contents()) }
+
 pub fn Folder.new(path: Path) -> Folder { Folder { path } }
 
 // Keeps other writers out until it's dropped. The kernel releases it if the process dies.
@@ -63,6 +72,12 @@ pub fn Folder.read(self, date: time.Date) -> Day {
   day.decode(date, contents)
 }
 
+// This is none if the day has no file.
+pub fn Folder.original(self, date: time.Date) -> Original? {
+  snapshot = file_changes.snapshot(@path_of(date))
+  if snapshot.bytes is none { none } else { Original { date, snapshot } }
+}
+
 // Adds the readings that their day doesn't hold yet. All have to be of one day. When it returns,
 // they'll survive a power cut.
 pub fn Folder.append(self, edit open: OpenDay?, batch: [Entry]) -> Appended {
@@ -102,13 +117,16 @@ pub fn Folder.append(self, edit open: OpenDay?, batch: [Entry]) -> Appended {
 // but no later sync saves them. A fresh copy does. With no room for one, logging still has to go
 // on.
 fn Folder.rewrite(self, date: time.Date) {
-  contents = io.read(@path_of(date)) catch io.Error { reason: :missing, .. } { return }
-  @replace(date, contents) catch io.Error { reason: :full, .. } {}
+  original = @original(date) else return
+  @replace(original, original.contents()) catch io.Error { reason: :full | :changed, .. } {}
 }
 
 // A day's raw readings and summaries share one file, and this swaps it in a single rename. So after
 // a kill or a power cut, each reading is in the old file or the new one, and never in both.
-pub fn Folder.replace(self, date: time.Date, contents: [u8]) { io.save(@path_of(date), contents) }
+// It fails with `changed` if the file has been moved away or edited since it was read.
+pub fn Folder.replace(self, original: Original, contents: [u8]) {
+  original.snapshot.replace_if_unchanged(@path_of(original.date), contents)
+}
 
 // Removes any copy that a killed run was writing, and finishes saving any rename that it made.
 pub fn Folder.recover(self) {

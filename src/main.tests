@@ -739,7 +739,8 @@ test "whenever a day is moved away, the logger goes on and leaves no other in it
       }
     }
 
-    // Nothing can notice a move just before the rename, and then a whole copy comes back.
-    expect returns <= 1 and operation > 20
+    // The last look at the file is four quick operations before the rename. If it's moved just
+    // then, a whole copy comes back.
+    expect returns <= 4 and operation > 20
   })
 }
