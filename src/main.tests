@@ -744,3 +744,16 @@ test "whenever a day is moved away, the logger goes on and leaves no other in it
     expect returns <= 4 and operation > 20
   })
 }
+
+fn set_mode(date: Str, mode: Int) {
+  main_host().run_function(() => file_details.chmod("van/{date}.day", mode))
+}
+
+test "an old day that's write-protected doesn't stop the logging" with scenarios {
+  with_van("52K", () => {
+    _ = log_readings(morning(0, 4) + morning(2, 4))
+    set_mode("2027-01-07", 0o444)
+    expect log_readings(morning(3, 4) + morning(4, 4)[..1]).stdout == tally(241, 0).stdout
+    expect entries_on(0) == morning(0, 4) and entries_on(2).size == 4
+  })
+}
