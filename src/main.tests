@@ -757,3 +757,48 @@ test "an old day that's write-protected doesn't stop the logging" with scenarios
     expect entries_on(0) == morning(0, 4) and entries_on(2).size == 4
   })
 }
+
+type Trouble = write_protected | unreadable | garbled | emptied | folder_in_its_place
+
+test "whatever is wrong with an old day, new readings are saved and other days make room"
+    with scenarios {
+  with_van("1M", () => {
+    _ = log_readings(morning(0, 4) + morning(2, 4))
+    var resent = List<Entry>()
+    match each(Trouble.all) {
+      :write_protected => {
+        set_mode("2027-01-07", 0o444)
+        resent = morning(0, 4)[..each(0, 240)]
+      }
+      :unreadable => set_mode("2027-01-07", 0)
+      :garbled => write_file("van/2027-01-07.day", "?\n".repeat(3000))
+      :emptied => write_file("van/2027-01-07.day", "")
+      :folder_in_its_place => {
+        remove_file("van/2027-01-07.day")
+        write_file("van/2027-01-07.day/notes", "")
+      }
+    }
+
+    before = read_file("van/2027-01-07.day")
+
+    // Space runs short, under the budget or on the disk.
+    if each(false, true) { leave_free(4000) } else { _ = run_command("{setup} --budget 48K") }
+    for number in 3..=4 {
+      expect log_readings(resent + morning(number, 4)).stdout == tally(240, resent.size).stdout
+      expect entries_on(number).sum(entry => entry.count) == 240
+    }
+
+    expect entries_on(2).size == 4 and read_file("van/2027-01-07.day") == before
+  })
+}
+
+test "a new reading for a write-protected day isn't taken for saved" with scenarios {
+  with_van("1M", () => {
+    _ = log_readings([reading(0, 4)])
+    set_mode("2027-01-07", 0o444)
+    expect log_readings(steady(0, 2, 4)) == CommandResult {
+      exit_code: 3,
+      stderr: "fridge: \"van/2027-01-07.day\": access is denied\n",
+    }
+  })
+}
