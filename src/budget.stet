@@ -22,7 +22,7 @@ pub type Keeper {
   recent: Recent,
   // Files that have no block to give up, and won't have unless they change.
   settled: Set<DayFile>,
-  failed_reads: Set<DayFile> = Set(),
+  failed: Set<DayFile> = Set(),
   has_spare: Bool = false,
   warned_at: Map<Limit, MonotonicTime> = Map(),
   pub readonly has_warned: Bool = false,
@@ -106,14 +106,8 @@ fn Keeper.fit_disk(edit self) {
 fn Keeper.shrink(edit self, file: DayFile) -> Bool {
   if file.size <= block or @settled.has(file) { return false }
 
-  // One bad old file mustn't stop the logging. But condensing a newer day in its place can't be
-  // undone, so it's only passed over when it fails a second time.
   (found, neighbors) = @read_with_neighbors(file.date) catch io.Error(e) {
-    Log.line("fridge: warning: can't condense {file.date}: {e}")
-    @has_warned = true
-    if @failed_reads.add(file) { fail TryLater {} }
-    _ = @settled.add(file)
-    return false
+    return @pass_over(file, e)
   }
 
   original = found else return @note_moved()
@@ -129,6 +123,7 @@ fn Keeper.shrink(edit self, file: DayFile) -> Bool {
       match e.reason {
         :full => return false
         :changed => return @note_moved()
+        :denied => return @pass_over(file, e)
         else => fail e
       }
     }
@@ -138,6 +133,16 @@ fn Keeper.shrink(edit self, file: DayFile) -> Bool {
   }
 
   if not recent.any(entry => @holds_back(entry, file.date)) { _ = @settled.add(file) }
+  false
+}
+
+// One bad old file mustn't stop the logging. But condensing a newer day in its place can't be
+// undone, so it's only passed over when it fails a second time.
+fn Keeper.pass_over(edit self, file: DayFile, problem: io.Error) -> Bool {
+  Log.line("fridge: warning: can't condense {file.date}: {problem}")
+  @has_warned = true
+  if @failed.add(file) { fail TryLater {} }
+  _ = @settled.add(file)
   false
 }
 

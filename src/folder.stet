@@ -83,6 +83,18 @@ pub fn Folder.original(self, date: time.Date) -> Original? {
 pub fn Folder.append(self, edit open: OpenDay?, batch: [Entry]) -> Appended {
   require batch.size > 0
 
+  @write_fresh(edit open, batch) catch io.Error(e) {
+    // Readings may be sent again after their day has been write-protected.
+    if e.reason is not :denied { fail e }
+    date = batch[0].date()
+    saved = @read(date)
+    if not batch.all(reading => saved.holds(reading)) { fail e }
+    io.sync(@path_of(date))
+    Appended { count: 0, growth: 0 }
+  }
+}
+
+fn Folder.write_fresh(self, edit open: OpenDay?, batch: [Entry]) -> Appended {
   // Taking it means that after a failure, the next call goes by what's in the file.
   date = batch[0].date()
   var known = Day(date), bookmark: io.Bookmark? = none
