@@ -802,3 +802,22 @@ test "a new reading for a write-protected day isn't taken for saved" with scenar
     }
   })
 }
+
+test "while the budget stays full, the history is read again each hour and not for each reading"
+    with scenarios {
+  with_van("48K", () => {
+    _ = run_command("{setup} --budget 48K --margin {each("0s", "15m", "24h")}")
+    start = each(1000, 1440)  // The excursion is today's or yesterday's.
+    _ = log_readings(steady(start - 1000, start, 9))
+    process = start_command("log van")
+    wait(1s)
+    reads_before = Fs.read.calls.size
+    for one in steady(start, start + 120, each(4, 9)) {
+      process.type_text(lines([one]))
+      wait(1m)
+    }
+
+    expect entries_on(start / 1440).sum(entry => entry.count) == start % 1440 + 120
+    expect Fs.read.calls.size - reads_before < 60
+  })
+}
