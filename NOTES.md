@@ -44,6 +44,8 @@
 - A day is only condensed if that frees a block. The margins around the newest reading and around the
   last one to arrive stay raw.
 - If the oldest day can't be read, or the disk has no room for its copy, a newer one is condensed.
+- Once condensing has failed to fit the budget, it's tried again when a reading from another hour
+  arrives, and at each start.
 - A warning that the budget or the disk is full comes at most once an hour in each run. A report
   warns whenever the history is over its budget.
 - If a reading can't be saved even with the spare file's room, the logger exits with 3.

@@ -23,6 +23,8 @@ pub type Keeper {
   // Files that have no block to give up, and won't have unless they change.
   settled: Set<DayFile>,
   failed: Set<DayFile> = Set(),
+  // If condensing has failed to fit the budget, the hour of the last reading that had arrived.
+  stuck_in: Moment? = none,
   has_spare: Bool = false,
   warned_at: Map<Limit, MonotonicTime> = Map(),
   pub readonly has_warned: Bool = false,
@@ -81,12 +83,19 @@ fn Keeper.fit_budget(edit self) {
   // Someone may have moved old days elsewhere.
   files = @folder.days()
   @needed = space.needed(files)
-  for file in files {
-    if @needed <= @rules.budget { return }
-    _ = @shrink(file)
+
+  // A try reads whole days, so one that fails isn't repeated for each reading.
+  hour = @recent.last_arrival.map(reading => reading.first.round_down(1h))
+  if @stuck_in is none or @stuck_in != hour {
+    for file in files {
+      if @needed <= @rules.budget { break }
+      _ = @shrink(file)
+    }
   }
 
-  if @needed > @rules.budget { @warn(:budget, files) }
+  is_over = @needed > @rules.budget
+  @stuck_in = if is_over { hour } else { none }
+  if is_over { @warn(:budget, files) }
 }
 
 // The disk can fill before the budget does, so this condenses until the spare file fits again.

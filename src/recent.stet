@@ -10,7 +10,7 @@ pub type Recent {
   // The newest reading, and the last one before each long jump.
   ends: List<Entry> = [],
   // After the sender's clock has been set back, the next reading follows this one instead.
-  last_arrival: Entry? = none,
+  pub readonly last_arrival: Entry? = none,
 }
 
 pub fn Recent.new() -> Recent { Recent {} }
