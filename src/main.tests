@@ -821,3 +821,19 @@ test "while the budget stays full, the history is read again each hour and not f
     expect Fs.read.calls.size - reads_before < 60
   })
 }
+
+test "while yesterday can't be read, the logger warns of the budget, and not at each reading"
+    with scenarios {
+  with_van("48K", () => {
+    _ = log_readings([reading(-1, 4)] + steady(0, 600, 4))
+    set_mode("2027-01-06", 0)
+    process = start_command("log van")
+    for one in steady(600, 660, 4) {
+      process.type_text(lines([one]))
+      wait(1m)
+    }
+
+    expect process.stderr().count(full_warning) == 1
+    expect process.stderr().count("can't condense") == 2
+  })
+}
