@@ -837,3 +837,23 @@ test "while yesterday can't be read, the logger warns of the budget, and not at 
     expect process.stderr().count("can't condense") == 2
   })
 }
+
+test "whichever neighbor is bad and whatever is full, each warning comes only once or twice"
+    with scenarios {
+  with_van("1M", () => {
+    _ = log_readings(steady(0, 800, 4))
+    write_file("van/{each("2027-01-06", "2027-01-08")}.day/notes", "")
+    is_disk_full = each(false, true)
+    if is_disk_full { leave_free(0) } else { _ = run_command("{setup} --budget 48K") }
+    process = start_command("log van")
+    for one in steady(800, 850, 4) {
+      process.type_text(lines([one]))
+      wait(1m)
+    }
+
+    warnings = process.stderr()
+    expect warnings.lines().size <= 3 and warnings.contains("can't condense 2027-01-07")
+    expect warnings.contains(if is_disk_full { "the disk is full" } else { full_warning })
+    expect entries_on(0) == steady(0, 850, 4)
+  })
+}
