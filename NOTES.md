@@ -43,7 +43,8 @@
   failed. That copy can briefly pass the budget too. It's skipped if the disk has no room for it.
 - A day is only condensed if that frees a block. The margins around the newest reading and around the
   last one to arrive stay raw.
-- If the oldest day can't be read, or the disk has no room for its copy, a newer one is condensed.
+- If the oldest day can't be read or written, or the disk has no room for its copy, a newer one is
+  condensed. After two warnings that a day can't be read or written, that run leaves it alone.
 - Once condensing has failed to fit the budget, it's tried again when a reading from another hour
   arrives, and at each start.
 - A warning that the budget or the disk is full comes at most once an hour in each run. A report

@@ -11,6 +11,9 @@ import ./space { DayFile, block, format_size, on_disk }
 
 const warning_interval = 1h
 
+// Condensing a newer day in an older one's place can't be undone, so one failure isn't enough.
+const max_failures = 2
+
 type Limit = budget | disk
 type TryLater {}
 
@@ -22,7 +25,8 @@ pub type Keeper {
   recent: Recent,
   // Files that have no block to give up, and won't have unless they change.
   settled: Set<DayFile>,
-  failed: Set<DayFile> = Set(),
+  // How often each day couldn't be read or replaced.
+  failures: Map<time.Date, Int> = Map(),
   // If condensing has failed to fit the budget, the hour of the last reading that had arrived.
   stuck_in: Moment? = none,
   has_spare: Bool = false,
@@ -113,10 +117,12 @@ fn Keeper.fit_disk(edit self) {
 
 // Condenses a day if that frees any disk. Returns whether there may be more room now.
 fn Keeper.shrink(edit self, file: DayFile) -> Bool {
-  if file.size <= block or @settled.has(file) { return false }
+  if file.size <= block or @settled.has(file) or @failures.get(file.date) == max_failures {
+    return false
+  }
 
   (found, neighbors) = @read_with_neighbors(file.date) catch io.Error(e) {
-    return @pass_over(file, e)
+    return @pass_over(file.date, e)
   }
 
   original = found else return @note_moved()
@@ -132,7 +138,7 @@ fn Keeper.shrink(edit self, file: DayFile) -> Bool {
       match e.reason {
         :full => return false
         :changed => return @note_moved()
-        :denied => return @pass_over(file, e)
+        :denied => return @pass_over(file.date, e)
         else => fail e
       }
     }
@@ -145,13 +151,12 @@ fn Keeper.shrink(edit self, file: DayFile) -> Bool {
   false
 }
 
-// One bad old file mustn't stop the logging. But condensing a newer day in its place can't be
-// undone, so it's only passed over when it fails a second time.
-fn Keeper.pass_over(edit self, file: DayFile, problem: io.Error) -> Bool {
-  Log.line("fridge: warning: can't condense {file.date}: {problem}")
+// One bad old file mustn't stop the logging, so the run goes on without condensing that day.
+fn Keeper.pass_over(edit self, date: time.Date, problem: io.Error) -> Bool {
+  Log.line("fridge: warning: can't condense {date}: {problem}")
   @has_warned = true
-  if @failed.add(file) { fail TryLater {} }
-  _ = @settled.add(file)
+  @failures.increment(date)
+  if @failures.get(date) != max_failures { fail TryLater {} }
   false
 }
 
