@@ -69,6 +69,17 @@ test "once there are readings, only the budget and the margin can change" with s
   })
 }
 
+test "changing the budget leaves the margin as it was" with scenarios {
+  with_van("1M", () => {
+    _ = run_command("{setup} --budget 1M --margin 2h")
+    all = steady(0, 600, 4) + [reading(600, 9)] + steady(601, 1440, 4)
+    _ = log_readings(all)
+    expect run_command("{setup} --budget 48K") == CommandResult {}
+    _ = log_readings([])
+    expect Set.of(raw_on(0)).has_all(Set.of(all[480..=720]))
+  })
+}
+
 test "rules that can't be read aren't taken for missing, so the range can't change" with scenarios {
   with_van("1M", () => {
     write_file("van/2027-01-07.day", "")
