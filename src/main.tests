@@ -80,6 +80,19 @@ test "changing the budget leaves the margin as it was" with scenarios {
   })
 }
 
+test "setup only changes the rules that it's given" with scenarios {
+  with_van("1M", () => {
+    _ = run_command("{setup} --budget 1M --max-gap 10m --margin 2h")
+    (gap_option, gap) = each(("", 600), (" --max-gap 2m", 120))
+    (margin_option, margin) = each(("", 7200), (" --margin 15m", 900), (" --margin 0s", 0))
+    if gap == 600 and each(false, true) { _ = log_readings([reading(0, 4)]) }
+    expect run_command("{setup} --budget 2M{gap_option}{margin_option}") == CommandResult {}
+    expect read_file("van/rules.json")
+      == `{"low":2.0000,"high":8.0000,`
+        + "\"max_gap_seconds\":{gap},\"margin_seconds\":{margin},\"budget_bytes\":2097152}\n"
+  })
+}
+
 test "rules that can't be read aren't taken for missing, so the range can't change" with scenarios {
   with_van("1M", () => {
     write_file("van/2027-01-07.day", "")
