@@ -45,10 +45,13 @@ fn Folder.saved_rules(self) -> Rules? {
   json.decode_saved<Rules>(saved) catch e { fail error.other("rules.json can't be read: {e}") }
 }
 
-pub fn Folder.set_up(self, rules: Rules) {
+// `choose` gets the current rules, if there are any, and returns the new ones.
+pub fn Folder.set_up(self, choose: fn(Rules?) -> Rules) {
   io.make_folders(@path)
   _lock = @lock()
-  if @saved_rules() is some(current) and not current.judges_like(rules) and not @days().is_empty() {
+  saved = @saved_rules()
+  rules = choose(saved)
+  if saved is some(current) and not current.judges_like(rules) and not @days().is_empty() {
     fail error.other("the range and --max-gap can't change once there are readings")
   }
 

@@ -17,11 +17,11 @@ type Command =
   | report(folder: cli.File, Days)  // show time in range, out of range and unrecorded
 
 data Setup {
-  low: Temperature,            // the lowest temperature that's in range
-  high: Temperature,           // the highest temperature that's in range
-  budget: Text,                // how much disk to use, such as 16M
-  max_gap: GapOption = 2m,     // a longer silence counts as unrecorded time
-  margin: MarginOption = 15m,  // how much detail to keep on each side of an excursion
+  low: Temperature,       // the lowest temperature that's in range
+  high: Temperature,      // the highest temperature that's in range
+  budget: Text,           // how much disk to use, such as 16M
+  max_gap: GapOption?,    // a longer silence counts as unrecorded time (2m at first)
+  margin: MarginOption?,  // how much detail to keep on each side of an excursion (15m at first)
 } where low <= high, "--low is above --high"
 
 data Days {
@@ -46,8 +46,14 @@ const failure: u8 = 3
 fn set_up(folder: Folder, setup: Setup) -> u8 {
   budget = parse_budget(setup.budget)
     else return cli.report(cli.invalid("fridge", "--budget must be a size of at least 48K"))
-  Setup { low, high, max_gap, margin, .. } = setup
-  folder.set_up(Rules { low, high, max_gap, margin, budget })
+  folder.set_up(current => Rules {
+    low: setup.low,
+    high: setup.high,
+    max_gap: setup.max_gap else current?.max_gap else 2m,
+    margin: setup.margin else current?.margin else 15m,
+    budget,
+  })
+
   success
 }
 
