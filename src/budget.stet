@@ -64,6 +64,7 @@ pub fn Keeper.note_arrivals(edit self, batch: [Entry], growth: Int) {
 // Condenses no more than it takes to fit, and warns if that can't be done.
 pub fn Keeper.fit(edit self) {
   claim if succeeds { @needed <= @rules.budget or @has_warned }
+  claim if @has_warned and not old @has_warned { Log.line called }
 
   if @needed > @rules.budget {
     @fit_budget() catch TryLater(_) {}
@@ -160,9 +161,10 @@ fn Keeper.pass_over(edit self, date: time.Date, problem: io.Error) -> Bool {
   false
 }
 
-// A day has gone since the folder was listed, so others may have too.
+// A day has gone since the folder was listed, so others may have too. This only takes off what they
+// freed, since the budget may already have been checked.
 fn Keeper.note_moved(edit self) -> Bool {
-  @needed = space.needed(@folder.days())
+  @needed = min(@needed, space.needed(@folder.days()))
   true
 }
 
