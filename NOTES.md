@@ -1,6 +1,10 @@
 # Notes
 
 ## Open questions about the spec
+- **Is a reading that fits within a summary a repeat?** It's taken for one, since a summary no longer
+  knows its readings. So if the clock is set back over condensed time, or missed readings come late,
+  the calm ones are dropped as "already recorded", with no warning. That bends rule 1. The
+  alternatives are to warn of each such reading, even a true repeat, or to keep more in a summary.
 - **What happens once excursions have filled the budget?** The spec asks for fixed space, and also
   that excursions keep their raw readings. Here the readings win: the logger warns, and goes on past
   the budget for as long as the disk has room. It never deletes history.
@@ -10,10 +14,28 @@
   come back with its clock where it stopped, and stamping readings with that clock would hide the
   outage.
 - **How long a silence is "nothing was recorded"?** The clinic chooses, with `--max-gap`. An outage
-  shorter than that can't be told from the wait between two readings.
+  shorter than that can't be told from the wait between two readings. Nor can a damaged line, so a
+  lone warm reading that's damaged can leave its time in range, under the report's warning. The
+  alternative is to count the time around a damaged line as unrecorded.
 - **Is a jump forward in time an outage, or a wrong clock?** Past 30 days it may be either, so the
-  margin before the jump stays raw for good. A shorter one is taken for an outage. If that clock then
-  comes back straight into an excursion, the margin before it may have been condensed.
+  margin before the jump stays raw for good. A shorter one is taken for an outage. Until the real
+  time catches up with it, the margin before an excursion may be condensed, at the jump or at any
+  restart, if space is so short that today is condensed. That bends rule 3. The alternative is to
+  keep the margin before every outage raw, at about 350 bytes each for a reading a minute.
+- **Should the logger remember days that were moved away?** It doesn't. A reading that's sent again
+  for one is saved as new, in a file of the same name, which mustn't be moved over the first. And an
+  excursion in one no longer keeps its margin in the next day. The alternative is a list of such days.
+- **Is a safe copy worth passing the budget?** Before the logger goes back to a day's file, as at
+  each start, it saves a fresh copy, in case an earlier sync of it failed. That briefly takes the
+  day's size again, with no warning: 32K at a reading a minute, and 1.7M at one a second. That bends
+  rule 6. On a full disk it's skipped, which bends rule 2. Writing in place would need no room, but a
+  power cut could then harm saved lines.
+- **Should one reading that can't be saved stop the logger?** It does, with 3, so that the sender can
+  tell. But a sender that keeps resending a day that can't be read never gets to the later ones. The
+  alternative is to refuse those readings and go on.
+- **Is an unfinished last line always a torn write?** It's taken for one, and dropped with no warning.
+  So a file that loses its last newline loses that line, even if it's out of range. The alternative is
+  to keep such a line if its checksum is right.
 
 ## Rules that must always hold
 1. Each reading counts exactly once, raw or summarized, even if it's sent again.
@@ -29,6 +51,7 @@
   range. If it's longer than `--max-gap`, all of it is unrecorded.
 - A lone reading out of range is listed as an excursion that lasted 0s.
 - The range and `--max-gap` can't change once there are readings, since summaries depend on them.
+  In a folder with days and no rules.json, `setup` takes any rules on trust.
 - Readings may arrive in any order. One is a repeat if it has the time and the temperature of a raw
   reading, or is within both the times and the temperatures of a summary.
 - Readings that disagree about a moment are all kept, and the one out of range decides. If it falls
@@ -39,18 +62,17 @@
 - A line over 1,024 bytes is refused, and so is a last line with no newline, which may be cut short.
 - The budget counts files in 4K blocks, and sets 32K aside, so it's at least 48K. While a day with long
   excursions is being condensed, its copy can briefly take the folder past the budget.
-- Before the logger goes back to a day's file, it saves a fresh copy, in case an earlier sync of it
-  failed. That copy can briefly pass the budget too. It's skipped if the disk has no room for it.
 - A day is only condensed if that frees a block. The margins around the newest reading and around the
-  last one to arrive stay raw.
+  last one to arrive in this run stay raw.
 - If the oldest day can't be read or written, or the disk has no room for its copy, a newer one is
   condensed. After two warnings that a day can't be read or written, that run leaves it alone.
 - Once condensing has failed to fit the budget, it's tried again when a reading from another hour
   arrives, and at each start.
 - A warning that the budget or the disk is full comes at most once an hour in each run. A report
   warns whenever the history is over its budget.
-- If a reading can't be saved even with the spare file's room, the logger exits with 3.
-- A line that fails its checksum counts for nothing. It stays in the file, and reports warn of it. An
-  unfinished last line is taken for a torn write, and is dropped without a warning.
+- If a reading can't be saved even with the spare file's room, the logger exits with 3. A repeat
+  needs no saving, so its day may be write-protected.
+- A day that's moved away in the instant before it's replaced comes back, with all of its readings.
+- A line that fails its checksum counts for nothing. It stays in the file, and reports warn of it.
 - A day that can't be read is reported as unrecorded, and neither it nor its neighbors are condensed.
 - One logger or setup may use a folder at a time, and a second exits with 3.
