@@ -881,3 +881,40 @@ test "whichever neighbor is bad and whatever is full, each warning comes only on
     expect entries_on(0) == steady(0, 850, 4)
   })
 }
+
+fn condensed_warning(at: Str) -> Text {
+  "fridge: warning: the reading at {at} is in condensed time, so it wasn't saved. Either it was "
+    + "sent again, or the sender's clock is wrong. Any more of these are only counted.\n"
+}
+
+test "a reading in condensed time isn't called a repeat" with scenarios {
+  with_van("1M", () => {
+    write_file("van/2026-03-02.day", "08:00:00 08:59:00 4 6 300 60 ed633199\n09:00:00 5 74e3be81\n")
+    input = """
+      2026-03-02T08:10:30Z 4.5
+      2026-03-02T08:11:30Z 7
+      2026-03-02T08:59:00Z 6
+      2026-03-02T09:00:00Z 5
+      2026-03-02T09:01:00Z 5
+
+      """
+    expect run_command("log van", input: input) == CommandResult {
+      exit_code: 1,
+      stdout: "2 saved, 1 already recorded, 0 refused, 2 in condensed time\n",
+      stderr: condensed_warning("2026-03-02T08:10:30Z"),
+    }
+  })
+}
+
+test "the warning of condensed time comes while the input is still open, and once" with scenarios {
+  with_van("1M", () => {
+    write_file("van/2027-01-07.day", day.encode([reading(0, 4).merged(reading(2, 6))]))
+    process = start_command("log van")
+    for one in steady(1, 3, 5) {
+      process.type_text(lines([one]))
+      wait(1s)
+      expect process.stderr() == condensed_warning("2027-01-07T00:01:00Z")
+      wait(2h)
+    }
+  })
+}
