@@ -7,7 +7,7 @@ import server/scenarios {
 import sim
 import ./day
 import ./helpers { lines, reading, steady }
-import ./readings { Entry, Temperature }
+import ./readings { Entry, Temperature, format_time }
 
 const setup = "setup van --low 2 --high 8"
 
@@ -916,5 +916,64 @@ test "the warning of condensed time comes while the input is still open, and onc
       expect process.stderr() == condensed_warning("2027-01-07T00:01:00Z")
       wait(2h)
     }
+  })
+}
+
+// What `log` should say of these readings, going by the entries that the folder has beforehand.
+fn expected_result(saved: [Entry], sent: [Entry]) -> CommandResult {
+  var raw = Set.of(saved.filter(entry => entry.count == 1))
+  var new = 0, repeated = 0, condensed = 0, warnings = ""
+  for one in sent {
+    if raw.has(one) {
+      repeated += 1
+    } else if saved.any(
+      entry => entry.first <= one.first <= entry.last and entry.min <= one.min <= entry.max
+    ) {
+      if condensed == 0 { warnings += condensed_warning(format_time(one.first)) }
+      condensed += 1
+    } else {
+      _ = raw.add(one)
+      new += 1
+    }
+  }
+
+  if condensed == 0 { return tally(new, repeated) }
+  CommandResult {
+    exit_code: 1,
+    stdout: "{new} saved, {repeated} already recorded, 0 refused, {condensed} in condensed time\n",
+    stderr: warnings,
+  }
+}
+
+// Few times and values, on both sides of midnight, so that ties and near misses are common.
+type Minute = Int where -5 <= it <= 4
+
+table Level | value: Temperature {
+  cool      | 3
+  low       | 4
+  high      | 6
+  warm      | 9
+}
+
+// Each day has a summary, a raw reading within its time, and one beside it.
+fn mixed_day(start: Int) -> List<Entry> {
+  [reading(start, 4).merged(reading(start + 2, 6)), reading(start + 1, 3), reading(start + 3, 4)]
+}
+
+test "each reading that's sent is in the one count that's true of it" (drawn: [(Minute, Level)])
+    with scenarios {
+  with_van("1M", () => {
+    write_file("van/2027-01-06.day", day.encode(mixed_day(-4)))
+    write_file("van/2027-01-07.day", day.encode(mixed_day(0)))
+    before = entries_on(-1) + entries_on(0)
+    sent = drawn.map(((at, level)) => reading(at, level.value))
+    result = log_readings(sent)
+    expect result == expected_result(before, sent)
+
+    // The files have gained as many readings as it says that it saved, and lost nothing.
+    after = entries_on(-1) + entries_on(0)
+    expect result.stdout.starts_with("{after.size - before.size} saved")
+    expect before.all(entry => after.has(entry))
+    expect after.all(entry => before.has(entry) or sent.has(entry))
   })
 }
