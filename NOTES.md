@@ -1,10 +1,6 @@
 # Notes
 
 ## Open questions about the spec
-- **Is a reading that fits within a summary a repeat?** It's taken for one, since a summary no longer
-  knows its readings. So if the clock is set back over condensed time, or missed readings come late,
-  the calm ones are dropped as "already recorded", with no warning. That bends rule 1. The
-  alternatives are to warn of each such reading, even a true repeat, or to keep more in a summary.
 - **What happens once excursions have filled the budget?** The spec asks for fixed space, and also
   that excursions keep their raw readings. Here the readings win: the logger warns, and goes on past
   the budget for as long as the disk has room. It never deletes history.
@@ -38,12 +34,13 @@
   to keep such a line if its checksum is right.
 
 ## Rules that must always hold
-1. Each reading counts exactly once, raw or summarized, even if it's sent again.
+1. Each saved reading counts exactly once, raw or summarized, even if it's sent again.
 2. A kill or a power cut, even during condensing, loses no saved reading and doubles none.
 3. Readings out of range, and those around them, are never condensed.
 4. Time when nothing was recorded is never reported as safe, and nor is time out of range.
 5. Condensing changes no figure in a report, apart from how many readings are raw and the space used.
 6. The history stays within its budget, or else the logger warns.
+7. Every reading sent is in exactly one of `log`'s counts, and "already recorded" is always true.
 
 ## Other rules
 - The range includes its ends. Days and hours are in UTC.
@@ -52,8 +49,9 @@
 - A lone reading out of range is listed as an excursion that lasted 0s.
 - The range and `--max-gap` can't change once there are readings, since summaries depend on them.
   In a folder with days and no rules.json, `setup` takes any rules on trust.
-- Readings may arrive in any order. One is a repeat if it has the time and the temperature of a raw
-  reading, or is within both the times and the temperatures of a summary.
+- Readings may arrive in any order. One is "already recorded" only if it has the time and the
+  temperature of a raw reading. Any other that's within both the times and the temperatures of a
+  summary is "in condensed time", and isn't saved.
 - Readings that disagree about a moment are all kept, and the one out of range decides. If it falls
   within a summary, all of that summary's time is out of range. Its margin can't be made raw again.
 - Entries that overlap in time are condensed together, so if one is within a margin, all stay.

@@ -55,7 +55,7 @@ test "a day still reads back after the clock has gone over the same minutes thre
     (steady(12, 23, 5), reading(7, 4)),
     (steady(9, 10, 7) + steady(15, 16, 7), reading(25, 4)),
   ] {
-    for one in arriving + [latest] { expect days[0].add(one) }
+    for one in arriving + [latest] { expect days[0].add(one) == :new }
     days = condense_days(usual_rules, days, [latest])
   }
 

@@ -16,29 +16,40 @@ pub type Day {
 
 pub fn Day.new(date: time.Date) -> Day { Day { date } }
 
-// Whether the entry has been counted already. A summary no longer knows its readings, so it stands
-// for every reading that could have been one of them.
-pub fn Day.holds(self, entry: Entry) -> Bool {
-  @raw.has(entry) or @summaries.any(summary => summary.covers(entry))
+// A summary no longer knows its readings, so one that's within its times and temperatures may or
+// may not be a repeat.
+pub type Status = new | repeat | in_condensed_time
+
+pub fn Day.status_of(self, entry: Entry) -> Status {
+  // A reading is only called a repeat if the day has that very reading.
+  claim if result is :repeat { @entries().has(entry) }
+
+  if @raw.has(entry) { return :repeat }
+  if @summaries.any(summary => summary.covers(entry)) { :in_condensed_time } else { :new }
 }
 
-// Returns false, and changes nothing, if the entry has been counted already.
-pub fn Day.add(edit self, entry: Entry) -> Bool {
+// Whether the entry may have been counted already.
+pub fn Day.holds(self, entry: Entry) -> Bool { @status_of(entry) is not :new }
+
+// Returns the status that the entry had, and changes nothing unless it was new.
+pub fn Day.add(edit self, entry: Entry) -> Status {
   require entry.date() == @date
-  claim result == not (old self).holds(entry) and @holds(entry)
-  claim if not result { identical(self, old self) }
+  claim result == (old self).status_of(entry) and @holds(entry)
+  claim if result is not :new { identical(self, old self) }
   claim every other: Entry {
     if (old self).holds(other) { @holds(other) }
   }
 
   // It's only refused if it could be a repeat, and otherwise it's counted once.
-  claim if not result { (old self).entries().any(kept => kept.covers(entry)) }
-  claim if result { @entries().has(entry) }
-  claim @reading_count() == (old self).reading_count() + if result { entry.count } else { 0 }
+  claim if result is not :new { (old self).entries().any(kept => kept.covers(entry)) }
+  claim if result is :new | :repeat { @entries().has(entry) }
+  claim @reading_count()
+    == (old self).reading_count() + if result is :new { entry.count } else { 0 }
 
-  if @holds(entry) { return false }
+  status = @status_of(entry)
+  if status is not :new { return status }
   if entry.is_raw() { _ = @raw.add(entry) } else { @summaries.push(entry) }
-  true
+  :new
 }
 
 // In order of their first times. They can overlap, if the sender's clock was set back.

@@ -24,14 +24,15 @@ test "entries read back as they were written" (
 
 test "a reading is only added once, whether it's raw or in a summary" {
   var day = decode(today, encode(sample()))
-  expect not day.add(each(reading(0, 4), reading(2, 5.5), reading(3, 9.25)))
+  expect day.add(each(reading(0, 4), reading(2, 5.5))) == :in_condensed_time
+  expect day.add(reading(3, 9.25)) == :repeat
   expect day.entries() == sample()
 }
 
 test "a reading that can't be a repeat is added, even at a time that has one" {
   var day = decode(today, encode(sample()))
   fresh = each(reading(1, 12), reading(1, 3), reading(3, 9.5))
-  expect day.add(fresh)
+  expect day.add(fresh) == :new
   expect day.entries().has(fresh) and day.entries().size == 3
 }
 

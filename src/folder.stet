@@ -5,15 +5,17 @@ import io
 import json
 import system
 import time
-import ./day { Day }
+import ./day { Day, Status }
 import ./readings { Entry }
 import ./rules { Rules }
 import ./space { DayFile, spare_size }
 
 pub type Folder { path: Path }
 
-// `growth` is at least how much more disk the history takes.
-pub data Appended { count: Int, growth: Int }
+pub data Appended {
+  statuses: List<Status>,  // One for each reading of the batch.
+  growth: Int,             // At least how much more disk the history takes.
+}
 
 // The day that was last added to, so that its file needn't be read again for each reading.
 pub type OpenDay { day: Day, bookmark: io.Bookmark? }
@@ -93,7 +95,7 @@ pub fn Folder.append(self, edit open: OpenDay?, batch: [Entry]) -> Appended {
     saved = @read(date)
     if not batch.all(reading => saved.holds(reading)) { fail e }
     io.sync(@path_of(date))
-    Appended { count: 0, growth: 0 }
+    Appended { statuses: batch.map(reading => saved.status_of(reading)), growth: 0 }
   }
 }
 
@@ -114,9 +116,11 @@ fn Folder.write_fresh(self, edit open: OpenDay?, batch: [Entry]) -> Appended {
     file.cut_to(day.whole_size(contents))
   }
 
-  var fresh = List<Entry>()
+  var fresh = List<Entry>(), statuses = List<Status>()
   for reading in batch {
-    if known.add(reading) { fresh.push(reading) }
+    status = known.add(reading)
+    if status is :new { fresh.push(reading) }
+    statuses.push(status)
   }
 
   file.add(day.encode(fresh))
@@ -125,7 +129,7 @@ fn Folder.write_fresh(self, edit open: OpenDay?, batch: [Entry]) -> Appended {
   file.sync()
   growth = space.growth(size_before, file.size)
   open = OpenDay { day: known, bookmark: file.into_bookmark() }
-  Appended { count: fresh.size, growth }
+  Appended { statuses, growth }
 }
 
 // If a sync failed, and its writer was stopped before it could cut those lines off, they read back

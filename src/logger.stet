@@ -1,11 +1,20 @@
 // Saves readings as they arrive.
 import io
+import system
 import ./budget { Keeper }
 import ./folder { Folder, OpenDay }
 import ./input { Input, Refusal }
-import ./readings { Entry }
+import ./readings { Entry, format_time }
 
-pub data Tally { saved: Int = 0, repeated: Int = 0, refused: Int = 0, has_warned: Bool = false }
+pub data Tally {
+  saved: Int = 0,
+  repeated: Int = 0,
+  refused: Int = 0,
+  in_condensed_time: Int = 0,
+  has_warned: Bool = false,  // About space.
+}
+
+spec fn Tally.total(self) -> Int { @saved + @repeated + @refused + @in_condensed_time }
 
 // This many readings fit in a block, so a backlog can't run far past the budget before it's
 // condensed.
@@ -35,11 +44,32 @@ pub fn run(folder: Folder) -> Tally {
 }
 
 fn Logger.save(edit self, batch: [Entry]) {
+  // Each reading is in exactly one of the counts.
+  claim if succeeds { @tally.total() == (old @tally).total() + batch.size }
+
   appended = @keeper.with_room(() => @folder.append(edit @open_day, batch))
-  @tally.saved += appended.count
-  @tally.repeated += batch.size - appended.count
+  for at, reading in batch {
+    match appended.statuses[at] {
+      :new => @tally.saved += 1
+      :repeat => @tally.repeated += 1
+      :in_condensed_time => @note_condensed(reading)
+    }
+  }
+
   @keeper.note_arrivals(batch, appended.growth)
   @keeper.fit()
+}
+
+// The warning can't wait for the tally, since a run usually ends in a power cut.
+fn Logger.note_condensed(edit self, reading: Entry) {
+  if @tally.in_condensed_time == 0 {
+    message = "the reading at {format_time(reading.first)} is in condensed time, so it wasn't "
+      + "saved. Either it was sent again, or the sender's clock is wrong. "
+      + "Any more of these are only counted."
+    Log.line("fridge: warning: {system.unquoted_line(message)}")
+  }
+
+  @tally.in_condensed_time += 1
 }
 
 fn Logger.refuse(edit self, refusal: Refusal) {

@@ -60,9 +60,11 @@ fn set_up(folder: Folder, setup: Setup) -> u8 {
 fn parse_budget(text: Str) -> Budget? { Budget.of(try settings.SizeBase.binary.parse_size(text)) }
 
 fn log(folder: Folder) -> u8 {
-  logger.Tally { saved, repeated, refused, has_warned } = logger.run(folder)
-  Console.print("{saved} saved, {repeated} already recorded, {refused} refused")
-  if refused > 0 or has_warned { needs_attention } else { success }
+  logger.Tally { saved, repeated, refused, in_condensed_time, has_warned } = logger.run(folder)
+  var counts = "{saved} saved, {repeated} already recorded, {refused} refused"
+  if in_condensed_time > 0 { counts += ", {in_condensed_time} in condensed time" }
+  Console.print(counts)
+  if refused > 0 or in_condensed_time > 0 or has_warned { needs_attention } else { success }
 }
 
 fn print_report(folder: Folder, period: Period) -> u8 {

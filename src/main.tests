@@ -268,7 +268,11 @@ test "the oldest days are condensed first, and only when space is short" with sc
     expect log_readings(morning(2, 4)) == tally(240, 0)
     expect entries_on(0).map(entry => entry.count) == [60, 60, 60, 60]
     expect entries_on(1) == morning(1, 4)
-    expect log_readings(morning(0, 4) + morning(1, 4)) == tally(0, 480)
+    expect log_readings(morning(0, 4) + morning(1, 4)) == CommandResult {
+      exit_code: 1,
+      stdout: "0 saved, 240 already recorded, 0 refused, 240 in condensed time\n",
+      stderr: condensed_warning("2027-01-07T00:00:00Z"),
+    }
   })
 }
 
@@ -703,7 +707,10 @@ test "on a tight budget, any history keeps its readings, margins and figures" (e
           sizes = file_names().map(name => read_file_bytes(name)?.size else 0)
           is_over = sizes.sum(size => size.round_up(4096)) > 36 * 1024
           expect result.exit_code == if result.stderr.is_empty() { 0 } else { 1 }
-          if is_over { expect result.stderr.starts_with(full_warning) }
+          of_space = result.stderr.lines().filter(line => not line.contains("in condensed time"))
+          if is_over {
+            expect of_space.first() is some(line) and line.starts_with(full_warning)
+          }
         }
       }
 

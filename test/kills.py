@@ -61,10 +61,10 @@ def read_folder():
     return len(counted), {m for _, raw in days for m in raw}
 
 
-def start_logger(first):
+def start_logger(first, output=subprocess.DEVNULL):
     pathlib.Path("in").write_text("".join(lines[first:]))
     with open("in") as source:
-        return subprocess.Popen([PROGRAM, "log", "van"], stdin=source, stdout=subprocess.DEVNULL)
+        return subprocess.Popen([PROGRAM, "log", "van"], stdin=source, stdout=output, stderr=output, text=True)
 
 
 def set_budget(size):
@@ -80,7 +80,16 @@ def run_with_kills(saved, kills):
         now_saved, _ = read_folder()
         assert now_saved >= saved
         saved = now_saved
-    assert start_logger(max(saved - 2000, 0)).wait() == 0
+
+    # The logger condenses as it starts, so that's done first, to see which readings are still raw.
+    assert start_logger(len(lines)).wait() == 0
+    first, (_, raw) = max(saved - 2000, 0), read_folder()
+    condensed = sum(m not in raw for m in minutes[first:saved])
+    logger = start_logger(first, subprocess.PIPE)
+    counts, warnings = logger.communicate()
+    expected = f"{len(lines) - saved} saved, {saved - first - condensed} already recorded, 0 refused"
+    assert counts == expected + (f", {condensed} in condensed time\n" if condensed else "\n"), counts
+    assert logger.returncode == len(warnings.splitlines()) == min(condensed, 1), warnings
 
 
 # First it's killed while it logs, and then, on a lower budget, while it does nothing but condense.
