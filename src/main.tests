@@ -984,3 +984,91 @@ test "each reading that's sent is in the one count that's true of it" (drawn: [(
     expect after.all(entry => before.has(entry) or sent.has(entry))
   })
 }
+
+test "the wait around a damaged line is unrecorded" with scenarios {
+  with_van("1M", () => {
+    write_file(
+      "van/2026-03-02.day",
+      """
+        07:59:00 5 c9161b7c
+        08:00:00 5 6398aac2
+        08:01:00 1? adc74b8b
+        08:02:00 5 2e500bc9
+        08:03:00 5 e50cd86c
+
+        """,
+    )
+    expect run_command("report van --from 2026-03-02 --to 2026-03-02") == CommandResult {
+      exit_code: 1,
+      stdout: """
+        Warning: 2026-03-02.day has 1 damaged line, so readings may be missing.
+        Period:        2026-03-02T00:00:00Z to 2026-03-03T00:00:00Z
+        Range:         2 to 8
+        In range:      2m0s
+        Out of range:  0s
+        Unrecorded:    23h58m0s
+        Readings:      4 (min 5, max 5, mean 5)
+        Kept raw:      4
+
+        Nothing recorded:
+          2026-03-02T00:00:00Z to 2026-03-02T07:59:00Z, 7h59m0s
+          2026-03-02T08:00:00Z to 2026-03-02T08:02:00Z, 2m0s
+          2026-03-02T08:03:00Z to 2026-03-03T00:00:00Z, 15h57m0s
+
+        """,
+    }
+  })
+}
+
+test "a damaged line's wait may cross midnight, and stays out of range if it was" with scenarios {
+  with_van("1M", () => {
+    write_file("van/2026-03-01.day", "23:58:00 5 b064f2eb\n23:59:00 5 7b38214e\n")
+    write_file(
+      "van/2026-03-02.day",
+      """
+        00:00:00 1? 186700cb
+        00:01:00 5 131cdb7f
+        00:02:00 5 9588a9d1
+        00:03:00 12 298f1a56
+        00:04:00 1? 75217562
+        00:05:00 5 888d9969
+
+        """,
+    )
+    expect run_command("report van --from 2026-03-01 --to 2026-03-02") == CommandResult {
+      exit_code: 1,
+      stdout: """
+        Warning: 2026-03-02.day has 2 damaged lines, so readings may be missing.
+        Period:        2026-03-01T00:00:00Z to 2026-03-03T00:00:00Z
+        Range:         2 to 8
+        In range:      2m0s
+        Out of range:  3m0s
+        Unrecorded:    47h55m0s
+        Readings:      6 (min 5, max 12, mean 6.1667)
+        Kept raw:      6
+
+        Excursions:
+          2026-03-02T00:02:00Z to 2026-03-02T00:05:00Z, 3m0s, up to 12
+
+        Nothing recorded:
+          2026-03-01T00:00:00Z to 2026-03-01T23:58:00Z, 23h58m0s
+          2026-03-01T23:59:00Z to 2026-03-02T00:01:00Z, 2m0s
+          2026-03-02T00:05:00Z to 2026-03-03T00:00:00Z, 23h55m0s
+
+        """,
+    }
+  })
+}
+
+test "a day with a damaged line is condensed, and that wait stays unrecorded" with scenarios {
+  with_van("48K", () => {
+    all = steady(0, 500, 4) + [reading(500, 12)] + steady(501, 1000, 4)
+    write_file("van/2027-01-07.day", day.encode(all).replace(" 12 ", " 1? "))
+    expect log_readings([reading(1440, 4)]) == tally(1, 0)
+    expect raw_on(0) == [reading(499, 4), reading(501, 4)]
+    report = run_command(report_today).stdout
+    expect report.starts_with("Warning: 2027-01-07.day has 1 damaged line,")
+    expect report.contains("In range:      16h37m0s\n")
+    expect report.contains("  2027-01-07T08:19:00Z to 2027-01-07T08:21:00Z, 2m0s\n")
+  })
+}
