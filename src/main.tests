@@ -5,6 +5,7 @@ import server/scenarios {
   remove_file, run_command, main_host, start_command, wait, write_file,
 }
 import sim
+import time
 import ./day
 import ./helpers { lines, reading, steady }
 import ./readings { Entry, Temperature, format_time }
@@ -1071,4 +1072,78 @@ test "a day with a damaged line is condensed, and that wait stays unrecorded" wi
     expect report.contains("In range:      16h37m0s\n")
     expect report.contains("  2027-01-07T08:19:00Z to 2027-01-07T08:21:00Z, 2m0s\n")
   })
+}
+
+// A line of a day's file, which is spoiled if it has no level.
+data Written { at: Minute, level: Level? }
+
+// The minutes in range and out of range, judged one at a time.
+fn minutes_by_model(written: [Written]) -> (Int, Int) {
+  var doubted_from = List<Minute>(), doubted_to = List<Minute>()
+  for file in [written.filter(line => line.at < 0), written.filter(line => line.at >= 0)] {
+    for place, line in file {
+      if line.level is not none { continue }
+      if file[..place].last_where(other => other.level is not none) is some(above) {
+        doubted_from.push(above.at)
+      }
+
+      if file[place..].first_where(other => other.level is not none) is some(below) {
+        doubted_to.push(below.at)
+      }
+    }
+  }
+
+  sound = written.filter(line => line.level is not none)
+  var safe = 0, out_of_range = 0
+  for start in -5..4 {
+    before = sound.map(line => line.at).filter(at => at <= start).max() else continue
+    after = sound.map(line => line.at).filter(at => at > start).min() else continue
+    if after - before > 2 { continue }
+    if sound.any(line => (line.at == before or line.at == after) and line.level == :warm) {
+      out_of_range += 1
+    } else if not doubted_from.has(before) and not doubted_to.has(after) {
+      safe += 1
+    }
+  }
+
+  (safe, out_of_range)
+}
+
+fn encode_written(written: [Written]) -> List<u8> {
+  written
+    .flat_map(line => day.encode([reading(line.at, line.level?.value else 12)]))
+    .replace(" 12 ", " 1? ")
+}
+
+test "no wait beside a damaged line is in range, before or after condensing" (
+  drawn: [Written],
+  is_in_order: Bool,
+) with scenarios {
+  set_time_limit(120s)
+  with_van("48K --margin 0s", () => {
+    // Each day also has a calm stretch far from midnight, and a later day fills the budget.
+    written = if is_in_order { drawn.sorted_by(line => line.at) } else { copy drawn }
+    evening = encode_written(written.filter(line => line.at < 0))
+    night = encode_written(written.filter(line => line.at >= 0))
+    write_file("van/2027-01-06.day", day.encode(morning(-1, 4)) + evening)
+    write_file("van/2027-01-07.day", night + day.encode(steady(600, 840, 4)))
+    write_file("van/2027-01-20.day", "\n".repeat(20_000))
+
+    (safe, out_of_range) = minutes_by_model(written)
+    totals = "In range:      {time.format_duration(1m * (2 * 239 + safe))}\n"
+      + "Out of range:  {time.format_duration(1m * out_of_range)}\n"
+    report = "report van --from 2027-01-06 --to 2027-01-07"
+    before = run_command(report).stdout
+    expect before.contains(totals)
+
+    expect log_readings([]) == tally(0, 0)
+    expect entries_on(-1)[0].count == 60 and entries_on(0).any(entry => entry.count == 60)
+    expect apart_from_space(run_command(report).stdout) == apart_from_space(before)
+  })
+}
+
+fn apart_from_space(report: Str) -> List<Text> {
+  report.lines()
+    .filter(line => not line.starts_with("Kept") and not line.contains("budget"))
+    .map(line => copy line)
 }
