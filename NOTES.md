@@ -10,9 +10,7 @@
   come back with its clock where it stopped, and stamping readings with that clock would hide the
   outage.
 - **How long a silence is "nothing was recorded"?** The clinic chooses, with `--max-gap`. An outage
-  shorter than that can't be told from the wait between two readings. Nor can a damaged line, so a
-  lone warm reading that's damaged can leave its time in range, under the report's warning. The
-  alternative is to count the time around a damaged line as unrecorded.
+  shorter than that can't be told from the wait between two readings.
 - **Is a jump forward in time an outage, or a wrong clock?** Past 30 days it may be either, so the
   margin before the jump stays raw for good. A shorter one is taken for an outage. Until the real
   time catches up with it, the margin before an excursion may be condensed, at the jump or at any
@@ -41,6 +39,7 @@
 5. Condensing changes no figure in a report, apart from how many readings are raw and the space used.
 6. The history stays within its budget, or else the logger warns.
 7. Every reading sent is in exactly one of `log`'s counts, and "already recorded" is always true.
+8. A wait beside a damaged line is never reported as in range, before or after condensing.
 
 ## Other rules
 - The range includes its ends. Days and hours are in UTC.
@@ -72,5 +71,10 @@
   needs no saving, so its day may be write-protected.
 - A day that's moved away in the instant before it's replaced comes back, with all of its readings.
 - A line that fails its checksum counts for nothing. It stays in the file, and reports warn of it.
+- The waits beside a damaged line are the one that follows the nearest sound line above it in its
+  day's file, and the one that leads up to the nearest below it. Either may cross midnight. Each is
+  unrecorded if it would have been in range, and stays out of range if it was so.
+- If such a wait falls within a summary, all of that summary's time is taken for the wait.
+- Condensing leaves a damaged line, and the sound line on each side of it, as and where they are.
 - A day that can't be read is reported as unrecorded, and neither it nor its neighbors are condensed.
 - One logger or setup may use a folder at a time, and a second exits with 3.

@@ -130,7 +130,8 @@ fn Keeper.shrink(edit self, file: DayFile) -> Bool {
   day = original.day()
   entries = day.entries()
   recent = @recent.readings()
-  contents = day.encode_with(condense(@rules, entries, entries + neighbors, recent))
+  condensed = condense(@rules, entries, entries + neighbors, recent, day.beside_damage())
+  contents = day.encode_with(condensed)
   freed = on_disk(file.size) - on_disk(contents.size)
   if freed > 0 {
     // If even the spare room is too little for this day's copy, a calmer day's may fit.

@@ -7,8 +7,15 @@ import ./timeline { is_in_order, is_recorded, is_untangled }
 //
 // Everything within the margin of an excursion stays as it is, so `nearby` is the entries of this
 // day and of the days on each side. The same goes for the margin around `recent` readings, since
-// the next reading after one of those may begin an excursion.
-pub fn condense(rules: Rules, entries: [Entry], nearby: [Entry], recent: [Entry]) -> List<Entry> {
+// the next reading after one of those may begin an excursion. `pinned` entries stay too, with no
+// margin.
+pub fn condense(
+  rules: Rules,
+  entries: [Entry],
+  nearby: [Entry],
+  recent: [Entry],
+  pinned: [Entry],
+) -> List<Entry> {
   proved require is_in_order(entries)
 
   // Each reading counts exactly once.
@@ -40,6 +47,11 @@ pub fn condense(rules: Rules, entries: [Entry], nearby: [Entry], recent: [Entry]
     }
   }
 
+  // So does whatever shares any time with a pinned entry.
+  claim every entry in entries {
+    if pinned.any(other => is_within(entry, other, 0s)) { result.has(entry) }
+  }
+
   // No summary covers time when nothing was recorded.
   claim every kept in result {
     every moment: Moment {
@@ -58,27 +70,36 @@ pub fn condense(rules: Rules, entries: [Entry], nearby: [Entry], recent: [Entry]
     }
   }
 
-  summarize(rules, entries, held_back(entries, protected, rules.margin))
+  held = held_back(entries, protected, rules.margin, timeline.untangle(in_order(pinned)))
+  summarize(rules, entries, held)
 }
 
 // The stretches of time that have to stay as they are. Entries that overlap stay or go together.
 // Otherwise a new summary could cover one that stays, which would then be taken for a repeat.
-fn held_back(entries: [Entry], protected: [Entry], margin: Duration) -> List<Entry> {
-  proved require is_in_order(entries) and is_untangled(protected)
+fn held_back(
+  entries: [Entry],
+  protected: [Entry],
+  margin: Duration,
+  pinned: [Entry],
+) -> List<Entry> {
+  proved require is_in_order(entries) and is_untangled(protected) and is_untangled(pinned)
   claim is_untangled(result)
   claim every entry in entries {
-    if protected.any(other => is_within(entry, other, margin)) {
+    if protected.any(other => is_within(entry, other, margin))
+        or pinned.any(other => is_within(entry, other, 0s)) {
       result.any(group => is_within(entry, group, 0s))
     }
   }
 
   groups = timeline.untangle(entries)
-  held = groups.filter(group => is_near(group, protected, margin))
+  held = groups.filter(group => is_near(group, protected, margin) or is_near(group, pinned, 0s))
 
   // If an entry is within the margin, so is its group.
   prove every entry in entries {
     every group in groups {
-      if group.covers(entry) and protected.any(other => is_within(entry, other, margin)) {
+      if group.covers(entry)
+          and (protected.any(other => is_within(entry, other, margin))
+            or pinned.any(other => is_within(entry, other, 0s))) {
         held.has(group) and is_within(entry, group, 0s)
       }
     }

@@ -15,7 +15,9 @@ fn summary(from: Int, to: Int) -> Entry {
   }
 }
 
-fn condense_alone(entries: [Entry]) -> List<Entry> { condense(usual_rules, entries, entries, []) }
+fn condense_alone(entries: [Entry]) -> List<Entry> {
+  condense(usual_rules, entries, entries, [], [])
+}
 
 test "a calm stretch becomes a summary for each hour" {
   expect condense_alone(steady(30, 150, 4))
@@ -38,13 +40,13 @@ test "an excursion keeps its readings, and those within the margin" {
 
 test "the margin reaches across midnight" {
   entries = steady(0, 10, 4)
-  expect condense(usual_rules, entries, [reading(-1, 9)] + entries, [])
+  expect condense(usual_rules, entries, [reading(-1, 9)] + entries, [], [])
     == steady(0, 3, 4) + [summary(3, 10)]
 }
 
 test "the latest readings stay raw, in case an excursion comes next" {
   entries = steady(0, 10, 4)
-  expect condense(usual_rules, entries, entries, [reading(9, 4)])
+  expect condense(usual_rules, entries, entries, [reading(9, 4)], [])
     == [summary(0, 6)] + steady(6, 10, 4)
 }
 
@@ -88,9 +90,10 @@ fn figures(rules: Rules, days: [Day]) -> List<Text> {
 // Condenses each day, and reads it back from its file.
 fn condense_days(rules: Rules, days: [Day], recent: [Entry]) -> List<Day> {
   nearby = days.flat_map(each => each.entries())
-  days.map(
-    each => day.decode(each.date, each.encode_with(condense(rules, each.entries(), nearby, recent)))
-  )
+  days.map(each => {
+    condensed = condense(rules, each.entries(), nearby, recent, each.beside_damage())
+    day.decode(each.date, each.encode_with(condensed))
+  })
 }
 
 test "condensing changes no figure, and no reading can then be counted again" (
@@ -146,4 +149,33 @@ test "condensing entries that overlap changes no figure" (drawn: [(Start, Length
   for latest in 0..14 {
     expect figures(rules, condense_days(rules, days, [reading(latest, 4)])) == figures(rules, days)
   }
+}
+
+// A line of a file. It's a summary if it has a length, and it's spoiled if it has no level.
+fn line_of(start: Start, length: Length, level: Level?) -> List<u8> {
+  value = level?.value else return concat(["?\n"])
+  one = reading(start, value)
+  is_summary = length > 0 and usual_rules.is_calm(one)
+  day.encode([if is_summary { one.merged(reading(start + length, value)) } else { one }])
+}
+
+test "condensing a file with damaged, stale and overlapping lines changes no figure" (
+  drawn: [(Start, Length, Level?)],
+  next: Start,
+) {
+  rules = Rules { ..usual_rules, margin: 0s }
+
+  // Longer entries come first, since the logger never adds one that covers an earlier line.
+  file = drawn
+    .sorted_by(line => -line.1)
+    .flat_map(((start, length, level)) => line_of(start, length, level))
+  var days = [day.decode(reading(0, 4).date(), file)]
+  var condensed = condense_days(rules, days, [])
+  expect figures(rules, condensed) == figures(rules, days)
+  expect condensed[0].damaged() == days[0].damaged()
+
+  // A damaged line at the end is still there, above the next reading.
+  _ = days[0].add(reading(next + 14, 4))
+  _ = condensed[0].add(reading(next + 14, 4))
+  expect figures(rules, condensed) == figures(rules, days)
 }

@@ -6,12 +6,14 @@ import crc
 import time
 import ./readings { Degrees, Entry, Temperature, format_degrees, format_time }
 
+// A line that fails its checksum counts for nothing, but is kept for a person to look at.
+type Line = sound(Entry) | damaged(List<u8>)
+
 pub type Day {
   pub readonly date: time.Date,
   raw: Set<Entry> = Set(),
   summaries: List<Entry> = [],
-  // Lines that failed their checksum. They count for nothing, but are kept for a person to look at.
-  pub readonly damaged: List<List<u8>> = [],
+  lines: List<Line> = [],  // In the file's order, which is all that places a damaged line in time.
 }
 
 pub fn Day.new(date: time.Date) -> Day { Day { date } }
@@ -49,6 +51,7 @@ pub fn Day.add(edit self, entry: Entry) -> Status {
   status = @status_of(entry)
   if status is not :new { return status }
   if entry.is_raw() { _ = @raw.add(entry) } else { @summaries.push(entry) }
+  @lines.push(:sound(entry))
   :new
 }
 
@@ -63,6 +66,53 @@ pub spec fn Day.reading_count(self) -> Int {
   @summaries.sum(entry => entry.count) + @raw.keys().sum(entry => entry.count)
 }
 
+pub fn Day.damaged(self) -> List<List<u8>> {
+  @lines.filter_map(line => if line is :damaged(text) { copy text } else { none })
+}
+
+// The sound lines that are next to a damaged one.
+pub fn Day.beside_damage(self) -> List<Entry> {
+  var found = List<Entry>()
+  for at in 1..@lines.size {
+    if @lines[at - 1] is :sound(above) and @lines[at] is :damaged(_) { found.push(above) }
+    if @lines[at - 1] is :damaged(_) and @lines[at] is :sound(below) { found.push(below) }
+  }
+
+  found
+}
+
+// A moment of each wait that's beside a damaged line, in order. It's the first of the wait that
+// follows the sound line above, or the last of the wait that leads up to the sound line below.
+pub fn Day.doubts(self) -> List<Moment> {
+  claim result.is_sorted()
+
+  // However many lines in a row are damaged, the nearest sound one on each side is found.
+  claim every to in 1..@lines.size {
+    every from in 0..to {
+      (if @lines[from] is :sound(above) and is_damage(@lines, from + 1, to + 1) {
+        result.has(above.last)
+      })
+        and (if @lines[to] is :sound(below) and is_damage(@lines, from, to) {
+          result.has(below.first - 1us)
+        })
+    }
+  }
+
+  var found = List<Moment>()
+  for at in 1..@lines.size {
+    if @lines[at - 1] is :sound(above) and @lines[at] is :damaged(_) { found.push(above.last) }
+    if @lines[at - 1] is :damaged(_) and @lines[at] is :sound(below) {
+      found.push(below.first - 1us)
+    }
+  }
+
+  found.sorted()
+}
+
+spec fn is_damage(lines: [Line], from: Int, to: Int) -> Bool {
+  every at in from..to { lines.get(at) is some(:damaged(_)) }
+}
+
 // The size of a file's whole lines. Anything after them is a write that a power cut tore.
 pub fn whole_size(file: [u8]) -> Size {
   if file.find_last('\n') is some(at) { at + 1 } else { 0 }
@@ -74,22 +124,43 @@ pub fn decode(date: time.Date, file: [u8]) -> Day {
     if decode_line(date, line) is some(entry) {
       // After a power cut, some disks show a freed block at the end of a file. It may have valid
       // lines from before this day was condensed, and `add` keeps those from counting again.
-      _ = day.add(entry)
+      if day.add(entry) is not :new { day.lines.push(:sound(entry)) }
     } else if not line.is_empty() {
-      day.damaged.push(line)
+      day.lines.push(:damaged(line))
     }
   }
 
   day
 }
 
-// The file for this day with `entries` in place of its own. It's about to replace the only copy of
-// the readings, so it's read back first.
+// The file for this day with condensed `entries` in place of its own. They have to leave those
+// `beside_damage` as they are. It's about to replace the only copy of the readings, so it's read
+// back first.
 pub fn Day.encode_with(self, entries: [Entry]) -> List<u8> {
-  file = @damaged.flat_map(line => concat([line, "\n"])) + encode(entries)
-  read_back = decode(@date, file).entries()
-  if read_back.size != entries.size or Set.of(read_back) != Set.of(entries) {
+  file = if @damaged().is_empty() { encode(entries) } else { @encode_in_place(entries) }
+  read_back = decode(@date, file)
+  kept = read_back.entries()
+  if kept.size != entries.size
+      or Set.of(kept) != Set.of(entries)
+      or read_back.doubts() != @doubts() {
     panic("a day has to read back")
+  }
+
+  file
+}
+
+// Sorting could give a damaged line other neighbors. So it stays where it is, as they do, and every
+// other entry takes the place of the line that it begins with.
+fn Day.encode_in_place(self, entries: [Entry]) -> List<u8> {
+  neighbors = Set.of(@beside_damage())
+  var unwritten = entries.filter(entry => not neighbors.has(entry)).group_by(entry => entry.first)
+  var file = List<u8>()
+  for line in @lines {
+    file += match line {
+      :damaged(text) => concat([text, "\n"])
+      :sound(entry) if neighbors.has(entry) => encode([entry])
+      :sound(entry) => encode(unwritten.swap_remove(entry.first) else continue)
+    }
   }
 
   file

@@ -40,7 +40,7 @@ test "a torn last line counts for nothing, and isn't damage" {
   file = encode(sample())
   first_line = encode(sample()[..1])
   day = decode(today, file[..each(first_line.size..file.size)])
-  expect day.entries() == sample()[..1] and day.damaged.is_empty()
+  expect day.entries() == sample()[..1] and day.damaged().is_empty()
 }
 
 test "a damaged byte is noticed, and never changes a reading" (position: u8, byte: u8) {
@@ -49,9 +49,9 @@ test "a damaged byte is noticed, and never changes a reading" (position: u8, byt
   if file[at] == byte { return }
   file[at] = byte
   day = decode(today, file)
-  expect not day.damaged.is_empty()
+  expect not day.damaged().is_empty()
   expect day.entries().all(entry => sample().has(entry))
-  expect decode(today, day.encode_with(day.entries())).damaged == day.damaged
+  expect decode(today, day.encode_with(day.entries())).damaged() == day.damaged()
 }
 
 test "a line that makes no sense is damage, even with the right checksum" {
@@ -62,7 +62,7 @@ test "a line that makes no sense is damage, even with the right checksum" {
     "00:00:00 4 5",
   )
   day = decode(today, "{fields} {checksum(today, fields)}\n")
-  expect day.entries().is_empty() and day.damaged.size == 1
+  expect day.entries().is_empty() and day.damaged().size == 1
 }
 
 test "stale lines at the end of a file don't count again" {

@@ -85,8 +85,9 @@ fn print_report(folder: Folder, period: Period) -> u8 {
     }
 
     report.add(day)
-    if not day.damaged.is_empty() {
-      lines = day.damaged.size.with_noun("damaged line", "damaged lines")
+    damaged = day.damaged()
+    if not damaged.is_empty() {
+      lines = damaged.size.with_noun("damaged line", "damaged lines")
       warnings += "Warning: {day.date}.day has {lines}, so readings may be missing.\n"
     }
   }

@@ -1066,7 +1066,7 @@ test "a day with a damaged line is condensed, and that wait stays unrecorded" wi
     all = steady(0, 500, 4) + [reading(500, 12)] + steady(501, 1000, 4)
     write_file("van/2027-01-07.day", day.encode(all).replace(" 12 ", " 1? "))
     expect log_readings([reading(1440, 4)]) == tally(1, 0)
-    expect raw_on(0) == [reading(499, 4), reading(501, 4)]
+    expect raw_on(0) == [reading(499, 4), reading(501, 4)] + steady(984, 1000, 4)
     report = run_command(report_today).stdout
     expect report.starts_with("Warning: 2027-01-07.day has 1 damaged line,")
     expect report.contains("In range:      16h37m0s\n")

@@ -107,6 +107,7 @@ pub type Report {
   period: Period,
   ledger: Ledger?,  // If the period has no start, this begins at the first reading.
   timeline: Timeline = Timeline(),
+  doubts: List<Moment> = [],  // Those of all the days so far, in order.
   total: Entry? = none,
   raw_count: Int = 0,
 }
@@ -117,20 +118,44 @@ pub type Report {
     }
   }
 
-// The report's claim is about these rules, this period and these entries, and no others.
-pub spec fn Report.judges(self, rules: Rules, period: Period, entries: [Entry]) -> Bool {
-  @rules == rules and @period == period and @timeline.seen == entries
+  // None of it is in a wait that's beside a damaged line.
+  claim @doubts.is_sorted()
+  claim if @ledger is some(ledger) {
+    every span in ledger.safe_spans {
+      every doubt in @doubts { doubt < span.from or span.to <= doubt }
+    }
+  }
+
+// The report's claims are about these rules, this period and these days' contents, and no others.
+pub spec fn Report.judges(
+  self,
+  rules: Rules,
+  period: Period,
+  entries: [Entry],
+  doubts: [Moment],
+) -> Bool {
+  @rules == rules and @period == period and @timeline.seen == entries and @doubts == doubts
 }
 
 pub fn Report.new(rules: Rules, period: Period) -> Report {
-  claim result.judges(rules, period, [])
+  claim result.judges(rules, period, [], [])
 
   Report { rules, period, ledger: period.start().map(start => Ledger(start)) }
 }
 
 // Days have to be added oldest first.
 pub fn Report.add(edit self, day: Day) {
-  claim @judges(old @rules, old @period, old @timeline.seen + day.entries())
+  claim @judges(
+    old @rules,
+    old @period,
+    old @timeline.seen + day.entries(),
+    old @doubts + day.doubts(),
+  )
+
+  doubts = day.doubts()
+  if doubts.first() is some(first) and @has_passed(first) {
+    panic("days have to be added oldest first")
+  }
 
   entries = day.entries()
   if @period.has(day.date) {
@@ -138,11 +163,29 @@ pub fn Report.add(edit self, day: Day) {
     @raw_count += entries.count(entry => entry.is_raw())
   }
 
+  @doubts += doubts
   for span in @timeline.add(@rules, entries) {
     inside = @period.clip(span) else continue
     if @ledger is none { @ledger = Ledger(inside.from) }
-    if edit @ledger is some(ledger) { ledger.add(inside) }
+    is_unrecorded = span.is_safe() and is_doubted(span, @doubts)
+    if edit @ledger is some(ledger) {
+      if is_unrecorded { ledger.skip_to(inside.to) } else { ledger.add(inside) }
+    }
   }
+}
+
+// Whether it's too late to doubt this moment.
+fn Report.has_passed(self, moment: Moment) -> Bool {
+  (@doubts.last() is some(last) and last > moment)
+    or (@ledger is some(ledger) and ledger.reached > max(ledger.start, moment))
+}
+
+fn is_doubted(span: Span, doubts: [Moment]) -> Bool {
+  proved require doubts.is_sorted()
+  claim result == doubts.any(doubt => span.from <= doubt < span.to)
+
+  at = doubts.partition_point(doubt => doubt < span.from)
+  doubts.get(at) is some(doubt) and doubt < span.to
 }
 
 // If the period has no end, it runs until `now`, so that a logger that has stopped is noticed.

@@ -113,3 +113,17 @@ test "the totals match a model that judges each minute" (drawn: [(Minute, Level)
   expect report.ledger?.safe == safe and report.ledger?.out_of_range == out_of_range
   expect (report.total?.count else 0) == Set.of(drawn.filter(each => each.0 >= 0)).size
 }
+
+test "a damaged line beside a reading within a summary leaves none of the summary in range" {
+  summary = day.encode([reading(0, 4).merged(reading(59, 6))])
+  late = day.encode([reading(11, 7)])
+  var report = Report(usual_rules, Period {})
+  report.add(day.decode(time.date(midnight), concat([summary, late, "?\n"])))
+  expect report.finish(midnight).contains("""
+    Period:        2027-01-07T00:00:00Z to 2027-01-07T00:59:00Z
+    Range:         2 to 8
+    In range:      0s
+    Out of range:  0s
+    Unrecorded:    59m0s
+    """)
+}
