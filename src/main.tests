@@ -1147,3 +1147,50 @@ fn apart_from_space(report: Str) -> List<Text> {
     .filter(line => not line.starts_with("Kept") and not line.contains("budget"))
     .map(line => copy line)
 }
+
+test "a whole reading that has lost its newline counts, and is kept" with scenarios {
+  with_van("1M", () => {
+    report = "report van --from 2026-03-02 --to 2026-03-02"
+    write_file("van/2026-03-02.day", "08:00:00 5 6398aac2\n08:01:00 12 adc74b8b")
+    expect run_command(report) == CommandResult {
+      stdout: """
+        Period:        2026-03-02T00:00:00Z to 2026-03-03T00:00:00Z
+        Range:         2 to 8
+        In range:      0s
+        Out of range:  1m0s
+        Unrecorded:    23h59m0s
+        Readings:      2 (min 5, max 12, mean 8.5)
+        Kept raw:      2
+
+        Excursions:
+          2026-03-02T08:00:00Z to 2026-03-02T08:01:00Z, 1m0s, up to 12
+
+        Nothing recorded:
+          2026-03-02T00:00:00Z to 2026-03-02T08:00:00Z, 8h0m0s
+          2026-03-02T08:01:00Z to 2026-03-03T00:00:00Z, 15h59m0s
+
+        """,
+    }
+
+    expect run_command("log van", input: "2026-03-02T08:02:00Z 5\n") == tally(1, 0)
+    expect run_command(report) == CommandResult {
+      stdout: """
+        Period:        2026-03-02T00:00:00Z to 2026-03-03T00:00:00Z
+        Range:         2 to 8
+        In range:      0s
+        Out of range:  2m0s
+        Unrecorded:    23h58m0s
+        Readings:      3 (min 5, max 12, mean 7.3333)
+        Kept raw:      3
+
+        Excursions:
+          2026-03-02T08:00:00Z to 2026-03-02T08:02:00Z, 2m0s, up to 12
+
+        Nothing recorded:
+          2026-03-02T00:00:00Z to 2026-03-02T08:00:00Z, 8h0m0s
+          2026-03-02T08:02:00Z to 2026-03-03T00:00:00Z, 15h58m0s
+
+        """,
+    }
+  })
+}
