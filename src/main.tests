@@ -1194,3 +1194,43 @@ test "a whole reading that has lost its newline counts, and is kept" with scenar
     }
   })
 }
+
+test "wherever a file is cut, each line with all of its checksum is kept, and no other"
+    with scenarios {
+  set_time_limit(120s)
+  with_van("1M", () => {
+    all = [reading(0, 4).merged(reading(1, 5)), reading(2, 12)]
+    cut = each(0..=day.encode(all).size)
+    whole = all[..[1, 2].count(count => day.encode(all[..count]).size - 1 <= cut)]
+    write_file("van/2027-01-07.day", day.encode(all)[..cut])
+    report = run_command(report_today)
+    expect report.exit_code == 0
+    expect report.stdout.contains("Readings:      {whole.sum(entry => entry.count)}")
+
+    // With no room for a fresh copy, the logger has to add to the file as it is.
+    if each(false, true) { leave_free(0) }
+    _ = log_readings([reading(3, 4)])
+    expect_file("2027-01-07", whole + [reading(3, 4)])
+  })
+}
+
+test "a last line with no newline survives condensing, and is known as a repeat" with scenarios {
+  with_van("48K", () => {
+    all = steady(0, 999, 4) + [reading(999, 12)]
+    write_file("van/2027-01-07.day", day.encode(all).trim_end())
+    expect log_readings(all[999..]) == tally(0, 1)
+    expect raw_on(0) == all[984..]
+  })
+}
+
+test "whatever fails while adding after a line with no newline, that line is kept" with scenarios {
+  set_time_limit(120s)
+  with_van("1M", () => {
+    write_file("van/2027-01-07.day", day.encode([reading(0, 12)]).trim_end())
+    _ = simulate(() => log_readings([reading(1, 4)]))
+    if each(false, true) { power_loss() }
+    expect entries_on(0).has(reading(0, 12))
+    expect log_readings([reading(1, 4)]).exit_code == 0
+    expect entries_on(0) == [reading(0, 12), reading(1, 4)]
+  })
+}
