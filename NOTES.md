@@ -27,9 +27,6 @@
 - **Should one reading that can't be saved stop the logger?** It does, with 3, so that the sender can
   tell. But a sender that keeps resending a day that can't be read never gets to the later ones. The
   alternative is to refuse those readings and go on.
-- **Is an unfinished last line always a torn write?** It's taken for one, and dropped with no warning.
-  So a file that loses its last newline loses that line, even if it's out of range. The alternative is
-  to keep such a line if its checksum is right.
 
 ## Rules that must always hold
 1. Each saved reading counts exactly once, raw or summarized, even if it's sent again.
@@ -56,7 +53,8 @@
 - Entries that overlap in time are condensed together, so if one is within a margin, all stay.
 - Temperatures are rounded to four places, and are refused beyond 100,000 either way. A comma may
   separate the two fields, and blank lines are skipped.
-- A line over 1,024 bytes is refused, and so is a last line with no newline, which may be cut short.
+- A line over 1,024 bytes is refused, and so is a last line of input with no newline, which may be
+  cut short.
 - The budget counts files in 4K blocks, and sets 32K aside, so it's at least 48K. While a day with long
   excursions is being condensed, its copy can briefly take the folder past the budget.
 - A day is only condensed if that frees a block. The margins around the newest reading and around the
@@ -70,6 +68,8 @@
 - If a reading can't be saved even with the spare file's room, the logger exits with 3. A repeat
   needs no saving, so its day may be write-protected.
 - A day that's moved away in the instant before it's replaced comes back, with all of its readings.
+- A file's last line counts, and is kept, whenever its checksum is right. Any other last line with no
+  newline is a torn write, and is dropped with no warning.
 - A line that fails its checksum counts for nothing. It stays in the file, and reports warn of it.
 - The waits beside a damaged line are the one that follows the nearest sound line above it in its
   day's file, and the one that leads up to the nearest below it. Either may cross midnight. Each is

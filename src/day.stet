@@ -113,14 +113,20 @@ spec fn is_damage(lines: [Line], from: Int, to: Int) -> Bool {
   every at in from..to { lines.get(at) is some(:damaged(_)) }
 }
 
-// The size of a file's whole lines. Anything after them is a write that a power cut tore.
-pub fn whole_size(file: [u8]) -> Size {
-  if file.find_last('\n') is some(at) { at + 1 } else { 0 }
+// A file's lines, each with its newline. A last line that has none is given one if its checksum is
+// right. Otherwise it's a write that a power cut tore, and is left out.
+pub fn whole_lines(date: time.Date, file: [u8]) -> List<u8> {
+  ended = if file.find_last('\n') is some(at) { at + 1 } else { 0 }
+  if checked_fields(date, file[ended..]) is none {
+    copy file[..ended]
+  } else {
+    concat([file, "\n"])
+  }
 }
 
 pub fn decode(date: time.Date, file: [u8]) -> Day {
   var day = Day(date)
-  for line in file[..whole_size(file)].split('\n') {
+  for line in whole_lines(date, file).split('\n') {
     if decode_line(date, line) is some(entry) {
       // After a power cut, some disks show a freed block at the end of a file. It may have valid
       // lines from before this day was condensed, and `add` keeps those from counting again.
@@ -190,9 +196,14 @@ fn format_fields(entry: Entry) -> Text {
 
 fn format_clock(at: Moment) -> Text { format_time(at)["2027-01-07T".size..].trim_suffix("Z") }
 
-fn decode_line(date: time.Date, line: [u8]) -> Entry? {
+// What comes before the line's checksum, if that's right.
+fn checked_fields(date: time.Date, line: [u8]) -> [u8]? {
   (fields, stated) = line.cut_last(' ')
-  if try stated != checksum(date, fields).bytes { return none }
+  if try stated == checksum(date, fields).bytes { fields } else { none }
+}
+
+fn decode_line(date: time.Date, line: [u8]) -> Entry? {
+  fields = try checked_fields(date, line)
   text = try fields.utf8()
   match text.words().list() {
     [at, value] => Entry.raw(try parse_clock(date, at), try parse_temperature(value))

@@ -39,7 +39,7 @@ test "a reading that can't be a repeat is added, even at a time that has one" {
 test "a torn last line counts for nothing, and isn't damage" {
   file = encode(sample())
   first_line = encode(sample()[..1])
-  day = decode(today, file[..each(first_line.size..file.size)])
+  day = decode(today, file[..each(first_line.size..file.size - 1)])
   expect day.entries() == sample()[..1] and day.damaged().is_empty()
 }
 
@@ -61,7 +61,7 @@ test "a line that makes no sense is damage, even with the right checksum" {
     "00:00:00 00:01:00 5 4 9 2",
     "00:00:00 4 5",
   )
-  day = decode(today, "{fields} {checksum(today, fields)}\n")
+  day = decode(today, "{fields} {checksum(today, fields)}{each("\n", "")}")
   expect day.entries().is_empty() and day.damaged().size == 1
 }
 

@@ -113,7 +113,8 @@ fn Folder.write_fresh(self, edit open: OpenDay?, batch: [Entry]) -> Appended {
   if file.change is not :same {
     contents = file.file.read_all()
     known = day.decode(date, contents)
-    file.cut_to(day.whole_size(contents))
+    whole = day.whole_lines(date, contents)
+    if whole.size > contents.size { file.add("\n") } else { file.cut_to(whole.size) }
   }
 
   var fresh = List<Entry>(), statuses = List<Status>()
@@ -137,7 +138,10 @@ fn Folder.write_fresh(self, edit open: OpenDay?, batch: [Entry]) -> Appended {
 // on.
 fn Folder.rewrite(self, date: time.Date) {
   original = @original(date) else return
-  @replace(original, original.contents()) catch io.Error { reason: :full | :changed, .. } {}
+
+  // This is the safest way to add a missing newline, since a torn write of it would spoil its line.
+  contents = day.whole_lines(date, original.contents())
+  @replace(original, contents) catch io.Error { reason: :full | :changed, .. } {}
 }
 
 // A day's raw readings and summaries share one file, and this swaps it in a single rename. So after

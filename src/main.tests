@@ -1199,6 +1199,7 @@ test "wherever a file is cut, each line with all of its checksum is kept, and no
     with scenarios {
   set_time_limit(120s)
   with_van("1M", () => {
+    _ = log_readings([])  // This makes the spare file.
     all = [reading(0, 4).merged(reading(1, 5)), reading(2, 12)]
     cut = each(0..=day.encode(all).size)
     whole = all[..[1, 2].count(count => day.encode(all[..count]).size - 1 <= cut)]
@@ -1207,8 +1208,8 @@ test "wherever a file is cut, each line with all of its checksum is kept, and no
     expect report.exit_code == 0
     expect report.stdout.contains("Readings:      {whole.sum(entry => entry.count)}")
 
-    // With no room for a fresh copy, the logger has to add to the file as it is.
-    if each(false, true) { leave_free(0) }
+    // With room for a newline and a line but no fresh copy, the logger adds to the file as it is.
+    leave_free(each(1_000_000, 21, 0))
     _ = log_readings([reading(3, 4)])
     expect_file("2027-01-07", whole + [reading(3, 4)])
   })

@@ -36,9 +36,11 @@ def read_day(path):
     """Checks each line against what was sent. Returns the minutes that it counts, and the raw ones."""
     date = datetime.datetime.fromisoformat(path.stem)
     day, counted, raw = (date - START).days, [], []
-    for line in path.read_text().split("\n")[:-1]:
-        text, checksum = line.rsplit(" ", 1)
-        assert int(checksum, 16) == zlib.crc32(text.encode(), (date - datetime.datetime(1970, 1, 1)).days)
+    for line in path.read_text().splitlines(keepends=True):
+        text, _, checksum = line.rstrip("\n").rpartition(" ")
+        if checksum != f"{zlib.crc32(text.encode(), (date - datetime.datetime(1970, 1, 1)).days):08x}":
+            assert not line.endswith("\n"), line  # Only the last line may be torn.
+            continue
         fields = text.split()
         first = minute_of(day, fields[0])
         if len(fields) == 2:
