@@ -1235,3 +1235,62 @@ test "whatever fails while adding after a line with no newline, that line is kep
     expect entries_on(0) == [reading(0, 12), reading(1, 4)]
   })
 }
+
+fn refusal_warning(date: Str, reason: Str) -> Text {
+  "fridge: warning: can't save readings for {date}: \"van/{date}.day\": {reason}\n"
+}
+
+test "a reading for a day that can't be read is refused, and the rest are saved" with scenarios {
+  with_van("1M", () => {
+    write_file("van/2026-02-20.day/note", "A folder in its place makes this day unreadable.\n")
+    input = """
+      2026-02-20T10:00:00Z 5
+      2026-03-02T08:00:00Z 5
+      2026-03-02T08:01:00Z 12
+      2026-02-20T10:01:00Z 5
+      2026-03-02T08:02:00Z 11
+
+      """
+    expect run_command("log van", input: input) == CommandResult {
+      exit_code: 3,
+      stdout: "3 saved, 0 already recorded, 2 refused\n",
+      stderr: refusal_warning("2026-02-20", "it's a folder"),
+    }
+
+    expect run_command("report van --from 2026-03-02 --to 2026-03-02") == CommandResult {
+      stdout: """
+        Period:        2026-03-02T00:00:00Z to 2026-03-03T00:00:00Z
+        Range:         2 to 8
+        In range:      0s
+        Out of range:  2m0s
+        Unrecorded:    23h58m0s
+        Readings:      3 (min 5, max 12, mean 9.3333)
+        Kept raw:      3
+
+        Excursions:
+          2026-03-02T08:00:00Z to 2026-03-02T08:02:00Z, 2m0s, up to 12
+
+        Nothing recorded:
+          2026-03-02T00:00:00Z to 2026-03-02T08:00:00Z, 8h0m0s
+          2026-03-02T08:02:00Z to 2026-03-03T00:00:00Z, 15h58m0s
+
+        """,
+    }
+  })
+}
+
+test "a bad day is warned of at once, and its later readings are still tried" with scenarios {
+  with_van("1M", () => {
+    process = start_command("log van")
+    bad = each(0, 0o444)
+    for at, mode in [0o644, bad, 0o644, bad] {
+      if at > 0 { set_mode("2027-01-07", mode) }
+      process.type_text(lines([reading(at, 4)]))
+      wait(1s)
+      warning = refusal_warning("2027-01-07", "access is denied")
+      expect process.stderr() == if at == 0 { "" } else { warning }
+    }
+
+    expect_file("2027-01-07", [reading(0, 4), reading(2, 4)])
+  })
+}
