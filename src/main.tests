@@ -927,29 +927,36 @@ test "the warning of condensed time comes while the input is still open, and onc
   })
 }
 
+type Access = open | read_only | closed | folder
+
 // What `log` should say of these readings, going by the entries that the folder has beforehand.
-fn expected_result(saved: [Entry], sent: [Entry]) -> CommandResult {
-  var raw = Set.of(saved.filter(entry => entry.count == 1))
-  var new = 0, repeated = 0, condensed = 0, warnings = ""
+fn expected_result(saved: [Entry], access: Map<time.Date, Access>, sent: [Entry]) -> CommandResult {
+  readable = saved.filter(entry => access.get(entry.date()) is some(:open | :read_only))
+  var raw = Set.of(readable.filter(entry => entry.count == 1))
+  var new = 0, repeated = 0, refused = 0, condensed = 0, warnings = List<Text>()
   for one in sent {
     if raw.has(one) {
       repeated += 1
-    } else if saved.any(
+    } else if readable.any(
       entry => entry.first <= one.first <= entry.last and entry.min <= one.min <= entry.max
     ) {
-      if condensed == 0 { warnings += condensed_warning(format_time(one.first)) }
+      if condensed == 0 { warnings.push(condensed_warning(format_time(one.first))) }
       condensed += 1
-    } else {
+    } else if access.get(one.date()) == :open {
       _ = raw.add(one)
       new += 1
+    } else {
+      reason = if access.get(one.date()) == :folder { "it's a folder" } else { "access is denied" }
+      _ = warnings.push_unique(refusal_warning("{one.date()}", reason))
+      refused += 1
     }
   }
 
-  if condensed == 0 { return tally(new, repeated) }
+  last_count = if condensed > 0 { ", {condensed} in condensed time" } else { "" }
   CommandResult {
-    exit_code: 1,
-    stdout: "{new} saved, {repeated} already recorded, 0 refused, {condensed} in condensed time\n",
-    stderr: warnings,
+    exit_code: if refused > 0 { 3 } else if condensed > 0 { 1 } else { 0 },
+    stdout: "{new} saved, {repeated} already recorded, {refused} refused{last_count}\n",
+    stderr: warnings.join(""),
   }
 }
 
@@ -968,15 +975,28 @@ fn mixed_day(start: Int) -> List<Entry> {
   [reading(start, 4).merged(reading(start + 2, 6)), reading(start + 1, 3), reading(start + 3, 4)]
 }
 
-test "each reading that's sent is in the one count that's true of it" (drawn: [(Minute, Level)])
-    with scenarios {
+test "each reading that's sent is in the one count that's true of it" (
+  drawn: [(Minute, Level)],
+  yesterday: Access,
+  today: Access,
+) with scenarios {
   with_van("1M", () => {
-    write_file("van/2027-01-06.day", day.encode(mixed_day(-4)))
-    write_file("van/2027-01-07.day", day.encode(mixed_day(0)))
+    var access = Map<time.Date, Access>()
+    for (start, allowed) in [(-4, yesterday), (0, today)] {
+      date = reading(start, 4).date()
+      access[date] = allowed
+      write_file(
+        "van/{date}.day{if allowed is :folder { "/notes" } else { "" }}",
+        day.encode(mixed_day(start)),
+      )
+      if allowed is :read_only { set_mode("{date}", 0o444) }
+      if allowed is :closed { set_mode("{date}", 0) }
+    }
+
     before = entries_on(-1) + entries_on(0)
     sent = drawn.map(((at, level)) => reading(at, level.value))
     result = log_readings(sent)
-    expect result == expected_result(before, sent)
+    expect result == expected_result(before, access, sent)
 
     // The files have gained as many readings as it says that it saved, and lost nothing.
     after = entries_on(-1) + entries_on(0)
