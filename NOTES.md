@@ -24,9 +24,6 @@
   day's size again, with no warning: 32K at a reading a minute, and 1.7M at one a second. That bends
   rule 6. On a full disk it's skipped, which bends rule 2. Writing in place would need no room, but a
   power cut could then harm saved lines.
-- **Should one reading that can't be saved stop the logger?** It does, with 3, so that the sender can
-  tell. But a sender that keeps resending a day that can't be read never gets to the later ones. The
-  alternative is to refuse those readings and go on.
 
 ## Rules that must always hold
 1. Each saved reading counts exactly once, raw or summarized, even if it's sent again.
@@ -65,8 +62,14 @@
   arrives, and at each start.
 - A warning that the budget or the disk is full comes at most once an hour in each run. A report
   warns whenever the history is over its budget.
-- If a reading can't be saved even with the spare file's room, the logger exits with 3. A repeat
-  needs no saving, so its day may be write-protected.
+- If a reading can't be saved even with the spare file's room, or the disk is failing, the logger
+  stops with 3.
+- A reading is refused if its day's file can't be read, or if it's new and the file is
+  write-protected. There's one warning for each such day in a run, and its later readings are still
+  tried. A refused reading doesn't count as the newest, or as the last to arrive.
+- An I/O error is taken for a bad day only if its file then can't be read and rules.json can. Any
+  other is a failing disk. In a write-protected folder, each day's file counts as write-protected,
+  and a reading for a day with no file stops the logger.
 - A day that's moved away in the instant before it's replaced comes back, with all of its readings.
 - A file's last line counts, and is kept, whenever its checksum is right. Any other last line with no
   newline is a torn write, and is dropped with no warning.

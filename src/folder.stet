@@ -13,8 +13,9 @@ import ./space { DayFile, spare_size }
 pub type Folder { path: Path }
 
 pub data Appended {
-  statuses: List<Status>,  // One for each reading of the batch.
-  growth: Int,             // At least how much more disk the history takes.
+  statuses: List<Status>,      // One for each reading of the batch.
+  growth: Int,                 // At least how much more disk the history takes.
+  obstacle: io.Error? = none,  // Why the new readings weren't saved, if they weren't.
 }
 
 // The day that was last added to, so that its file needn't be read again for each reading.
@@ -83,19 +84,38 @@ pub fn Folder.original(self, date: time.Date) -> Original? {
   if snapshot.bytes is none { none } else { Original { date, snapshot } }
 }
 
-// Adds the readings that their day doesn't hold yet. All have to be of one day. When it returns,
-// they'll survive a power cut.
+// Adds the readings that their day doesn't hold yet. All have to be of one day. When it returns
+// with no obstacle, they'll survive a power cut.
 pub fn Folder.append(self, edit open: OpenDay?, batch: [Entry]) -> Appended {
   require batch.size > 0
 
-  @write_fresh(edit open, batch) catch io.Error(e) {
-    // Readings may be sent again after their day has been write-protected.
-    if e.reason is not :denied { fail e }
-    date = batch[0].date()
-    saved = @read(date)
-    if not batch.all(reading => saved.holds(reading)) { fail e }
-    io.sync(@path_of(date))
-    Appended { statuses: batch.map(reading => saved.status_of(reading)), growth: 0 }
+  @write_fresh(edit open, batch) catch io.Error(e) { @without_writing(batch, e) }
+}
+
+// Fails with `problem` again, unless the day's own file can't be read or is write-protected.
+fn Folder.without_writing(self, batch: [Entry], problem: io.Error) -> Appended {
+  if problem.reason is :full { fail problem }
+  date = batch[0].date()
+  found = @original(date) catch io.Error(unreadable) {
+    // If another file can't be read either, it's the disk that's failing.
+    _ = io.read("{@path}/rules.json") catch _ { fail problem }
+    return Appended {
+      statuses: List.filled(batch.size, Status.new),
+      growth: 0,
+      obstacle: unreadable,
+    }
+  }
+
+  original = found else fail problem
+  if problem.reason is not :denied { fail problem }
+
+  // Readings may be sent again after their day has been write-protected.
+  saved = original.day()
+  io.sync(@path_of(date))
+  Appended {
+    statuses: batch.map(reading => saved.status_of(reading)),
+    growth: 0,
+    obstacle: problem,
   }
 }
 

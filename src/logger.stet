@@ -1,6 +1,7 @@
 // Saves readings as they arrive.
 import io
 import system
+import time
 import ./budget { Keeper }
 import ./folder { Folder, OpenDay }
 import ./input { Input, Refusal }
@@ -11,7 +12,8 @@ pub data Tally {
   repeated: Int = 0,
   refused: Int = 0,
   in_condensed_time: Int = 0,
-  has_warned: Bool = false,  // About space.
+  bad_days: Set<time.Date> = Set(),  // Those whose files kept a reading from being saved.
+  has_warned: Bool = false,          // About space.
 }
 
 spec fn Tally.total(self) -> Int { @saved + @repeated + @refused + @in_condensed_time }
@@ -48,15 +50,23 @@ fn Logger.save(edit self, batch: [Entry]) {
   claim if succeeds { @tally.total() == (old @tally).total() + batch.size }
 
   appended = @keeper.with_room(() => @folder.append(edit @open_day, batch))
+  var held = List<Entry>()
   for at, reading in batch {
     match appended.statuses[at] {
+      :new if appended.obstacle is some(obstacle) => {
+        @refuse_for_day(reading.date(), obstacle)
+        continue
+      }
       :new => @tally.saved += 1
       :repeat => @tally.repeated += 1
       :in_condensed_time => @note_condensed(reading)
     }
+
+    held.push(reading)
   }
 
-  @keeper.note_arrivals(batch, appended.growth)
+  // A refused reading mustn't take the margin away from the newest that was saved.
+  @keeper.note_arrivals(held, appended.growth)
   @keeper.fit()
 }
 
@@ -70,6 +80,14 @@ fn Logger.note_condensed(edit self, reading: Entry) {
   }
 
   @tally.in_condensed_time += 1
+}
+
+fn Logger.refuse_for_day(edit self, date: time.Date, obstacle: io.Error) {
+  if @tally.bad_days.add(date) {
+    Log.line("fridge: warning: can't save readings for {date}: {obstacle}")
+  }
+
+  @tally.refused += 1
 }
 
 fn Logger.refuse(edit self, refusal: Refusal) {

@@ -830,7 +830,8 @@ test "a new reading for a write-protected day isn't taken for saved" with scenar
     set_mode("2027-01-07", 0o444)
     expect log_readings(steady(0, 2, 4)) == CommandResult {
       exit_code: 3,
-      stderr: "fridge: \"van/2027-01-07.day\": access is denied\n",
+      stdout: "0 saved, 1 already recorded, 1 refused\n",
+      stderr: refusal_warning("2027-01-07", "access is denied"),
     }
   })
 }
@@ -1312,5 +1313,42 @@ test "a bad day is warned of at once, and its later readings are still tried" wi
     }
 
     expect_file("2027-01-07", [reading(0, 4), reading(2, 4)])
+  })
+}
+
+test "a refused reading leaves the margin of the newest one raw" with scenarios {
+  with_van("52K", () => {
+    write_file("van/2027-01-09.day", day.encode([reading(2880, 4)]))
+    set_mode("2027-01-09", 0)
+    result = log_readings(steady(0, 800, 4) + [reading(2881, 4), reading(-1440, 4)])
+    expect result.stdout == "801 saved, 0 already recorded, 1 refused\n"
+    expect raw_on(0) == steady(784, 800, 4)
+  })
+}
+
+test "a day whose file keeps giving errors is refused, but a failing disk stops the logger"
+    with scenarios {
+  with_van("1M", () => {
+    _ = log_readings([reading(-1, 4), reading(0, 4)])
+
+    // The third read is yesterday's. It's then tried again, and the rules are read after that.
+    failed_reads = each(1, 2, 3)
+    faults = List.filled_by(failed_reads, i => "error(Fs.read, {3 + i}, failed(other))").join(", ")
+    result = simulate(replay: faults, () => log_readings([reading(-2, 4), reading(1, 9)]))
+    expect result.exit_code == 3 and result.stderr.contains("van/2027-01-06.day")
+    expect result.stdout
+      == if failed_reads == 2 { "1 saved, 0 already recorded, 1 refused\n" } else { "" }
+    expect entries_on(0).has(reading(1, 9)) == (failed_reads == 2)
+  })
+}
+
+test "a folder that's write-protected stops the logger at a day that has no file" with scenarios {
+  with_van("1M", () => {
+    _ = log_readings([])
+    main_host().run_function(() => file_details.chmod("van", 0o555))
+    expect log_readings([reading(0, 4)]) == CommandResult {
+      exit_code: 3,
+      stderr: "fridge: \"van/2027-01-07.day\": access is denied\n",
+    }
   })
 }
