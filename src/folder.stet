@@ -129,7 +129,7 @@ fn Folder.write_fresh(self, edit open: OpenDay?, batch: [Entry]) -> Appended {
 
   if bookmark is none { @rewrite(date) }
   var file = io.open_appender(@path_of(date), bookmark)
-  size_before = file.size
+  size_before = max(file.size - 1, 0)  // The fresh copy may have gained a newline.
   if file.change is not :same {
     contents = file.file.read_all()
     known = day.decode(date, contents)

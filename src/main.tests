@@ -1352,3 +1352,13 @@ test "a folder that's write-protected stops the logger at a day that has no file
     }
   })
 }
+
+test "the logger warns when a missing newline takes the folder past the budget" with scenarios {
+  with_van("48K", () => {
+    // Without their last newline, these fill the four blocks that the days have.
+    contents = day.encode(steady(0, 814, 9) + steady(814, 819, 10)).trim_end()
+    expect contents.size == 4 * 4096
+    write_file("van/2027-01-07.day", contents)
+    expect log_readings([reading(819, 9)]).stderr.starts_with(full_warning)
+  })
+}
