@@ -1,29 +1,12 @@
 # Notes
 
 ## Open questions about the spec
-- **What happens once excursions have filled the budget?** The spec asks for fixed space, and also
-  that excursions keep their raw readings. Here the readings win: the logger warns, and goes on past
-  the budget for as long as the disk has room. It never deletes history.
-- **May old days be dropped or merged?** They aren't. A daily file takes at least one 4K block, so
-  even a calm history fills any budget in the end, at 1.5M a year, and gets the same warning.
-- **Who says when a reading was taken?** Each input line has to. A computer that loses power may
-  come back with its clock where it stopped, and stamping readings with that clock would hide the
-  outage.
-- **How long a silence is "nothing was recorded"?** The clinic chooses, with `--max-gap`. An outage
-  shorter than that can't be told from the wait between two readings.
-- **Is a jump forward in time an outage, or a wrong clock?** Past 30 days it may be either, so the
-  margin before the jump stays raw for good. A shorter one is taken for an outage. Until the real
-  time catches up with it, the margin before an excursion may be condensed, at the jump or at any
-  restart, if space is so short that today is condensed. That bends rule 3. The alternative is to
-  keep the margin before every outage raw, at about 350 bytes each for a reading a minute.
-- **Should the logger remember days that were moved away?** It doesn't. A reading that's sent again
-  for one is saved as new, in a file of the same name, which mustn't be moved over the first. And an
-  excursion in one no longer keeps its margin in the next day. The alternative is a list of such days.
-- **Is a safe copy worth passing the budget?** Before the logger goes back to a day's file, as at
-  each start, it saves a fresh copy, in case an earlier sync of it failed. That briefly takes the
-  day's size again, with no warning: 32K at a reading a minute, and 1.7M at one a second. That bends
-  rule 6. On a full disk it's skipped, which bends rule 2. Writing in place would need no room, but a
-  power cut could then harm saved lines.
+- **Is an I/O error in one day's file a bad day, or a failing disk?** It's taken for a bad day if the
+  file then can't be read and rules.json can, so that one bad sector doesn't stop the logging. Any
+  other stops the logger. The alternative is to stop at every I/O error.
+- **How long is a wait beside a damaged line, if it's within a summary?** A summary no longer knows
+  its readings, so all of its time, up to an hour, is taken for the wait. The alternative is to take
+  only `--max-gap` of it.
 
 ## Rules that must always hold
 1. Each saved reading counts exactly once, raw or summarized, even if it's sent again.
@@ -35,10 +18,14 @@
 7. Every reading sent is in exactly one of `log`'s counts, and "already recorded" is always true.
 8. A wait beside a damaged line is never reported as in range, before or after condensing.
 
+The only exceptions are those under "Limits" in README.md, and days that were moved away.
+
 ## Other rules
 - The range includes its ends. Days and hours are in UTC.
+- Each input line says when its reading was taken. The logger never stamps one with its own clock.
 - The wait between two readings is in range only if both are. If either isn't, all of it is out of
-  range. If it's longer than `--max-gap`, all of it is unrecorded.
+  range. If it's longer than `--max-gap`, all of it is unrecorded. A shorter outage can't be told
+  from a wait.
 - A lone reading out of range is listed as an excursion that lasted 0s.
 - The range and `--max-gap` can't change once there are readings, since summaries depend on them.
   In a folder with days and no rules.json, `setup` takes any rules on trust.
@@ -54,6 +41,12 @@
   cut short.
 - The budget counts files in 4K blocks, and sets 32K aside, so it's at least 48K. While a day with long
   excursions is being condensed, its copy can briefly take the folder past the budget.
+- History is never deleted, and days are never merged. Once excursions fill the budget, or calm days
+  do at a block each, the logger warns and goes on for as long as the disk has room.
+- Before the logger goes back to a day's file, as at each start, it saves a fresh copy, in case an
+  earlier sync of it failed. That's skipped on a full disk.
+- After a jump forward of over 30 days, the margin before the jump stays raw for good. A shorter jump
+  is taken for an outage.
 - A day is only condensed if that frees a block. The margins around the newest reading and around the
   last one to arrive in this run stay raw.
 - If the oldest day can't be read or written, or the disk has no room for its copy, a newer one is
@@ -67,9 +60,10 @@
 - A reading is refused if its day's file can't be read, or if it's new and the file is
   write-protected. There's one warning for each such day in a run, and its later readings are still
   tried. A refused reading doesn't count as the newest, or as the last to arrive.
-- An I/O error is taken for a bad day only if its file then can't be read and rules.json can. Any
-  other is a failing disk. In a write-protected folder, each day's file counts as write-protected,
-  and a reading for a day with no file stops the logger.
+- In a write-protected folder, each day's file counts as write-protected, and a reading for a day
+  with no file stops the logger.
+- Days that were moved away aren't remembered. A reading that's sent again for one is saved as new,
+  and an excursion in one no longer keeps its margin in the next day.
 - A day that's moved away in the instant before it's replaced comes back, with all of its readings.
 - A file's last line counts, and is kept, whenever its checksum is right. Any other last line with no
   newline is a torn write, and is dropped with no warning.
@@ -77,7 +71,6 @@
 - The waits beside a damaged line are the one that follows the nearest sound line above it in its
   day's file, and the one that leads up to the nearest below it. Either may cross midnight. Each is
   unrecorded if it would have been in range, and stays out of range if it was so.
-- If such a wait falls within a summary, all of that summary's time is taken for the wait.
 - Condensing leaves a damaged line, and the sound line on each side of it, as and where they are.
 - A day that can't be read is reported as unrecorded, and neither it nor its neighbors are condensed.
 - One logger or setup may use a folder at a time, and a second exits with 3.
