@@ -55,6 +55,7 @@ proof fn moment_is_grounded(rules: Rules, groups: [Entry], entries: [Entry], mom
     if moment <= before.last {
       pair_is_grounded(rules, groups, entries, before, before, moment)
     } else if moment >= after.first {
+      // The prover can do without this step, but it shows that this case mirrors the first.
       pair_is_grounded(rules, groups, entries, after, after, moment)
     } else {
       // The moment is in the wait between two groups.
