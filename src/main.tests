@@ -1082,6 +1082,16 @@ test "a damaged line's wait may cross midnight, and stays out of range if it was
   })
 }
 
+test "damage in the day before or after a period takes the wait that crosses into it"
+    with scenarios {
+  with_van("1M", () => {
+    write_file("van/2027-01-06.day", concat([day.encode([reading(-1, 4)]), "?\n"]))
+    write_file("van/2027-01-07.day", day.encode([reading(1, 4), reading(1439, 4)]))
+    write_file("van/2027-01-08.day", concat(["?\n", day.encode([reading(1441, 4)])]))
+    expect run_command(report_today).stdout.contains("In range:      0s\n")
+  })
+}
+
 test "a day with a damaged line is condensed, and that wait stays unrecorded" with scenarios {
   with_van("48K", () => {
     all = steady(0, 500, 4) + [reading(500, 12)] + steady(501, 1000, 4)
