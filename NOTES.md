@@ -1,12 +1,13 @@
 # Notes
 
 ## Open questions about the spec
-- **Is an I/O error in one day's file a bad day, or a failing disk?** It's taken for a bad day if the
-  file then can't be read and rules.json can, so that one bad sector doesn't stop the logging. Any
-  other stops the logger. The alternative is to stop at every I/O error.
-- **How long is a wait beside a damaged line, if it's within a summary?** A summary no longer knows
-  its readings, so all of its time, up to an hour, is taken for the wait. The alternative is to take
-  only `--max-gap` of it.
+- **Should a reading that's dated far in the future count toward a spell?** It does, like any other.
+  One in range ends a spell that would be "not over", and one out of range can make an alarm that
+  lasts for years. The alternative is to end spells at a jump of over 30 days, which would shorten
+  a real one in a van that stood for that long.
+- **Does "at any time" let the alarm settings change while the logger runs?** It's taken to mean that
+  readings don't fix them, as they do the range. `setup` still exits with 3 while a logger has the
+  folder. The alternative is a logger that reads rules.json again as it goes.
 
 ## Rules that must always hold
 1. Each saved reading counts exactly once, raw or summarized, even if it's sent again.
@@ -17,6 +18,9 @@
 6. The history stays within its budget, or else the logger warns.
 7. Every reading sent is in exactly one of `log`'s counts, and "already recorded" is always true.
 8. A wait beside a damaged line is never reported as in range, before or after condensing.
+9. No spell that's long enough is missed or shortened because of an outage, a restart, midnight or
+   the period asked for.
+10. Condensing changes no alarm.
 
 The only exceptions are those under "Limits" in README.md, and days that were moved away.
 
@@ -57,6 +61,8 @@ The only exceptions are those under "Limits" in README.md, and days that were mo
   warns whenever the history is over its budget.
 - If a reading can't be saved even with the spare file's room, or the disk is failing, the logger
   stops with 3.
+- An I/O error in a day's file is taken for a bad day if the file then can't be read and rules.json
+  can. Any other is taken for a failing disk.
 - A reading is refused if its day's file can't be read, or if it's new and the file is
   write-protected. There's one warning for each such day in a run, and its later readings are still
   tried. A refused reading doesn't count as the newest, or as the last to arrive.
@@ -71,6 +77,30 @@ The only exceptions are those under "Limits" in README.md, and days that were mo
 - The waits beside a damaged line are the one that follows the nearest sound line above it in its
   day's file, and the one that leads up to the nearest below it. Either may cross midnight. Each is
   unrecorded if it would have been in range, and stays out of range if it was so.
+- If a wait beside a damaged line is within a summary, all of the summary's time is taken for it.
 - Condensing leaves a damaged line, and the sound line on each side of it, as and where they are.
 - A day that can't be read is reported as unrecorded, and neither it nor its neighbors are condensed.
 - One logger or setup may use a folder at a time, and a second exits with 3.
+
+## Other rules of alarms
+- A spell is a run of readings beyond one end of the range, with the wait on each side unless that's
+  longer than `--max-gap`. It's an alarm if it lasts at least as long as its kind's setting.
+- Spells of one kind that touch are one. So a single moment that's in range, or beyond the other end,
+  doesn't part them unless one of its waits is longer than `--max-gap`. Until the next reading joins
+  them, the first one is over.
+- Between two of a spell's readings, unrecorded time, damaged lines and unreadable days all count
+  toward it. Its unrecorded part is its waits that are longer than `--max-gap`.
+- Warm and cold are judged apart. A reading beyond the range decides its moment, or all of a summary
+  that it falls within.
+- An alarm is listed whole if it begins before the period's end, and either ends at or after its
+  start or is not over. With no `--to`, none begins too late.
+- `alarms` warns of the days that a report would, and of those from a listed alarm's start to its end
+  as shown, even if it's not over.
+- `--readings` lists only raw readings. A summary can only be out of range under rules that were taken
+  on trust.
+- `log` judges each reading as it's saved. One that makes an alarm or lengthens one is announced, even
+  if it's in range and only adds its wait. One that's refused or already recorded isn't, and nor is
+  one that adds no time to an alarm.
+- In a run, an alarm is announced again only if a late reading has moved its start.
+- When `log` looks for the ends of a spell, it takes a day that it can't read for unrecorded, with no
+  warning.
