@@ -7,21 +7,23 @@ import ./folder { Folder }
 import ./logger
 import ./readings { Temperature }
 import ./report { Period, Report }
-import ./rules { Budget, Rules }
+import ./rules { AlarmTime, Budget, Rules }
 import ./space { format_size }
 
 // Keeps a fridge's temperature history in a fixed amount of disk.
 type Command =
-  | setup(folder: cli.File, Setup)  // choose the range and the budget
+  | setup(folder: cli.File, Setup)  // choose the range, the budget and the alarms
   | log(folder: cli.File)  // save readings from standard input, one "TIME DEGREES" to a line
   | report(folder: cli.File, Days)  // show time in range, out of range and unrecorded
 
 data Setup {
-  low: Temperature,       // the lowest temperature that's in range
-  high: Temperature,      // the highest temperature that's in range
-  budget: Text,           // how much disk to use, such as 16M
-  max_gap: GapOption?,    // a longer silence counts as unrecorded time (2m at first)
-  margin: MarginOption?,  // how much detail to keep on each side of an excursion (15m at first)
+  low: Temperature,          // the lowest temperature that's in range
+  high: Temperature,         // the highest temperature that's in range
+  budget: Text,              // how much disk to use, such as 16M
+  max_gap: GapOption?,       // a longer silence counts as unrecorded time (2m at first)
+  margin: MarginOption?,     // how much detail to keep on each side of an excursion (15m at first)
+  warm_alarm: AlarmOption?,  // a warm spell this long is an alarm (off at first)
+  cold_alarm: AlarmOption?,  // a cold spell this long is an alarm (off at first)
 } where low <= high, "--low is above --high"
 
 data Days {
@@ -32,11 +34,27 @@ data Days {
 type GapOption = Duration where 0s < it <= 24h, "must be above 0s, and at most 24h"
 type MarginOption = Duration where 0s <= it <= 24h, "must be from 0s to 24h"
 
+data AlarmOption { after: AlarmTime? }
+
+AlarmOption is Shown {
+  fn text(self) -> Text { @after.map(time.format_duration) else "off" }
+}
+
+AlarmOption is FromText {
+  misfit = "must be from 0s to 24h, or off"
+
+  fn read(text: Str) -> AlarmOption? {
+    if text == "off" { return AlarmOption { after: none } }
+    AlarmOption { after: try AlarmTime.of(try time.parse_duration(text)) }
+  }
+}
+
 Command is cli.Cli
 Days is cli.Cli { from as "--from DATE", to as "--to DATE" }
 
 Setup is cli.Cli {
   low as "--low DEGREES", high as "--high DEGREES", budget as "--budget SIZE"
+  warm_alarm as "--warm-alarm TIME", cold_alarm as "--cold-alarm TIME"
 }
 
 const success: u8 = 0
@@ -52,6 +70,8 @@ fn set_up(folder: Folder, setup: Setup) -> u8 {
     max_gap: setup.max_gap else current?.max_gap else 2m,
     margin: setup.margin else current?.margin else 15m,
     budget,
+    warm_alarm: if setup.warm_alarm is some(given) { given.after } else { current?.warm_alarm },
+    cold_alarm: if setup.cold_alarm is some(given) { given.after } else { current?.cold_alarm },
   })
 
   success

@@ -1372,3 +1372,35 @@ test "the logger warns when a missing newline takes the folder past the budget" 
     expect log_readings([reading(819, 9)]).stderr.starts_with(full_warning)
   })
 }
+
+test "an alarm's setting can change at any time, and stays as it was if it's left out"
+    with scenarios {
+  with_van("1M", () => {
+    _ = run_command("{setup} --budget 1M --warm-alarm 30m --cold-alarm 4m")
+    _ = log_readings([reading(0, 4)])
+    (warm_option, warm) = each(
+      ("", `,"warm_alarm_seconds":1800`),
+      (" --warm-alarm 24h", `,"warm_alarm_seconds":86400`),
+      (" --warm-alarm off", ""),
+    )
+    (cold_option, cold) = each(
+      ("", `,"cold_alarm_seconds":240`),
+      (" --cold-alarm 0s", `,"cold_alarm_seconds":0`),
+      (" --cold-alarm 1.5s", `,"cold_alarm_seconds":1.5`),
+      (" --cold-alarm off", ""),
+    )
+    expect run_command("{setup} --budget 1M{warm_option}{cold_option}") == CommandResult {}
+    expect read_file("van/rules.json") is some(saved)
+      and saved.ends_with("\"budget_bytes\":1048576{warm}{cold}}\n")
+  })
+}
+
+test "setup refuses an alarm that isn't from 0s to 24h, or off" with scenarios {
+  with_van("1M", () => {
+    before = read_file("van/rules.json")
+    option = each("--warm-alarm", "--cold-alarm")
+    result = run_command("{setup} --budget 1M {option}={each("24h1s", "-1s", "30", "never", "")}")
+    expect result.exit_code == 2 and result.stderr.contains(option)
+    expect read_file("van/rules.json") == before
+  })
+}

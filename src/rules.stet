@@ -9,12 +9,17 @@ pub type Margin = time.Seconds where 0s <= it <= 24h
 
 pub type Budget = Int where it >= 48 * 1024
 
+// How long a spell has to last to be an alarm.
+pub type AlarmTime = time.Seconds where 0s <= it <= 24h
+
 pub data Rules {
   low: Temperature,
   high: Temperature,
-  max_gap: MaxGap,  // A longer silence between readings is unrecorded time.
-  margin: Margin,   // Readings this close to an excursion stay raw.
-  budget: Budget,   // In bytes.
+  max_gap: MaxGap,                // A longer silence between readings is unrecorded time.
+  margin: Margin,                 // Readings this close to an excursion stay raw.
+  budget: Budget,                 // In bytes.
+  warm_alarm: AlarmTime? = none,  // None is off.
+  cold_alarm: AlarmTime? = none,
 } where low <= high
 
 pub Rules is Json {
@@ -22,6 +27,8 @@ pub Rules is Json {
   max_gap as "max_gap_seconds"
   margin as "margin_seconds"
   budget as "budget_bytes"
+  warm_alarm as "warm_alarm_seconds"
+  cold_alarm as "cold_alarm_seconds"
 }
 
 // Whether all of an entry's readings are in range. The range includes its ends.
