@@ -3,18 +3,21 @@ import cli
 import io
 import settings
 import time
+import ./alarms { History }
+import ./day { Day }
 import ./folder { Folder }
 import ./logger
 import ./readings { Temperature }
-import ./report { Period, Report }
+import ./report { Period, Report, nothing_recorded }
 import ./rules { AlarmTime, Budget, Rules }
-import ./space { format_size }
+import ./space { DayFile, format_size }
 
 // Keeps a fridge's temperature history in a fixed amount of disk.
 type Command =
   | setup(folder: cli.File, Setup)  // choose the range, the budget and the alarms
   | log(folder: cli.File)  // save readings from standard input, one "TIME DEGREES" to a line
   | report(folder: cli.File, Days)  // show time in range, out of range and unrecorded
+  | alarms(folder: cli.File, Days)  // list the spells that lasted long enough to be alarms
 
 data Setup {
   low: Temperature,          // the lowest temperature that's in range
@@ -59,7 +62,9 @@ Setup is cli.Cli {
 
 const success: u8 = 0
 const needs_attention: u8 = 1
+const wrong_usage: u8 = 2
 const failure: u8 = 3
+const gave_alarm: u8 = 4
 
 fn set_up(folder: Folder, setup: Setup) -> u8 {
   budget = parse_budget(setup.budget)
@@ -92,30 +97,67 @@ fn log(folder: Folder) -> u8 {
 fn print_report(folder: Folder, period: Period) -> u8 {
   rules = folder.rules()
   files = folder.days()
-  var report = Report(rules, period), warnings = ""
-  needed = space.needed(files)
-  if needed > rules.budget {
-    warnings += "Warning: the history needs {format_size(needed)}, "
-      + "and its budget is {format_size(rules.budget)}.\n"
-  }
-
+  var report = Report(rules, period), warnings = budget_warning(rules, files)
   for file in files {
     if not period.needs(file.date) { continue }
-    day = folder.read(file.date) catch io.Error(e) {
-      warnings += "Warning: {e}, so that day counts as unrecorded.\n"
-      continue
-    }
-
+    (day, warning) = read_day(folder, file.date)
+    warnings += warning
     report.add(day)
-    damaged = day.damaged()
-    if not damaged.is_empty() {
-      lines = damaged.size.with_noun("damaged line", "damaged lines")
-      warnings += "Warning: {day.date}.day has {lines}, so readings may be missing.\n"
-    }
   }
 
   io.write_stdout(warnings + report.finish(Clock.now().round_down(1s)))
   if warnings.is_empty() { success } else { needs_attention }
+}
+
+fn print_alarms(folder: Folder, period: Period) -> u8 {
+  rules = folder.rules()
+  if not rules.has_alarms() {
+    return io.report(
+      wrong_usage,
+      "fridge: both alarms are off, so run `fridge setup` with --warm-alarm or --cold-alarm",
+    )
+  }
+
+  files = folder.days()
+  var report = Report(rules, period), history = History(rules)
+  var day_warnings = List<(time.Date, Text)>()
+  for file in files {
+    (day, warning) = read_day(folder, file.date)
+    if not warning.is_empty() { day_warnings.push((file.date, warning)) }
+    if period.needs(file.date) { report.add(day) }
+    history.add(day)
+  }
+
+  listed = history.alarms(period)
+  var warnings = budget_warning(rules, files)
+  for (date, warning) in day_warnings {
+    if period.needs(date) or listed.any(alarm => alarm.reaches(date)) { warnings += warning }
+  }
+
+  heading = report.finish_briefly(Clock.now().round_down(1s))
+  body = heading.map(lines => lines + history.describe(listed)) else nothing_recorded
+  io.write_stdout(warnings + body)
+  if not listed.is_empty() { return gave_alarm }
+  if warnings.is_empty() { success } else { needs_attention }
+}
+
+fn budget_warning(rules: Rules, files: [DayFile]) -> Text {
+  needed = space.needed(files)
+  if needed <= rules.budget { return "" }
+  "Warning: the history needs {format_size(needed)}, "
+    + "and its budget is {format_size(rules.budget)}.\n"
+}
+
+// The day, which is empty if it can't be read, and any warning about it.
+fn read_day(folder: Folder, date: time.Date) -> (Day, Text) {
+  day = folder.read(date) catch io.Error(e) {
+    return (Day(date), "Warning: {e}, so that day counts as unrecorded.\n")
+  }
+
+  damaged = day.damaged()
+  if damaged.is_empty() { return (day, "") }
+  lines = damaged.size.with_noun("damaged line", "damaged lines")
+  (day, "Warning: {date}.day has {lines}, so readings may be missing.\n")
 }
 
 fn run(command: Command) -> u8 {
@@ -124,6 +166,8 @@ fn run(command: Command) -> u8 {
     :log(folder) => log(Folder(folder.path()))
     :report(folder, days) =>
       print_report(Folder(folder.path()), Period { from: days.from, to: days.to })
+    :alarms(folder, days) =>
+      print_alarms(Folder(folder.path()), Period { from: days.from, to: days.to })
   }
 }
 

@@ -7,8 +7,9 @@ import server/scenarios {
 import sim
 import time
 import ./day
-import ./helpers { lines, reading, steady }
-import ./readings { Entry, Temperature, format_time }
+import ./helpers { lines, minute, reading, steady }
+import ./model { model_spells }
+import ./readings { Entry, Temperature, format_degrees, format_time }
 
 const setup = "setup van --low 2 --high 8"
 
@@ -1402,5 +1403,247 @@ test "setup refuses an alarm that isn't from 0s to 24h, or off" with scenarios {
     result = run_command("{setup} --budget 1M {option}={each("24h1s", "-1s", "30", "never", "")}")
     expect result.exit_code == 2 and result.stderr.contains(option)
     expect read_file("van/rules.json") == before
+  })
+}
+
+// A folder from before there were alarms, whose last readings are warm.
+fn write_old_folder() {
+  write_file(
+    "van/rules.json",
+    `{"low":2.0000,"high":8.0000,"max_gap_seconds":120,"margin_seconds":900,"budget_bytes":1048576}`
+      + "\n",
+  )
+  write_file(
+    "van/2026-03-01.day",
+    """
+      08:00:00 08:59:00 4 6 300 60 efbd36be
+      09:00:00 5 9fd40582
+      09:01:00 9 5d3e9a0c
+      09:02:00 9.5 2e8db07b
+      09:03:00 5 1940772c
+      17:58:00 6 9fb6495e
+      17:59:00 9 c455876a
+      18:00:00 10 bdd298d2
+
+      """,
+  )
+}
+
+// Turns on the old folder's alarms, and logs the days that followed it.
+fn log_later_days() -> CommandResult {
+  write_old_folder()
+  expect run_command("{setup} --budget 1M --warm-alarm 30m --cold-alarm 4m") == CommandResult {}
+  input = """
+    2026-03-04T07:00:00Z 14
+    2026-03-04T07:01:00Z 8
+    2026-03-04T08:00:00Z 2
+    2026-03-04T08:01:00Z 1.9
+    2026-03-04T08:02:00Z 2
+    2026-03-04T08:03:00Z -0.5
+    2026-03-04T08:04:00Z 2
+    2026-03-04T09:00:00Z 5
+    2026-03-04T09:02:00Z 1
+    2026-03-04T09:03:59Z 5
+    2026-03-04T12:00:00Z 5
+    2026-03-04T12:01:00Z 9
+    2026-03-04T13:00:00Z 5
+    2026-03-05T23:57:00Z 0
+    2026-03-05T23:59:00Z 1
+    2026-03-06T00:02:00Z 1.5
+
+    """
+  run_command("log van", input: input)
+}
+
+test "an existing folder has both alarms off" with scenarios {
+  with_van("1M", () => {
+    write_old_folder()
+    expect run_command("alarms van --from 2026-03-01 --to 2026-03-01") == CommandResult {
+      exit_code: 2,
+      stderr: "fridge: both alarms are off, so run `fridge setup` with --warm-alarm or "
+        + "--cold-alarm\n",
+    }
+  })
+}
+
+test "an alarm is shown whole, even in a period with none of its readings" with scenarios {
+  with_van("1M", () => {
+    _ = log_later_days()
+    expect run_command("alarms van --from 2026-03-03 --to 2026-03-03") == CommandResult {
+      exit_code: 4,
+      stdout: """
+        Period:        2026-03-03T00:00:00Z to 2026-03-04T00:00:00Z
+        Unrecorded:    24h0m0s
+        Warm alarm:    30m0s above 8
+        Cold alarm:    4m0s below 2
+        Alarms:        1
+          2026-03-01T17:58:00Z to 2026-03-04T07:01:00Z, 61h3m0s, up to 14, 61h0m0s unrecorded
+
+        """,
+    }
+  })
+}
+
+test "a period with no alarm still shows its unrecorded time" with scenarios {
+  with_van("1M", () => {
+    _ = log_later_days()
+    expect run_command("alarms van --from 2026-02-27 --to 2026-02-28") == CommandResult {
+      stdout: """
+        Period:        2026-02-27T00:00:00Z to 2026-03-01T00:00:00Z
+        Unrecorded:    48h0m0s
+        Warm alarm:    30m0s above 8
+        Cold alarm:    4m0s below 2
+        Alarms:        0
+
+        """,
+    }
+
+    expect run_command("alarms van --to 2026-02-28")
+      == CommandResult { stdout: "Nothing was recorded.\n" }
+    expect run_command("alarms van --from 2026-03-02 --to 2026-03-01").exit_code == 2
+  })
+}
+
+test "an alarm that's not over is listed in any later period" with scenarios {
+  with_van("1M", () => {
+    _ = log_later_days()
+    expect run_command("{setup} --budget 1M --warm-alarm off") == CommandResult {}
+    expect run_command("alarms van --from 2026-03-09 --to 2026-03-09") == CommandResult {
+      exit_code: 4,
+      stdout: """
+        Period:        2026-03-09T00:00:00Z to 2026-03-10T00:00:00Z
+        Unrecorded:    24h0m0s
+        Warm alarm:    off
+        Cold alarm:    4m0s below 2
+        Alarms:        1
+          2026-03-05T23:57:00Z to 2026-03-06T00:02:00Z, 5m0s, down to 0, 3m0s unrecorded, not over
+
+        """,
+    }
+  })
+}
+
+test "bad days don't end an alarm, and are warned of if they're in it or a report needs them"
+    with scenarios {
+  with_van("1M --warm-alarm 1h", () => {
+    _ = log_readings([reading(0, 9), reading(1440 * 6, 9), reading(1440 * 6 + 1, 4)])
+    for date in ["05", "07", "13", "14", "20"] {
+      saved = read_file("van/2027-01-{date}.day") else ""
+      write_file("van/2027-01-{date}.day", saved + "?\n")
+    }
+
+    write_file("van/2027-01-08.day/notes", "")
+    damaged = "has 1 damaged line, so readings may be missing."
+    expect run_command("alarms van --from 2027-01-11 --to 2027-01-11") == CommandResult {
+      exit_code: 4,
+      stdout: """
+        Warning: 2027-01-07.day {damaged}
+        Warning: "van/2027-01-08.day": it's a folder, so that day counts as unrecorded.
+        Warning: 2027-01-13.day {damaged}
+        Period:        2027-01-11T00:00:00Z to 2027-01-12T00:00:00Z
+        Unrecorded:    24h0m0s
+        Warm alarm:    1h0m0s above 8
+        Cold alarm:    off
+        Alarms:        1
+          2027-01-07T00:00:00Z to 2027-01-13T00:01:00Z, 144h1m0s, up to 9, 144h0m0s unrecorded
+
+        """,
+    }
+
+    result = run_command("alarms van --from 2027-01-15 --to 2027-01-15")
+    expect result.exit_code == 1
+    expect result.stdout.starts_with("Warning: 2027-01-14.day {damaged}\nPeriod:")
+  })
+}
+
+test "alarms warns of the budget as a report does" with scenarios {
+  with_van("48K --cold-alarm 0s", () => {
+    _ = log_readings(steady(0, 1000, 9))
+    result = run_command("alarms van")
+    expect result.exit_code == 1
+    expect result.stdout.starts_with("Warning: the history needs 52K, and its budget is 48K.\n")
+  })
+}
+
+// A reading within a few minutes of one of four midnights, so that a spell can last for days.
+data Drawn { midnight: Midnight, offset: Offset, heat: Heat }
+type Midnight = Int where 0 <= it <= 3
+type Offset = Int where -3 <= it <= 3
+
+table Heat | value: Temperature {
+  cold     | 1
+  calm     | 5
+  warm     | 9
+  hot      | 12
+}
+
+fn Drawn.reading(self) -> Entry { reading(1440 * @midnight + @offset, @heat.value) }
+
+table Setting | option: Str | least: Duration? {
+  off         | "off"       | none
+  at_once     | "0s"        | 0s
+  short       | "3m"        | 3m
+  long        | "24h"       | 24h
+}
+
+fn with_alarms(warm: Setting, cold: Setting, scene: fn()) {
+  with_van("1M --warm-alarm {warm.option} --cold-alarm {cold.option}", scene)
+}
+
+// What `alarms` should print after its count, for a period between these days.
+fn expected_alarms(
+  all: [Entry],
+  warm: Setting,
+  cold: Setting,
+  first: Midnight?,
+  last: Midnight?,
+) -> List<Text> {
+  var listed = List<(Moment, Int, Text)>()
+  for place, (setting, words) in [(warm, "up to"), (cold, "down to")] {
+    for spell in model_spells(all, place == 0) {
+      length = spell.to - spell.from
+      if length < (setting.least else break) { continue }
+      if last is some(number) and spell.from >= minute(1440 * (number + 1)) { continue }
+      if first is some(number) and spell.to < minute(1440 * number) and spell.is_over { continue }
+      var text = "  {format_time(spell.from)} to {format_time(spell.to)}, "
+        + "{time.format_duration(length)}, {words} {format_degrees(spell.extreme)}"
+      if spell.unrecorded != 0s {
+        text += ", {time.format_duration(spell.unrecorded)} unrecorded"
+      }
+
+      text += if spell.is_over { "\n" } else { ", not over\n" }
+      listed.push((spell.from, place, text))
+    }
+  }
+
+  listed.sorted().map(each => copy each.2)
+}
+
+test "the alarms of any period match a plain model" (
+  drawn: [Drawn],
+  warm: Setting,
+  cold: Setting,
+  first: Midnight?,
+  last: Midnight?,
+) with scenarios {
+  set_time_limit(120s)
+  if (warm is :off and cold is :off) or (first else 0) > (last else 3) { return }
+  with_alarms(warm, cold, () => {
+    all = drawn.map(each => each.reading())
+    _ = log_readings(all)
+    var period = ""
+    if first is some(number) { period += " --from {time.date(minute(1440 * number))}" }
+    if last is some(number) { period += " --to {time.date(minute(1440 * number))}" }
+    expected = expected_alarms(all, warm, cold, first, last)
+    result = run_command("alarms van{period}")
+    expect result.exit_code == if expected.is_empty() { 0 } else { 4 }
+
+    report = run_command("report van{period}").stdout.lines().map(line => "{line}\n")
+    if report.size == 1 {
+      expect result.stdout == "Nothing was recorded.\n" and expected.is_empty()
+    } else {
+      expect result.stdout.starts_with(report[0] + report[4])
+      expect result.stdout.ends_with("\nAlarms:        {expected.size}\n{expected.join("")}")
+    }
   })
 }

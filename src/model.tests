@@ -15,11 +15,13 @@ data Slot { from: Moment, to: Moment, beyond: List<Entry> }
 
 fn slots_of(all: [Entry], is_warm: Bool) -> List<Slot> {
   times = all.map(one => (one.first, one.last))
-  widest = times.filter(it => not times.any(other => other != it and other.0 <= it.0 and it.1 <= other.1))
+  widest =
+    times.filter(it => not times.any(other => other != it and other.0 <= it.0 and it.1 <= other.1))
   Set.of(widest).keys().sorted().map(((from, to)) => Slot {
     from,
     to,
-    beyond: Set.of(all).keys()
+    beyond: Set.of(all)
+      .keys()
       .filter(one => from <= one.first <= to and if is_warm { one.max > 8 } else { one.min < 2 })
       .sorted_by(one => (one.first, one.min)),
   })

@@ -8,9 +8,9 @@ import ./timeline { Span, Timeline, is_safe_throughout }
 // Whole UTC days, including both ends. An end that's left out is open.
 pub data Period { from: time.Date? = none, to: time.Date? = none }
 
-fn Period.start(self) -> Moment? { @from.map(date => date.start_of_day()) }
+pub fn Period.start(self) -> Moment? { @from.map(date => date.start_of_day()) }
 
-fn Period.end(self) -> Moment? { @to.map(date => date.start_of_day() + 24h) }
+pub fn Period.end(self) -> Moment? { @to.map(date => date.start_of_day() + 24h) }
 
 // Whether the date is in the period, or within `slack` days of it.
 fn Period.has(self, date: time.Date, slack: Int = 0) -> Bool {
@@ -188,13 +188,15 @@ fn is_doubted(span: Span, doubts: [Moment]) -> Bool {
   doubts.get(at) is some(doubt) and doubt < span.to
 }
 
+pub const nothing_recorded = "Nothing was recorded.\n"
+
 // If the period has no end, it runs until `now`, so that a logger that has stopped is noticed.
 pub fn Report.finish(take self, now: Moment) -> Text {
   claim if old @ledger is some(counted) {
     result.contains("In range:      {time.format_duration(counted.safe)}\n")
   }
 
-  var ledger = take @ledger else return "Nothing was recorded.\n"
+  var ledger = take @ledger else return nothing_recorded
   ledger.skip_to(@period.end() else now)
   var text = """
     Period:        {format_time(ledger.start)} to {format_time(ledger.reached)}
@@ -220,12 +222,23 @@ pub fn Report.finish(take self, now: Moment) -> Text {
   text
 }
 
+// Just the Period and Unrecorded lines of `finish`, if it has them.
+pub fn Report.finish_briefly(take self, now: Moment) -> Text? {
+  var ledger = try take @ledger
+  ledger.skip_to(@period.end() else now)
+  """
+    Period:        {format_time(ledger.start)} to {format_time(ledger.reached)}
+    Unrecorded:    {time.format_duration(ledger.unrecorded)}
+
+    """
+}
+
 fn describe_readings(total: Entry?) -> Text {
   all = total else return "0"
   "{all.count} (min {format_degrees(all.min)}, max {format_degrees(all.max)}, "
     + "mean {format_degrees(all.sum.div(all.count, :half_even))})"
 }
 
-fn describe_time(from: Moment, to: Moment) -> Text {
+pub fn describe_time(from: Moment, to: Moment) -> Text {
   "{format_time(from)} to {format_time(to)}, {time.format_duration(to - from)}"
 }

@@ -34,6 +34,8 @@ pub Rules is Json {
 // Whether all of an entry's readings are in range. The range includes its ends.
 pub fn Rules.is_calm(self, entry: Entry) -> Bool { @low <= entry.min and entry.max <= @high }
 
+pub fn Rules.has_alarms(self) -> Bool { @warm_alarm is not none or @cold_alarm is not none }
+
 // Whether a history that was condensed under these rules means the same under `other`.
 pub fn Rules.judges_like(self, other: Rules) -> Bool {
   @low == other.low and @high == other.high and @max_gap == other.max_gap

@@ -12,6 +12,18 @@ pub fn Kind.is_beyond(self, rules: Rules, entry: Entry) -> Bool {
   }
 }
 
+// How long a spell of this kind has to last to be an alarm. It's none if that alarm is off.
+pub fn Kind.setting(self, rules: Rules) -> Duration? {
+  match self {
+    :warm => rules.warm_alarm
+    :cold => rules.cold_alarm
+  }
+}
+
+pub fn Kind.is_alarm(self, rules: Rules, length: Duration) -> Bool {
+  @setting(rules) is some(least) and length >= least
+}
+
 pub data Spell {
   from: Moment,
   to: Moment,

@@ -1,0 +1,77 @@
+// Lists the spells that lasted long enough to spoil the medicine.
+import time
+import ./day { Day }
+import ./readings { format_degrees }
+import ./report { Period, describe_time }
+import ./rules { Rules }
+import ./spells { Kind, Spell, Spells }
+import ./timeline
+
+pub data Alarm { kind: Kind, spell: Spell, is_over: Bool }
+
+// A spell is judged whole, however far it reaches, so this needs every day and not just a period's.
+pub type History { rules: Rules, warm: Spells, cold: Spells }
+
+pub fn History.new(rules: Rules) -> History {
+  History { rules, warm: Spells(rules, :warm), cold: Spells(rules, :cold) }
+}
+
+// Days have to be added oldest first.
+pub fn History.add(edit self, day: Day) {
+  entries = timeline.untangle(day.entries())
+  @warm.add(entries)
+  @cold.add(entries)
+}
+
+// In order of their starts. The sort is stable, so warm comes first in a tie.
+pub fn History.alarms(self, period: Period) -> List<Alarm> {
+  all = alarms_among(@rules, @warm) + alarms_among(@rules, @cold)
+  all.filter(alarm => alarm.bears_on(period)).sorted_by(alarm => alarm.spell.from)
+}
+
+fn alarms_among(rules: Rules, spells: Spells) -> List<Alarm> {
+  spells.found
+    .filter(spell => spells.kind.is_alarm(rules, spell.to - spell.from))
+    .map(spell => Alarm { kind: spells.kind, spell, is_over: spells.is_over(spell) })
+}
+
+fn Alarm.bears_on(self, period: Period) -> Bool {
+  (period.end() is not some(end) or @spell.from < end)
+    and (period.start() is not some(start) or @spell.to >= start or not @is_over)
+}
+
+pub fn Alarm.reaches(self, date: time.Date) -> Bool {
+  time.date(@spell.from) <= date <= time.date(@spell.to)
+}
+
+// The settings, and then the alarms.
+pub fn History.describe(self, alarms: [Alarm]) -> Text {
+  var text = """
+    Warm alarm:    {describe_setting(@rules.warm_alarm, "above {format_degrees(@rules.high)}")}
+    Cold alarm:    {describe_setting(@rules.cold_alarm, "below {format_degrees(@rules.low)}")}
+    Alarms:        {alarms.size}
+
+    """
+
+  for alarm in alarms { text += "  {alarm.describe()}\n" }
+  text
+}
+
+fn describe_setting(setting: Duration?, limit: Str) -> Text {
+  "{time.format_duration(setting else return "off")} {limit}"
+}
+
+fn Alarm.describe(self) -> Text {
+  var text = describe_time(@spell.from, @spell.to)
+  text += match @kind {
+    :warm => ", up to {format_degrees(@spell.max)}"
+    :cold => ", down to {format_degrees(@spell.min)}"
+  }
+
+  if @spell.unrecorded > 0s {
+    text += ", {time.format_duration(@spell.unrecorded)} unrecorded"
+  }
+
+  if not @is_over { text += ", not over" }
+  text
+}
