@@ -1,7 +1,7 @@
 // Lists the spells that lasted long enough to spoil the medicine.
 import time
 import ./day { Day }
-import ./readings { format_degrees }
+import ./readings { Entry, format_degrees, format_time }
 import ./report { Period, describe_time }
 import ./rules { Rules }
 import ./spells { Kind, Spell, Spells }
@@ -10,17 +10,29 @@ import ./timeline
 pub data Alarm { kind: Kind, spell: Spell, is_over: Bool }
 
 // A spell is judged whole, however far it reaches, so this needs every day and not just a period's.
-pub type History { rules: Rules, warm: Spells, cold: Spells }
+pub type History {
+  rules: Rules,
+  warm: Spells,
+  cold: Spells,
+  lists_readings: Bool,
+  readings: List<Entry> = [],  // Those out of range, in order, if they're to be listed.
+}
 
-pub fn History.new(rules: Rules) -> History {
-  History { rules, warm: Spells(rules, :warm), cold: Spells(rules, :cold) }
+pub fn History.new(rules: Rules, lists_readings: Bool) -> History {
+  History { rules, warm: Spells(rules, :warm), cold: Spells(rules, :cold), lists_readings }
 }
 
 // Days have to be added oldest first.
 pub fn History.add(edit self, day: Day) {
-  entries = timeline.untangle(day.entries())
-  @warm.add(entries)
-  @cold.add(entries)
+  entries = day.entries()
+  apart = timeline.untangle(entries)
+  @warm.add(apart)
+  @cold.add(apart)
+  if @lists_readings {
+    @readings += entries
+      .filter(entry => entry.is_raw() and not @rules.is_calm(entry))
+      .sorted_by(reading => (reading.first, reading.min))
+  }
 }
 
 // In order of their starts. The sort is stable, so warm comes first in a tie.
@@ -53,8 +65,22 @@ pub fn History.describe(self, alarms: [Alarm]) -> Text {
 
     """
 
-  for alarm in alarms { text += "  {alarm.describe()}\n" }
+  for alarm in alarms {
+    text += "  {alarm.describe()}\n"
+    for reading in @readings_during(alarm.spell) {
+      if alarm.kind.is_beyond(@rules, reading) {
+        text += "    {format_time(reading.first)} {format_degrees(reading.min)}\n"
+      }
+    }
+  }
+
   text
+}
+
+fn History.readings_during(self, spell: Spell) -> [Entry] {
+  start = @readings.partition_point(reading => reading.first < spell.from)
+  end = @readings.partition_point(reading => reading.first <= spell.to)
+  @readings[start..end]
 }
 
 fn describe_setting(setting: Duration?, limit: Str) -> Text {

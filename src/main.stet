@@ -17,7 +17,7 @@ type Command =
   | setup(folder: cli.File, Setup)  // choose the range, the budget and the alarms
   | log(folder: cli.File)  // save readings from standard input, one "TIME DEGREES" to a line
   | report(folder: cli.File, Days)  // show time in range, out of range and unrecorded
-  | alarms(folder: cli.File, Days)  // list the spells that lasted long enough to be alarms
+  | alarms(folder: cli.File, Days, Detail)  // list the spells that lasted long enough to be alarms
 
 data Setup {
   low: Temperature,          // the lowest temperature that's in range
@@ -33,6 +33,10 @@ data Days {
   from: time.Date?,  // the first day, in UTC (by default, from the first reading)
   to: time.Date?,    // the last day, in UTC (by default, until now)
 } where not (from is some(first) and to is some(last) and first > last), "--from is after --to"
+
+data Detail {
+  readings: Bool,  // list each alarm's readings that are beyond the range
+}
 
 type GapOption = Duration where 0s < it <= 24h, "must be above 0s, and at most 24h"
 type MarginOption = Duration where 0s <= it <= 24h, "must be from 0s to 24h"
@@ -53,6 +57,7 @@ AlarmOption is FromText {
 }
 
 Command is cli.Cli
+Detail is cli.Cli
 Days is cli.Cli { from as "--from DATE", to as "--to DATE" }
 
 Setup is cli.Cli {
@@ -109,7 +114,7 @@ fn print_report(folder: Folder, period: Period) -> u8 {
   if warnings.is_empty() { success } else { needs_attention }
 }
 
-fn print_alarms(folder: Folder, period: Period) -> u8 {
+fn print_alarms(folder: Folder, period: Period, detail: Detail) -> u8 {
   rules = folder.rules()
   if not rules.has_alarms() {
     return io.report(
@@ -119,7 +124,7 @@ fn print_alarms(folder: Folder, period: Period) -> u8 {
   }
 
   files = folder.days()
-  var report = Report(rules, period), history = History(rules)
+  var report = Report(rules, period), history = History(rules, detail.readings)
   var day_warnings = List<(time.Date, Text)>()
   for file in files {
     (day, warning) = read_day(folder, file.date)
@@ -166,8 +171,8 @@ fn run(command: Command) -> u8 {
     :log(folder) => log(Folder(folder.path()))
     :report(folder, days) =>
       print_report(Folder(folder.path()), Period { from: days.from, to: days.to })
-    :alarms(folder, days) =>
-      print_alarms(Folder(folder.path()), Period { from: days.from, to: days.to })
+    :alarms(folder, days, detail) =>
+      print_alarms(Folder(folder.path()), Period { from: days.from, to: days.to }, detail)
   }
 }
 

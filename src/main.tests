@@ -1597,6 +1597,7 @@ fn expected_alarms(
   cold: Setting,
   first: Midnight?,
   last: Midnight?,
+  lists_readings: Bool,
 ) -> List<Text> {
   var listed = List<(Moment, Int, Text)>()
   for place, (setting, words) in [(warm, "up to"), (cold, "down to")] {
@@ -1612,6 +1613,10 @@ fn expected_alarms(
       }
 
       text += if spell.is_over { "\n" } else { ", not over\n" }
+      if lists_readings {
+        text += spell.readings.map(one => "    {lines([one])}").join("")
+      }
+
       listed.push((spell.from, place, text))
     }
   }
@@ -1625,6 +1630,7 @@ test "the alarms of any period match a plain model" (
   cold: Setting,
   first: Midnight?,
   last: Midnight?,
+  lists_readings: Bool,
 ) with scenarios {
   set_time_limit(120s)
   if (warm is :off and cold is :off) or (first else 0) > (last else 3) { return }
@@ -1634,8 +1640,8 @@ test "the alarms of any period match a plain model" (
     var period = ""
     if first is some(number) { period += " --from {time.date(minute(1440 * number))}" }
     if last is some(number) { period += " --to {time.date(minute(1440 * number))}" }
-    expected = expected_alarms(all, warm, cold, first, last)
-    result = run_command("alarms van{period}")
+    expected = expected_alarms(all, warm, cold, first, last, lists_readings)
+    result = run_command("alarms van{period}{if lists_readings { " --readings" } else { "" }}")
     expect result.exit_code == if expected.is_empty() { 0 } else { 4 }
 
     report = run_command("report van{period}").stdout.lines().map(line => "{line}\n")
@@ -1645,5 +1651,75 @@ test "the alarms of any period match a plain model" (
       expect result.stdout.starts_with(report[0] + report[4])
       expect result.stdout.ends_with("\nAlarms:        {expected.size}\n{expected.join("")}")
     }
+  })
+}
+
+test "each alarm can be followed by its readings" with scenarios {
+  with_van("1M", () => {
+    _ = log_later_days()
+    expect run_command("alarms van --from 2026-03-01 --to 2026-03-06 --readings") == CommandResult {
+      exit_code: 4,
+      stdout: """
+        Period:        2026-03-01T00:00:00Z to 2026-03-07T00:00:00Z
+        Unrecorded:    142h43m1s
+        Warm alarm:    30m0s above 8
+        Cold alarm:    4m0s below 2
+        Alarms:        3
+          2026-03-01T17:58:00Z to 2026-03-04T07:01:00Z, 61h3m0s, up to 14, 61h0m0s unrecorded
+            2026-03-01T17:59:00Z 9
+            2026-03-01T18:00:00Z 10
+            2026-03-04T07:00:00Z 14
+          2026-03-04T08:00:00Z to 2026-03-04T08:04:00Z, 4m0s, down to -0.5
+            2026-03-04T08:01:00Z 1.9
+            2026-03-04T08:03:00Z -0.5
+          2026-03-05T23:57:00Z to 2026-03-06T00:02:00Z, 5m0s, down to 0, 3m0s unrecorded, not over
+            2026-03-05T23:57:00Z 0
+            2026-03-05T23:59:00Z 1
+            2026-03-06T00:02:00Z 1.5
+
+        """,
+    }
+  })
+}
+
+test "alarms that begin together list warm first, each with its own readings" with scenarios {
+  with_alarms(:at_once, :at_once, () => {
+    _ = log_readings([1, 12, 5, -3, 9].map(value => reading(0, Temperature(value))))
+    expect run_command("alarms van --readings").stdout.ends_with("""
+      Alarms:        2
+        2027-01-07T00:00:00Z to 2027-01-07T00:00:00Z, 0s, up to 12, not over
+          2027-01-07T00:00:00Z 9
+          2027-01-07T00:00:00Z 12
+        2027-01-07T00:00:00Z to 2027-01-07T00:00:00Z, 0s, down to -3, not over
+          2027-01-07T00:00:00Z -3
+          2027-01-07T00:00:00Z 1
+
+      """)
+  })
+}
+
+// Each of these follows two hours of calm, so that there's something to condense beside it.
+type Flurry = List<(Offset, Heat)> where it.size <= 6
+type Flurries = List<Flurry> where it.size <= 4
+
+test "condensing changes no alarm, even with no margin" (flurries: Flurries) with scenarios {
+  set_time_limit(120s)
+  with_van("1M --margin 0s --warm-alarm 0s --cold-alarm 2m", () => {
+    var all = steady(-480, -121, 4)
+    for at, flurry in flurries {
+      middle = 120 * (at - 1)
+      all += flurry.map(((offset, heat)) => reading(middle + offset, heat.value))
+      all += steady(middle + 3, middle + 118, 4)
+    }
+
+    _ = log_readings(all + steady(600, 840, 4))
+    command = "alarms van --from 2027-01-06 --to 2027-01-07 --readings"
+    before = run_command(command)
+    write_file("van/2027-01-20.day", "\n".repeat(20_000))
+    _ = run_command("{setup} --budget 48K")
+    _ = log_readings([])
+    remove_file("van/2027-01-20.day")
+    expect entries_on(-1)[0].count == 60 and entries_on(0).any(entry => entry.count == 60)
+    expect run_command(command) == before
   })
 }
