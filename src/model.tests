@@ -58,3 +58,12 @@ pub fn model_spells(all: [Entry], is_warm: Bool, max_gap: Duration = 2m) -> List
 
   spells
 }
+
+// The starts of the alarms that one more reading makes or lengthens.
+pub fn model_gains(all: [Entry], reading: Entry, is_warm: Bool, least: Duration) -> List<Moment> {
+  before = model_spells(all, is_warm)
+  model_spells(all + [reading], is_warm)
+    .filter(spell => spell.to - spell.from >= least)
+    .filter(spell => not before.any(was => was.from <= spell.from and spell.to <= was.to))
+    .map(spell => spell.from)
+}
