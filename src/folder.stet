@@ -16,10 +16,13 @@ pub data Appended {
   statuses: List<Status>,      // One for each reading of the batch.
   growth: Int,                 // At least how much more disk the history takes.
   obstacle: io.Error? = none,  // Why the new readings weren't saved, if they weren't.
+  is_reopened: Bool = false,   // The day isn't as the last call left it, or is another one.
 }
 
 // The day that was last added to, so that its file needn't be read again for each reading.
 pub type OpenDay { day: Day, bookmark: io.Bookmark? }
+
+pub fn OpenDay.entries(self) -> List<Entry> { @day.entries() }
 
 // A day's file as it was read. Only one of these can be replaced, so a day that has been moved
 // elsewhere can't be saved under its old name.
@@ -127,10 +130,12 @@ fn Folder.write_fresh(self, edit open: OpenDay?, batch: [Entry]) -> Appended {
     (known, bookmark) = (last.day, last.bookmark)
   }
 
-  if bookmark is none { @rewrite(date) }
+  var is_reopened = bookmark is none
+  if is_reopened { @rewrite(date) }
   var file = io.open_appender(@path_of(date), bookmark)
   size_before = max(file.size - 1, 0)  // The fresh copy may have gained a newline.
   if file.change is not :same {
+    is_reopened = true
     contents = file.file.read_all()
     known = day.decode(date, contents)
     whole = day.whole_lines(date, contents)
@@ -150,7 +155,7 @@ fn Folder.write_fresh(self, edit open: OpenDay?, batch: [Entry]) -> Appended {
   file.sync()
   growth = space.growth(size_before, file.size)
   open = OpenDay { day: known, bookmark: file.into_bookmark() }
-  Appended { statuses, growth }
+  Appended { statuses, growth, is_reopened }
 }
 
 // If a sync failed, and its writer was stopped before it could cut those lines off, they read back

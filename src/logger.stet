@@ -6,6 +6,7 @@ import ./budget { Keeper }
 import ./folder { Folder, OpenDay }
 import ./input { Input, Refusal }
 import ./readings { Entry, format_time }
+import ./siren { Siren }
 
 pub data Tally {
   saved: Int = 0,
@@ -14,6 +15,7 @@ pub data Tally {
   in_condensed_time: Int = 0,
   bad_days: Set<time.Date> = Set(),  // Those whose files kept a reading from being saved.
   has_warned: Bool = false,          // About space.
+  has_alarmed: Bool = false,
 }
 
 spec fn Tally.total(self) -> Int { @saved + @repeated + @refused + @in_condensed_time }
@@ -22,7 +24,13 @@ spec fn Tally.total(self) -> Int { @saved + @repeated + @refused + @in_condensed
 // condensed.
 const max_batch = 100
 
-type Logger { folder: Folder, keeper: Keeper, open_day: OpenDay? = none, tally: Tally = Tally {} }
+type Logger {
+  folder: Folder,
+  keeper: Keeper,
+  siren: Siren,
+  open_day: OpenDay? = none,
+  tally: Tally = Tally {},
+}
 
 // Logs standard input until it ends. What has been read is on the disk before any more is read, so
 // there's nothing to do when the program is stopped.
@@ -30,7 +38,8 @@ pub fn run(folder: Folder) -> Tally {
   _lock = folder.lock()
   rules = folder.rules()
   folder.recover()
-  var logger = Logger { folder, keeper: Keeper(folder, rules) }, input = Input()
+  var logger = Logger { folder, keeper: Keeper(folder, rules), siren: Siren(folder, rules) }
+  var input = Input()
   logger.keeper.fit()
   while io.read_stdin_chunk() is some(chunk) {
     arrivals = input.feed(chunk)
@@ -42,7 +51,11 @@ pub fn run(folder: Folder) -> Tally {
   }
 
   if input.finish() is some(refusal) { logger.refuse(refusal) }
-  Tally { ..logger.tally, has_warned: logger.keeper.has_warned }
+  Tally {
+    ..logger.tally,
+    has_warned: logger.keeper.has_warned,
+    has_alarmed: logger.siren.has_sounded(),
+  }
 }
 
 fn Logger.save(edit self, batch: [Entry]) {
@@ -50,19 +63,28 @@ fn Logger.save(edit self, batch: [Entry]) {
   claim if succeeds { @tally.total() == (old @tally).total() + batch.size }
 
   appended = @keeper.with_room(() => @folder.append(edit @open_day, batch))
-  var held = List<Entry>()
+  var held = List<Entry>(), saved = List<Entry>()
   for at, reading in batch {
     match appended.statuses[at] {
       :new if appended.obstacle is some(obstacle) => {
         @refuse_for_day(reading.date(), obstacle)
         continue
       }
-      :new => @tally.saved += 1
+      :new => {
+        @tally.saved += 1
+        saved.push(reading)
+      }
       :repeat => @tally.repeated += 1
       :in_condensed_time => @note_condensed(reading)
     }
 
     held.push(reading)
+  }
+
+  // An alarm comes before condensing, which may take a while, or fail.
+  if appended.is_reopened { @siren.forget_day() }
+  if not saved.is_empty() {
+    @siren.note_saved(@open_day else panic("the readings' day is open"), saved)
   }
 
   // A refused reading mustn't take the margin away from the newest that was saved.

@@ -90,12 +90,13 @@ fn set_up(folder: Folder, setup: Setup) -> u8 {
 fn parse_budget(text: Str) -> Budget? { Budget.of(try settings.SizeBase.binary.parse_size(text)) }
 
 fn log(folder: Folder) -> u8 {
-  logger.Tally { saved, repeated, refused, in_condensed_time, bad_days, has_warned } =
+  logger.Tally { saved, repeated, refused, in_condensed_time, bad_days, has_warned, has_alarmed } =
     logger.run(folder)
   var counts = "{saved} saved, {repeated} already recorded, {refused} refused"
   if in_condensed_time > 0 { counts += ", {in_condensed_time} in condensed time" }
   Console.print(counts)
   if not bad_days.is_empty() { return failure }
+  if has_alarmed { return gave_alarm }
   if refused > 0 or in_condensed_time > 0 or has_warned { needs_attention } else { success }
 }
 

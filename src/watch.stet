@@ -82,3 +82,19 @@ fn joined(pieces: [Extent]) -> List<Extent> {
 
   whole
 }
+
+// Just the first and last of each run of entries that are judged alike. They give the same spells.
+pub fn outline(rules: Rules, entries: [Entry]) -> List<Entry> {
+  entries
+    .chunks_by(entry => (Kind.warm.is_beyond(rules, entry), Kind.cold.is_beyond(rules, entry)))
+    .flat_map(run => if run.size <= 2 { copy run } else { [run[0], run[run.size - 1]] })
+}
+
+// Whether an alarm's spell might begin before these entries and end after them.
+pub fn may_pass_through(rules: Rules, entries: [Entry]) -> Bool {
+  if entries.is_empty() { return true }
+  whole = Extent { from: entries[0].first, to: entries[entries.size - 1].last }
+
+  // Two spells can touch at a single moment that's in range.
+  whole.from == whole.to or watched(rules).any(kind => extents(rules, kind, entries) == [whole])
+}

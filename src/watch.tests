@@ -1,6 +1,7 @@
 import ./helpers { minute, reading, steady, usual_rules }
 import ./model { model_gains }
 import ./readings { Temperature }
+import ./timeline
 
 const both_on = Rules { ..usual_rules, warm_alarm: 3m, cold_alarm: 0s }
 
@@ -52,4 +53,10 @@ test "each reading's alerts match a plain model, in any order" (
     expect watch.add(one) == warm + cold
     all.push(one)
   }
+}
+
+test "an outline has the same spells as its entries" (drawn: [(Minute, Level)], kind: Kind) {
+  all = drawn.map(((at, level)) => reading(at, level.value))
+  entries = timeline.untangle(all.sorted_by(one => one.first))
+  expect extents(both_on, kind, outline(both_on, entries)) == extents(both_on, kind, entries)
 }
