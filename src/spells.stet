@@ -1,6 +1,7 @@
 // Finds the stretches of time that the fridge spent beyond one end of its range.
 import ./readings { Entry, Temperature }
 import ./rules { Rules }
+import ./timeline { is_untangled }
 
 pub type Kind = warm | cold
 
@@ -32,22 +33,99 @@ pub data Spell {
   unrecorded: Duration = 0s,
 } where from <= to
 
-// The spells of one kind, in order.
+// For claims, which shouldn't rely on `is_beyond`.
+pub spec fn is_out_as(rules: Rules, kind: Kind, entry: Entry) -> Bool {
+  (kind is :warm and rules.high < entry.max) or (kind is :cold and rules.low > entry.min)
+}
+
+// The entries from `first` to `last` are all beyond the range, whatever the waits between them.
+pub spec fn is_run(rules: Rules, kind: Kind, entries: [Entry], first: Int, last: Int) -> Bool {
+  0 <= first <= last < entries.size
+    and every at in first..=last { is_out_as(rules, kind, entries[at]) }
+}
+
+// Where an entry's time starts, with the wait before it unless that's too long.
+pub spec fn start_of(rules: Rules, entries: [Entry], at: Int) -> Moment {
+  require 0 <= at < entries.size
+
+  if at > 0 and entries[at].first - entries[at - 1].last <= rules.max_gap {
+    entries[at - 1].last
+  } else {
+    entries[at].first
+  }
+}
+
+pub spec fn end_of(rules: Rules, entries: [Entry], at: Int) -> Moment {
+  require 0 <= at < entries.size
+
+  if at + 1 < entries.size and entries[at + 1].first - entries[at].last <= rules.max_gap {
+    entries[at + 1].first
+  } else {
+    entries[at].last
+  }
+}
+
+// The moment is in an entry that's beyond the range, in one of its waits, or between two such.
+spec fn is_exposed(rules: Rules, kind: Kind, entries: [Entry], moment: Moment) -> Bool {
+  any at in 0..entries.size {
+    is_out_as(rules, kind, entries[at])
+      and (start_of(rules, entries, at) <= moment <= end_of(rules, entries, at)
+        or (at > 0
+          and is_out_as(rules, kind, entries[at - 1])
+          and entries[at - 1].last <= moment <= entries[at].first))
+  }
+}
+
+// The spells of one kind, in order. `seen` is all the entries so far, and `previous` is the last.
 pub type Spells {
-  rules: Rules,
+  pub readonly rules: Rules,
   pub readonly kind: Kind,
   pub readonly found: List<Spell> = [],
   previous: Entry? = none,
+  pub readonly seen: ProofOnly<List<Entry>> = proof_only([]),
 }
+  // No run is missed, cut in two or shortened.
+  claim every last in 0..@seen.size {
+    every first in 0..=last {
+      if is_run(@rules, @kind, @seen, first, last) {
+        any spell in @found {
+          spell.from <= start_of(@rules, @seen, first) and end_of(@rules, @seen, last) <= spell.to
+        }
+      }
+    }
+  }
 
-pub fn Spells.new(rules: Rules, kind: Kind) -> Spells { Spells { rules, kind } }
+  // No spell has any other time.
+  claim every spell in @found {
+    every moment: Moment {
+      if spell.from <= moment <= spell.to { is_exposed(@rules, @kind, @seen, moment) }
+    }
+  }
+
+  // Spells that touch are one.
+  claim every j in 0..@found.size {
+    every i in 0..j { @found[i].to < @found[j].from }
+  }
+
+  claim is_untangled(@seen) and @previous == @seen.last()
+  claim every spell in @found { @previous is some(last) and spell.to <= last.last }
+
+pub fn Spells.new(rules: Rules, kind: Kind) -> Spells {
+  claim result.rules == rules and result.kind == kind and result.seen.is_empty()
+
+  Spells { rules, kind }
+}
 
 // The entries have to be untangled, and later than any that were added before.
 pub fn Spells.add(edit self, entries: [Entry]) {
+  claim @rules == old @rules and @kind == old @kind and @seen == old @seen + entries
+
   for entry in entries { @add_entry(entry) }
 }
 
 fn Spells.add_entry(edit self, entry: Entry) {
+  claim @rules == old @rules and @kind == old @kind and @seen == old @seen + [entry]
+
   is_beyond = @kind.is_beyond(@rules, entry)
   var from = entry.first
   if @previous is some(previous) {
@@ -65,6 +143,7 @@ fn Spells.add_entry(edit self, entry: Entry) {
   }
 
   @previous = entry
+  @seen = proof_only(@seen + [entry])
   if not is_beyond { return }
   if edit @found.last() is some(spell) and spell.to >= from {
     (spell.to, spell.min, spell.max) =
