@@ -53,6 +53,7 @@ proof fn moment_is_grounded(rules: Rules, groups: [Entry], entries: [Entry], mom
     }
   } by {
     if moment <= before.last {
+      // The moment is within the first group.
       pair_is_grounded(rules, groups, entries, before, before, moment)
     } else if moment >= after.first {
       // The prover can do without this step, but it shows that this case mirrors the first.
