@@ -1641,6 +1641,9 @@ test "the alarms of any period match a plain model" (
     if first is some(number) { period += " --from {time.date(minute(1440 * number))}" }
     if last is some(number) { period += " --to {time.date(minute(1440 * number))}" }
     expected = expected_alarms(all, warm, cold, first, last, lists_readings)
+
+    // A period with no end runs until now, so both commands have to run within the same second.
+    wait(Clock.now().round_down(1s) + 1s - Clock.now())
     result = run_command("alarms van{period}{if lists_readings { " --readings" } else { "" }}")
     expect result.exit_code == if expected.is_empty() { 0 } else { 4 }
 
