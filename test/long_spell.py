@@ -1,6 +1,6 @@
 #!/usr/bin/env python3
-"""Logs a warm spell of five days, at a reading a second, with the built program. Alarms mustn't make
-that much slower, even after a reading from the far future, or when the clock is set back."""
+"""Logs a warm spell of five days, at a reading a second, with the built program. Alarms mustn't
+make that much slower, even after a reading from the far future, or when the clock is set back."""
 import datetime
 import os
 import resource
@@ -47,4 +47,5 @@ listed = result.stdout.splitlines()[5:]
 assert result.returncode == 4
 assert listed[0] == "  2025-01-01T00:00:00Z to 2025-01-05T23:59:59Z, 119h59m59s, up to 10"
 expected = (lines(range(4 * DAY), 9) + lines(range(2 * DAY, COUNT), 10)).splitlines()
-assert listed[1:] == ["    " + line for line in sorted(expected, key=lambda it: (it[:20], int(it[21:])))]
+expected.sort(key=lambda line: (line[:20], int(line[21:])))
+assert listed[1:] == ["    " + line for line in expected]
