@@ -1,13 +1,11 @@
 # Notes
 
 ## Open questions about the spec
-- **Should a reading that's dated far in the future count toward a spell?** It does, like any other.
-  One in range ends a spell that would be "not over", and one out of range can make an alarm that
-  lasts for years. The alternative is to end spells at a jump of over 30 days, which would shorten
-  a real one in a van that stood for that long.
-- **Does "at any time" let the alarm settings change while the logger runs?** It's taken to mean that
-  readings don't fix them, as they do the range. `setup` still exits with 3 while a logger has the
-  folder. The alternative is a logger that reads rules.json again as it goes.
+- **What should a report count when a local midnight falls inside an older summary?** That happens
+  when an offset such as +05:30 is set after days were condensed, since a summary can't be split. Any
+  count would break rule 5, so a report that begins or ends there warns, and gives its Readings line
+  as "unknown". The alternatives are to count the summary on the day when it begins, which needs an
+  exception to rule 5, or for `setup` to refuse such an offset.
 
 ## Rules that must always hold
 1. Each saved reading counts exactly once, raw or summarized, even if it's sent again.
@@ -21,11 +19,12 @@
 9. No spell that's long enough is missed or shortened because of an outage, a restart, midnight or
    the period asked for.
 10. Condensing changes no alarm.
+11. The UTC offset never changes which spells are alarms, or how long they last.
 
 The only exceptions are those under "Limits" in README.md, and days that were moved away.
 
 ## Other rules
-- The range includes its ends. Days and hours are in UTC.
+- The range includes its ends.
 - Each input line says when its reading was taken. The logger never stamps one with its own clock.
 - The wait between two readings is in range only if both are. If either isn't, all of it is out of
   range. If it's longer than `--max-gap`, all of it is unrecorded. A shorter outage can't be told
@@ -82,7 +81,18 @@ The only exceptions are those under "Limits" in README.md, and days that were mo
 - A day that can't be read is reported as unrecorded, and neither it nor its neighbors are condensed.
 - One logger or setup may use a folder at a time, and a second exits with 3.
 
+## Other rules of local time
+- `--from` and `--to` are dates at the folder's offset, and a reading at midnight belongs to the day
+  that begins then. The days and hours of files, of condensing and of `log`'s warnings are in UTC.
+- An offset of -00:00 is zero.
+- A time whose local year would be outside 0 to 9999 is shown in UTC.
+- A summary ends with the UTC hour, and also at local midnight, by the offset when it's made.
+- A report needs, and warns of, each day's file that has any time within 24 hours of its period.
+
 ## Other rules of alarms
+- Readings don't fix the alarm settings or the offset, but `setup` can't change them while a logger
+  has the folder.
+- A reading that's dated far in the future counts toward a spell like any other.
 - A spell is a run of readings beyond one end of the range, with the wait on each side unless that's
   longer than `--max-gap`. It's an alarm if it lasts at least as long as its kind's setting.
 - Spells of one kind that touch are one. So a single moment that's in range, or beyond the other end,
