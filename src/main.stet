@@ -6,6 +6,7 @@ import time
 import ./alarms { History }
 import ./day { Day }
 import ./folder { Folder }
+import ./local { UtcOffset }
 import ./logger
 import ./readings { Temperature }
 import ./report { Period, Report, nothing_recorded }
@@ -14,19 +15,20 @@ import ./space { DayFile, format_size }
 
 // Keeps a fridge's temperature history in a fixed amount of disk.
 type Command =
-  | setup(folder: cli.File, Setup)  // choose the range, the budget and the alarms
+  | setup(folder: cli.File, Setup)  // choose the range, the budget, the alarms and the clock
   | log(folder: cli.File)  // save readings from standard input, one "TIME DEGREES" to a line
   | report(folder: cli.File, Days)  // show time in range, out of range and unrecorded
   | alarms(folder: cli.File, Days, Detail)  // list the spells that lasted long enough to be alarms
 
 data Setup {
-  low: Temperature,          // the lowest temperature that's in range
-  high: Temperature,         // the highest temperature that's in range
-  budget: Text,              // how much disk to use, such as 16M
-  max_gap: GapOption?,       // a longer silence counts as unrecorded time (2m at first)
-  margin: MarginOption?,     // how much detail to keep on each side of an excursion (15m at first)
-  warm_alarm: AlarmOption?,  // a warm spell this long is an alarm (off at first)
-  cold_alarm: AlarmOption?,  // a cold spell this long is an alarm (off at first)
+  low: Temperature,           // the lowest temperature that's in range
+  high: Temperature,          // the highest temperature that's in range
+  budget: Text,               // how much disk to use, such as 16M
+  max_gap: GapOption?,        // a longer silence counts as unrecorded time (2m at first)
+  margin: MarginOption?,      // how much detail to keep on each side of an excursion (15m at first)
+  warm_alarm: AlarmOption?,   // a warm spell this long is an alarm (off at first)
+  cold_alarm: AlarmOption?,   // a cold spell this long is an alarm (off at first)
+  utc_offset: OffsetOption?,  // the clinic's own clock, such as +05:30 or -03:00 (+00:00 at first)
 } where low <= high, "--low is above --high"
 
 data Days {
@@ -56,6 +58,18 @@ AlarmOption is FromText {
   }
 }
 
+data OffsetOption { minutes: UtcOffset }
+
+OffsetOption is Shown {
+  fn text(self) -> Text { local.format_offset(@minutes) }
+}
+
+OffsetOption is FromText {
+  misfit = "must be from -12:00 to +14:00, written like +05:30"
+
+  fn read(text: Str) -> OffsetOption? { OffsetOption { minutes: try local.parse_offset(text) } }
+}
+
 Command is cli.Cli
 Detail is cli.Cli
 Days is cli.Cli { from as "--from DATE", to as "--to DATE" }
@@ -63,6 +77,7 @@ Days is cli.Cli { from as "--from DATE", to as "--to DATE" }
 Setup is cli.Cli {
   low as "--low DEGREES", high as "--high DEGREES", budget as "--budget SIZE"
   warm_alarm as "--warm-alarm TIME", cold_alarm as "--cold-alarm TIME"
+  utc_offset as "--utc-offset OFFSET"
 }
 
 const success: u8 = 0
@@ -82,6 +97,7 @@ fn set_up(folder: Folder, setup: Setup) -> u8 {
     budget,
     warm_alarm: if setup.warm_alarm is some(given) { given.after } else { current?.warm_alarm },
     cold_alarm: if setup.cold_alarm is some(given) { given.after } else { current?.cold_alarm },
+    utc_offset: setup.utc_offset?.minutes else current?.utc_offset else 0,
   })
 
   success

@@ -1858,3 +1858,31 @@ test "the logger's alarms match a plain model, across restarts and in any order"
     }
   })
 }
+
+test "the offset can change once there are readings, and stays as it was if it's left out"
+    with scenarios {
+  with_van("1M --utc-offset +05:30", () => {
+    _ = log_readings([reading(0, 4)])
+    (option, field) = each(
+      ("", `,"utc_offset_minutes":330`),
+      (" --utc-offset +14:00", `,"utc_offset_minutes":840`),
+      (" --utc-offset -12:00", `,"utc_offset_minutes":-720`),
+      (" --utc-offset=-00:30", `,"utc_offset_minutes":-30`),
+      (" --utc-offset +00:00", ""),
+      (" --utc-offset -00:00", ""),
+    )
+    expect run_command("{setup} --budget 1M{option}") == CommandResult {}
+    expect read_file("van/rules.json") is some(saved)
+      and saved.ends_with("\"budget_bytes\":1048576{field}}\n")
+  })
+}
+
+test "a wrong offset is a wrong command line, and changes nothing" with scenarios {
+  with_van("1M --utc-offset +05:30", () => {
+    before = read_file("van/rules.json")
+    offset = each("+14:01", "-12:01", "+05:60", "05:30", "+5:30", "Z", "")
+    result = run_command("{setup} --budget 2M --utc-offset={offset}")
+    expect result.exit_code == 2 and result.stdout == "" and result.stderr.contains("--utc-offset")
+    expect read_file("van/rules.json") == before
+  })
+}

@@ -1,6 +1,7 @@
 // What the clinic has chosen for one fridge.
 import json { Json }
 import time
+import ./local { UtcOffset }
 import ./readings { Entry, Temperature }
 
 // These are at most a day, so that a day's readings only bear on the days next to it.
@@ -20,15 +21,18 @@ pub data Rules {
   budget: Budget,                 // In bytes.
   warm_alarm: AlarmTime? = none,  // None is off.
   cold_alarm: AlarmTime? = none,
+  utc_offset: UtcOffset = 0,
 } where low <= high
 
 pub Rules is Json {
   is_saved = true
+  omits_defaults = true
   max_gap as "max_gap_seconds"
   margin as "margin_seconds"
   budget as "budget_bytes"
   warm_alarm as "warm_alarm_seconds"
   cold_alarm as "cold_alarm_seconds"
+  utc_offset as "utc_offset_minutes"
 }
 
 // Whether all of an entry's readings are in range. The range includes its ends.
