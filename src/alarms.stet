@@ -1,7 +1,8 @@
 // Lists the spells that lasted long enough to spoil the medicine.
 import time
 import ./day { Day }
-import ./readings { Entry, format_degrees, format_time }
+import ./local { UtcOffset, format_local }
+import ./readings { Entry, format_degrees }
 import ./report { Period, describe_time }
 import ./rules { Rules }
 import ./spells { Kind, Spell, Spells, end_of, is_out_as, is_run, start_of }
@@ -129,10 +130,11 @@ pub fn History.describe(self, alarms: [Alarm]) -> Text {
     """
 
   for alarm in alarms {
-    text += "  {alarm.describe()}\n"
+    text += "  {alarm.describe(@rules.utc_offset)}\n"
     for reading in @readings_during(alarm.spell) {
       if alarm.kind.is_beyond(@rules, reading) {
-        text += "    {format_time(reading.first)} {format_degrees(reading.min)}\n"
+        taken = format_local(reading.first, @rules.utc_offset)
+        text += "    {taken} {format_degrees(reading.min)}\n"
       }
     }
   }
@@ -150,8 +152,8 @@ fn describe_setting(setting: Duration?, limit: Str) -> Text {
   "{time.format_duration(setting else return "off")} {limit}"
 }
 
-fn Alarm.describe(self) -> Text {
-  var text = describe_time(@spell.from, @spell.to)
+fn Alarm.describe(self, offset: UtcOffset) -> Text {
+  var text = describe_time(@spell.from, @spell.to, offset)
   text += match @kind {
     :warm => ", up to {format_degrees(@spell.max)}"
     :cold => ", down to {format_degrees(@spell.min)}"

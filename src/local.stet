@@ -1,4 +1,5 @@
 // The clinic's own clock, which is a fixed distance from UTC.
+import ./readings { format_time }
 
 // In minutes east of Greenwich.
 pub type UtcOffset = Int where -12 * 60 <= it <= 14 * 60
@@ -19,4 +20,18 @@ pub fn parse_offset(text: Str) -> UtcOffset? {
 pub fn format_offset(offset: UtcOffset) -> Text {
   sign = if offset < 0 { "-" } else { "+" }
   "{sign}{(offset.abs() / 60).zero_pad(2)}:{(offset.abs() % 60).zero_pad(2)}"
+}
+
+// RFC 3339 can write the years from 0 to 9999.
+const first_writable = Moment.from_seconds(-62_167_219_200)
+const end_of_writable = Moment.from_seconds(253_402_300_800)
+
+// RFC 3339 with the offset. A time that can't be written that way is shown in UTC, and not moved.
+pub fn format_local(at: Moment, offset: UtcOffset) -> Text {
+  on_clock = at + 1m * offset
+  if offset == 0 or on_clock < first_writable or on_clock > end_of_writable {
+    return format_time(at)
+  }
+
+  format_time(on_clock).replace("Z", format_offset(offset))
 }

@@ -1886,3 +1886,39 @@ test "a wrong offset is a wrong command line, and changes nothing" with scenario
     expect read_file("van/rules.json") == before
   })
 }
+
+test "every time that's shown is local, over the whole history" with scenarios {
+  with_van("1M --warm-alarm 3m", () => {
+    _ = log_readings([reading(0, 4), reading(1, 9), reading(2, 10)])
+    _ = run_command("{setup} --budget 1M --utc-offset -03:30")
+    expect log_readings([reading(3, 4), reading(10, 4)]).stderr
+      == "fridge: ALARM: a warm spell that began at 2027-01-06T20:30:00-03:30 has lasted long "
+        + "enough to spoil the medicine.\n"
+    expect_file("2027-01-07", [(0, 4), (1, 9), (2, 10), (3, 4), (10, 4)].map(((at, value)) => {
+      reading(at, Temperature(value))
+    }))
+
+    // The simulated clock starts on 2027-03-01, just after 09:00 in UTC.
+    period = "Period:        2027-01-06T20:30:00-03:30 to 2027-03-01T05:30:"
+    report = run_command("report van").stdout
+    expect report.starts_with(period) and not report.contains("Z")
+    expect report.contains("""
+      Excursions:
+        2027-01-06T20:30:00-03:30 to 2027-01-06T20:33:00-03:30, 3m0s, up to 10
+
+      Nothing recorded:
+        2027-01-06T20:33:00-03:30 to 2027-01-06T20:40:00-03:30, 7m0s
+
+      """)
+
+    alarms = run_command("alarms van --readings").stdout
+    expect alarms.starts_with(period) and not alarms.contains("Z")
+    expect alarms.ends_with("""
+      Alarms:        1
+        2027-01-06T20:30:00-03:30 to 2027-01-06T20:33:00-03:30, 3m0s, up to 10
+          2027-01-06T20:31:00-03:30 9
+          2027-01-06T20:32:00-03:30 10
+
+      """)
+  })
+}

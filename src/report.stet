@@ -1,7 +1,8 @@
 // Adds up a period's time and readings, a day at a time.
 import time
 import ./day { Day }
-import ./readings { Entry, Temperature, format_degrees, format_time }
+import ./local { UtcOffset, format_local }
+import ./readings { Entry, Temperature, format_degrees }
 import ./rules { Rules }
 import ./timeline { Span, Timeline, is_safe_throughout }
 
@@ -199,7 +200,7 @@ pub fn Report.finish(take self, now: Moment) -> Text {
   var ledger = take @ledger else return nothing_recorded
   ledger.skip_to(@period.end() else now)
   var text = """
-    Period:        {format_time(ledger.start)} to {format_time(ledger.reached)}
+    Period:        {describe_ends(ledger.start, ledger.reached, @rules.utc_offset)}
     Range:         {format_degrees(@rules.low)} to {format_degrees(@rules.high)}
     In range:      {time.format_duration(ledger.safe)}
     Out of range:  {time.format_duration(ledger.out_of_range)}
@@ -211,14 +212,17 @@ pub fn Report.finish(take self, now: Moment) -> Text {
 
   if not ledger.excursions.is_empty() { text += "\nExcursions:\n" }
   for each in ledger.excursions {
-    text += "  {describe_time(each.from, each.to)}"
+    text += "  {describe_time(each.from, each.to, @rules.utc_offset)}"
     if each.min < @rules.low { text += ", down to {format_degrees(each.min)}" }
     if each.max > @rules.high { text += ", up to {format_degrees(each.max)}" }
     text += "\n"
   }
 
   if not ledger.gaps.is_empty() { text += "\nNothing recorded:\n" }
-  for gap in ledger.gaps { text += "  {describe_time(gap.from, gap.to)}\n" }
+  for gap in ledger.gaps {
+    text += "  {describe_time(gap.from, gap.to, @rules.utc_offset)}\n"
+  }
+
   text
 }
 
@@ -227,7 +231,7 @@ pub fn Report.finish_briefly(take self, now: Moment) -> Text? {
   var ledger = try take @ledger
   ledger.skip_to(@period.end() else now)
   """
-    Period:        {format_time(ledger.start)} to {format_time(ledger.reached)}
+    Period:        {describe_ends(ledger.start, ledger.reached, @rules.utc_offset)}
     Unrecorded:    {time.format_duration(ledger.unrecorded)}
 
     """
@@ -239,6 +243,10 @@ fn describe_readings(total: Entry?) -> Text {
     + "mean {format_degrees(all.sum.div(all.count, :half_even))})"
 }
 
-pub fn describe_time(from: Moment, to: Moment) -> Text {
-  "{format_time(from)} to {format_time(to)}, {time.format_duration(to - from)}"
+pub fn describe_time(from: Moment, to: Moment, offset: UtcOffset) -> Text {
+  "{describe_ends(from, to, offset)}, {time.format_duration(to - from)}"
+}
+
+fn describe_ends(from: Moment, to: Moment, offset: UtcOffset) -> Text {
+  "{format_local(from, offset)} to {format_local(to, offset)}"
 }

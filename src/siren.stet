@@ -3,7 +3,8 @@ import io
 import system
 import time
 import ./folder { Folder, OpenDay }
-import ./readings { Entry, format_time }
+import ./local { format_local }
+import ./readings { Entry }
 import ./rules { Rules }
 import ./space { DayFile }
 import ./timeline { untangle }
@@ -48,8 +49,9 @@ pub fn Siren.note_saved(edit self, day: OpenDay, saved: [Entry]) {
 
 fn Siren.announce(edit self, alert: Alert) {
   if not @announced.add(alert) { return }
-  message = "a {alert.kind.name} spell that began at {format_time(alert.start)} has lasted long "
-    + "enough to spoil the medicine."
+  start = format_local(alert.start, @rules.utc_offset)
+  message = "a {alert.kind.name} spell that began at {start} has lasted long enough to spoil the "
+    + "medicine."
   Log.line("fridge: ALARM: {system.unquoted_line(message)}")
 }
 
