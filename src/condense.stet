@@ -1,4 +1,5 @@
 // Replaces calm stretches with summaries.
+import ./local { last_midnight }
 import ./readings { Entry }
 import ./rules { Rules, is_out }
 import ./timeline { is_in_order, is_recorded, is_untangled }
@@ -192,9 +193,13 @@ fn summarize(rules: Rules, entries: [Entry], held: [Entry]) -> List<Entry> {
 
 // A report takes all of a summary's time as recorded, so one must never reach across a gap. It also
 // ends with the hour, which still lets a calm day fit in one block of the disk.
+//
+// A report can't split a summary, so one ends with the local day too. If it already crosses that
+// midnight, it still takes in what overlaps it, which could otherwise be taken for a repeat.
 fn continues(rules: Rules, summary: Entry, next: Entry) -> Bool {
   next.first - summary.last <= rules.max_gap
     and next.first.round_down(1h) == summary.first.round_down(1h)
+    and last_midnight(next.first, rules.utc_offset) <= summary.last
 }
 
 fn is_near(entry: Entry, protected: [Entry], margin: Duration) -> Bool {

@@ -24,6 +24,24 @@ test "a calm stretch becomes a summary for each hour" {
     == [summary(30, 60), summary(60, 120), summary(120, 150)]
 }
 
+test "a summary also ends at local midnight" {
+  (utc_offset, at) = each((330, 1110), (-210, 210), (1, 1439), (-719, 719))
+  hour = at / 60 * 60
+  entries = steady(hour - 60, hour + 60, 4)
+  expect condense(Rules { ..usual_rules, utc_offset }, entries, entries, [], []) == [
+    summary(hour - 60, hour),
+    summary(hour, at),
+    if at + 1 == hour + 60 { reading(at, 4) } else { summary(at, hour + 60) },
+  ]
+}
+
+test "a summary from before the offset takes in late readings on both sides of local midnight" {
+  rules = Rules { ..usual_rules, utc_offset: 330 }
+  all = [summary(1080, 1140), reading(1090, 8), reading(1130, 7)]
+  expect condense_days(rules, days_of(all), [])[0].entries()
+    == [all[0].merged(all[1]).merged(all[2])]
+}
+
 test "a summary doesn't reach across a gap" {
   expect condense_alone(steady(0, 5, 4) + steady(7, 9, 4)) == [summary(0, 5), summary(7, 9)]
 }

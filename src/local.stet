@@ -22,6 +22,11 @@ pub fn format_offset(offset: UtcOffset) -> Text {
   "{sign}{(offset.abs() / 60).zero_pad(2)}:{(offset.abs() % 60).zero_pad(2)}"
 }
 
+// The start of the local day that this moment is in.
+pub fn last_midnight(at: Moment, offset: UtcOffset) -> Moment {
+  (at + 1m * offset).round_down(24h) - 1m * offset
+}
+
 // RFC 3339 can write the years from 0 to 9999.
 const first_writable = Moment.from_seconds(-62_167_219_200)
 const end_of_writable = Moment.from_seconds(253_402_300_800)
