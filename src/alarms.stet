@@ -91,8 +91,8 @@ spec fn is_due(
 ) -> Bool {
   (if kind is :warm { rules.warm_alarm } else { rules.cold_alarm }) is some(least)
     and to - from >= least
-    and (if period.to is some(date) { from - date.start_of_day() < 24h })
-    and (if period.from is some(date) and is_over { date.start_of_day() <= to })
+    and (if period.to is some(date) { period.since_midnight(date, from) < 24h.micros() })
+    and (if period.from is some(date) and is_over { period.since_midnight(date, to) >= 0 })
 }
 
 fn alarms_among(rules: Rules, spells: Spells) -> List<Alarm> {

@@ -32,9 +32,13 @@ data Setup {
 } where low <= high, "--low is above --high"
 
 data Days {
-  from: time.Date?,  // the first day, in UTC (by default, from the first reading)
-  to: time.Date?,    // the last day, in UTC (by default, until now)
+  from: time.Date?,  // the first local day (by default, from the first reading)
+  to: time.Date?,    // the last local day (by default, until now)
 } where not (from is some(first) and to is some(last) and first > last), "--from is after --to"
+
+fn Days.period(self, rules: Rules) -> Period {
+  Period { from: @from, to: @to, offset: rules.utc_offset }
+}
 
 data Detail {
   readings: Bool,  // list each alarm's readings that are beyond the range
@@ -116,8 +120,9 @@ fn log(folder: Folder) -> u8 {
   if refused > 0 or in_condensed_time > 0 or has_warned { needs_attention } else { success }
 }
 
-fn print_report(folder: Folder, period: Period) -> u8 {
+fn print_report(folder: Folder, days: Days) -> u8 {
   rules = folder.rules()
+  period = days.period(rules)
   files = folder.days()
   var report = Report(rules, period), warnings = budget_warning(rules, files)
   for file in files {
@@ -127,12 +132,18 @@ fn print_report(folder: Folder, period: Period) -> u8 {
     report.add(day)
   }
 
+  if report.splits_summary {
+    warnings += "Warning: the period begins or ends within a summary that was made under another "
+      + "offset, so its readings can't be counted.\n"
+  }
+
   io.write_stdout(warnings + report.finish(Clock.now().round_down(1s)))
   if warnings.is_empty() { success } else { needs_attention }
 }
 
-fn print_alarms(folder: Folder, period: Period, detail: Detail) -> u8 {
+fn print_alarms(folder: Folder, days: Days, detail: Detail) -> u8 {
   rules = folder.rules()
+  period = days.period(rules)
   if not rules.has_alarms() {
     return io.report(
       wrong_usage,
@@ -186,10 +197,8 @@ fn run(command: Command) -> u8 {
   match command {
     :setup(folder, setup) => set_up(Folder(folder.path()), setup)
     :log(folder) => log(Folder(folder.path()))
-    :report(folder, days) =>
-      print_report(Folder(folder.path()), Period { from: days.from, to: days.to })
-    :alarms(folder, days, detail) =>
-      print_alarms(Folder(folder.path()), Period { from: days.from, to: days.to }, detail)
+    :report(folder, days) => print_report(Folder(folder.path()), days)
+    :alarms(folder, days, detail) => print_alarms(Folder(folder.path()), days, detail)
   }
 }
 

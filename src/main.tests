@@ -1922,3 +1922,139 @@ test "every time that's shown is local, over the whole history" with scenarios {
       """)
   })
 }
+
+test "a van east of Greenwich is reported by its own clock, and then by a western one"
+    with scenarios {
+  with_van("1M --warm-alarm 3m --utc-offset +05:30", () => {
+    input = """
+      2026-03-01T18:26:00Z 5
+      2026-03-01T18:27:00Z 7
+      2026-03-01T18:28:00Z 9
+      2026-03-01T18:29:00Z 11
+      2026-03-02T00:00:00+05:30 10
+      2026-03-01T18:31:00Z 6
+      2026-03-01T18:32:00Z 4
+      2026-03-02T02:58:00Z 3
+      2026-03-02T02:59:00Z 4
+      2026-03-02T03:00:00Z 5
+      2026-03-02T03:01:00Z 3
+
+      """
+    expect run_command("log van", input: input) == CommandResult {
+      ..tally(11, 0),
+      exit_code: 4,
+      stderr: "fridge: ALARM: a warm spell that began at 2026-03-01T23:57:00+05:30 has lasted "
+        + "long enough to spoil the medicine.\n",
+    }
+
+    expect run_command("{setup} --budget 2M") == CommandResult {}
+    expect run_command("report van --from 2026-03-02 --to 2026-03-02") == CommandResult {
+      stdout: """
+        Period:        2026-03-02T00:00:00+05:30 to 2026-03-03T00:00:00+05:30
+        Range:         2 to 8
+        In range:      4m0s
+        Out of range:  1m0s
+        Unrecorded:    23h55m0s
+        Readings:      7 (min 3, max 10, mean 5)
+        Kept raw:      7
+
+        Excursions:
+          2026-03-02T00:00:00+05:30 to 2026-03-02T00:01:00+05:30, 1m0s, up to 10
+
+        Nothing recorded:
+          2026-03-02T00:02:00+05:30 to 2026-03-02T08:28:00+05:30, 8h26m0s
+          2026-03-02T08:31:00+05:30 to 2026-03-03T00:00:00+05:30, 15h29m0s
+
+        """,
+    }
+
+    wrong = run_command("{setup} --budget 2M --utc-offset +14:01")
+    expect wrong.exit_code == 2 and wrong.stdout == "" and wrong.stderr.contains("--utc-offset")
+    expect run_command("alarms van --from 2026-03-02 --to 2026-03-02 --readings") == CommandResult {
+      exit_code: 4,
+      stdout: """
+        Period:        2026-03-02T00:00:00+05:30 to 2026-03-03T00:00:00+05:30
+        Unrecorded:    23h55m0s
+        Warm alarm:    3m0s above 8
+        Cold alarm:    off
+        Alarms:        1
+          2026-03-01T23:57:00+05:30 to 2026-03-02T00:01:00+05:30, 4m0s, up to 11
+            2026-03-01T23:58:00+05:30 9
+            2026-03-01T23:59:00+05:30 11
+            2026-03-02T00:00:00+05:30 10
+
+        """,
+    }
+
+    expect run_command("{setup} --budget 2M --utc-offset -03:00") == CommandResult {}
+    expect run_command("report van --from 2026-03-01 --to 2026-03-01") == CommandResult {
+      stdout: """
+        Period:        2026-03-01T00:00:00-03:00 to 2026-03-02T00:00:00-03:00
+        Range:         2 to 8
+        In range:      4m0s
+        Out of range:  4m0s
+        Unrecorded:    23h52m0s
+        Readings:      9 (min 3, max 11, mean 6.5556)
+        Kept raw:      9
+
+        Excursions:
+          2026-03-01T15:27:00-03:00 to 2026-03-01T15:31:00-03:00, 4m0s, up to 11
+
+        Nothing recorded:
+          2026-03-01T00:00:00-03:00 to 2026-03-01T15:26:00-03:00, 15h26m0s
+          2026-03-01T15:32:00-03:00 to 2026-03-01T23:58:00-03:00, 8h26m0s
+
+        """,
+    }
+  })
+}
+
+const split_warning = "Warning: the period begins or ends within a summary that was made under "
+  + "another offset, so its readings can't be counted.\n"
+
+test "a period that would split an older summary has its times, but no count" with scenarios {
+  with_van("1M --warm-alarm 1h", () => {
+    // The summary's last reading is the first of 8 January at +05:30.
+    summary = reading(1109, 4).merged(reading(1110, 6))
+    write_file("van/2027-01-07.day", day.encode([summary, reading(1111, 5)]))
+    expect run_command("{setup} --budget 1M --utc-offset +05:30") == CommandResult {}
+    expect run_command(report_today) == CommandResult {
+      exit_code: 1,
+      stdout: split_warning + """
+        Period:        2027-01-07T00:00:00+05:30 to 2027-01-08T00:00:00+05:30
+        Range:         2 to 8
+        In range:      1m0s
+        Out of range:  0s
+        Unrecorded:    23h59m0s
+        Readings:      unknown
+        Kept raw:      0
+
+        Nothing recorded:
+          2027-01-07T00:00:00+05:30 to 2027-01-07T23:59:00+05:30, 23h59m0s
+
+        """,
+    }
+
+    next = run_command("report van --from 2027-01-08").stdout
+    expect next.starts_with(split_warning)
+    expect next.contains("Readings:      unknown\nKept raw:      1\n")
+
+    // A period that has all of the summary isn't affected, and nor is `alarms`.
+    both = run_command("report van --from 2027-01-07 --to 2027-01-08")
+    expect both.exit_code == 0 and both.stdout.contains("Readings:      3 (min 4, max 6, mean 5)\n")
+    expect run_command("alarms van --from 2027-01-08").exit_code == 0
+  })
+}
+
+test "a local day warns of the files within 24 hours of it, by their UTC names" with scenarios {
+  (offset, dates) = each(("+00:01", ["05", "06", "07", "08"]), ("-00:01", ["06", "07", "08", "09"]))
+  with_van("1M --cold-alarm 1h --utc-offset {offset}", () => {
+    for number in 4..=10 { write_file("van/2027-01-{number.zero_pad(2)}.day", "?\n") }
+    warnings = dates.map(date => {
+      "Warning: 2027-01-{date}.day has 1 damaged line, so readings may be missing.\n"
+    })
+
+    result = run_command("{each("report", "alarms")} van --from 2027-01-07 --to 2027-01-07")
+    expect result.exit_code == 1 and result.stdout.starts_with(warnings.join("") + "Period:")
+  })
+}

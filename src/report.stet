@@ -6,25 +6,34 @@ import ./readings { Entry, Temperature, format_degrees }
 import ./rules { Rules }
 import ./timeline { Span, Timeline, is_safe_throughout }
 
-// Whole UTC days, including both ends. An end that's left out is open.
-pub data Period { from: time.Date? = none, to: time.Date? = none }
+// Whole local days, including both ends. An end that's left out is open.
+pub data Period { from: time.Date? = none, to: time.Date? = none, offset: UtcOffset = 0 }
 
-pub fn Period.start(self) -> Moment? { @from.map(date => date.start_of_day()) }
+pub fn Period.start(self) -> Moment? { @from.map(date => date.start_of_day() - 1m * @offset) }
 
-pub fn Period.end(self) -> Moment? { @to.map(date => date.start_of_day() + 24h) }
+pub fn Period.end(self) -> Moment? { @to.map(date => date.start_of_day() + 24h - 1m * @offset) }
 
-// Whether the date is in the period, or within `slack` days of it.
-fn Period.has(self, date: time.Date, slack: Int = 0) -> Bool {
-  time.days_between(@from else date, date) >= -slack
-    and time.days_between(date, @to else date) >= -slack
+// Whether the period has any moment from `first` to `last`.
+fn Period.meets(self, first: Moment, last: Moment) -> Bool {
+  (@start() is not some(start) or start <= last) and (@end() is not some(end) or first < end)
 }
 
-// The days on each side are needed too, for the time between their readings and the period's.
-pub fn Period.needs(self, date: time.Date) -> Bool { @has(date, slack: 1) }
+fn Period.has(self, at: Moment) -> Bool { @meets(at, at) }
+
+// Whether this UTC day's file is needed. The 24 hours on each side of the period are too, for the
+// time between their readings and the period's.
+pub fn Period.needs(self, date: time.Date) -> Bool {
+  @meets(date.start_of_day() - 24h, date.start_of_day() + 48h - 1us)
+}
+
+// For claims: how long after the date's midnight this moment is, by the clinic's clock.
+pub spec fn Period.since_midnight(self, date: time.Date, at: Moment) -> Int {
+  at.micros() + @offset * 60_000_000 - date.start_of_day().micros()
+}
 
 spec fn Period.contains(self, span: Span) -> Bool {
-  (if @from is some(date) { span.from >= date.start_of_day() })
-    and (if @to is some(date) { span.to - date.start_of_day() <= 24h })
+  (if @from is some(date) { @since_midnight(date, span.from) >= 0 })
+    and (if @to is some(date) { @since_midnight(date, span.to) <= 24h.micros() })
 }
 
 // The part of the span that's in the period.
@@ -40,7 +49,7 @@ fn Period.clip(self, span: Span) -> Span? {
   to = min(span.to, @end() else span.to)
 
   // A lone reading takes no time, but an excursion of one reading still has to be listed.
-  is_inside = if span.from == span.to { @has(time.date(span.from)) } else { from < to }
+  is_inside = if span.from == span.to { @has(span.from) } else { from < to }
   if is_inside { Span { ..span, from, to } } else { none }
 }
 
@@ -111,6 +120,8 @@ pub type Report {
   doubts: List<Moment> = [],  // Those of all the days so far, in order.
   total: Entry? = none,
   raw_count: Int = 0,
+  // A summary is only partly in the period, so `total` can't be known.
+  pub readonly splits_summary: Bool = false,
 }
   // All the time that counts as in range is in the period, and the readings show that it was safe.
   claim if @ledger is some(ledger) {
@@ -159,9 +170,13 @@ pub fn Report.add(edit self, day: Day) {
   }
 
   entries = day.entries()
-  if @period.has(day.date) {
-    for entry in entries { @total = @total.map(total => total.merged(entry)) else entry }
-    @raw_count += entries.count(entry => entry.is_raw())
+  for entry in entries {
+    if @period.has(entry.first) and @period.has(entry.last) {
+      @total = @total.map(total => total.merged(entry)) else entry
+      if entry.is_raw() { @raw_count += 1 }
+    } else if @period.meets(entry.first, entry.last) {
+      @splits_summary = true
+    }
   }
 
   @doubts += doubts
@@ -205,7 +220,7 @@ pub fn Report.finish(take self, now: Moment) -> Text {
     In range:      {time.format_duration(ledger.safe)}
     Out of range:  {time.format_duration(ledger.out_of_range)}
     Unrecorded:    {time.format_duration(ledger.unrecorded)}
-    Readings:      {describe_readings(@total)}
+    Readings:      {if @splits_summary { "unknown" } else { describe_readings(@total) }}
     Kept raw:      {@raw_count}
 
     """
