@@ -98,8 +98,8 @@ type Step = tick(Level) | jump(Move, Level) | calm_run | condense_all
 type MarginMinutes = Int where 0 <= it <= 3
 
 // What a report says, apart from how many readings are raw.
-fn figures(rules: Rules, days: [Day]) -> List<Text> {
-  var report = Report(rules, Period {})
+fn figures(rules: Rules, days: [Day], period: Period = Period {}) -> List<Text> {
+  var report = Report(rules, period)
   for each in days { report.add(each) }
   text = report.finish(midnight)
   text.lines().filter(line => not line.starts_with("Kept raw")).map(line => copy line)
@@ -166,6 +166,27 @@ test "condensing entries that overlap changes no figure" (drawn: [(Start, Length
   days = [day.decode(reading(0, 4).date(), file)]
   for latest in 0..14 {
     expect figures(rules, condense_days(rules, days, [reading(latest, 4)])) == figures(rules, days)
+  }
+}
+
+// A local midnight falls among the entries, and some summaries were made before it was chosen.
+test "condensing entries that overlap changes no figure on either side of a local midnight" (
+  drawn: [(Start, Length, Level)],
+  edge: Start,
+  latest: Start?,
+) {
+  rules = Rules { ..usual_rules, margin: 0s, utc_offset: -edge }
+  date = reading(0, 4).date()
+  file = drawn
+    .sorted_by(line => -line.1)
+    .flat_map(((start, length, level)) => line_of(start, length, level))
+  days = [day.decode(date, file)]
+  condensed = condense_days(rules, days, if latest is some(at) { [reading(at, 4)] } else { [] })
+  for period in [
+    Period { to: date.plus_days(-1), offset: -edge },
+    Period { from: date, offset: -edge },
+  ] {
+    expect figures(rules, condensed, period) == figures(rules, days, period)
   }
 }
 

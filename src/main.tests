@@ -2058,3 +2058,121 @@ test "a local day warns of the files within 24 hours of it, by their UTC names" 
     expect result.exit_code == 1 and result.stdout.starts_with(warnings.join("") + "Period:")
   })
 }
+
+table Zone  | text: Str | minutes: Int {
+  westmost  | "-12:00"  | -720
+  st_johns  | "-03:30"  | -210
+  just_west | "-00:01"  | -1
+  just_east | "+00:01"  | 1
+  india     | "+05:30"  | 330
+  nepal     | "+05:45"  | 345
+  brisbane  | "+10:00"  | 600
+  eastmost  | "+14:00"  | 840
+}
+
+// The options for a period between these days.
+fn period_options(first: Midnight?, last: Midnight) -> Text {
+  from = first.map(number => "--from {time.date(minute(1440 * min(number, last)))} ") else ""
+  "{from}--to {time.date(minute(1440 * last))}"
+}
+
+fn with_suffix(result: CommandResult, zone: Zone) -> CommandResult {
+  CommandResult {
+    ..result,
+    stdout: result.stdout.replace("Z", zone.text),
+    stderr: result.stderr.replace("Z", zone.text),
+  }
+}
+
+// The readings are near the local midnights, or near those that part the files.
+test "a van with an offset answers as one in Greenwich does, if their clocks read the same" (
+  drawn: [(Drawn, Bool)],
+  zone: Zone,
+  setting: Setting,
+  has_long_gap: Bool,
+  first: Midnight?,
+  last: Midnight,
+) with scenarios {
+  set_time_limit(120s)
+  options = "1M --warm-alarm {setting.option} --cold-alarm 0s"
+    + if has_long_gap { " --max-gap 24h" } else { "" }
+  with_van("{options} --utc-offset {zone.text}", () => {
+    _ = run_command("setup greenwich --low 2 --high 8 --budget {options}")
+    input = lines(drawn.map(((one, is_near_file_end)) => {
+      shift = if is_near_file_end { zone.minutes } else { 0 }
+      reading(1440 * one.midnight + one.offset + shift, one.heat.value)
+    }))
+
+    expect run_command("log van", input: input.replace("Z", zone.text))
+      == with_suffix(run_command("log greenwich", input: input), zone)
+    for command in ["report", "alarms --readings"] {
+      expect run_command("{command} van {period_options(first, last)}")
+        == with_suffix(run_command("{command} greenwich {period_options(first, last)}"), zone)
+    }
+  })
+}
+
+// What `alarms` lists for the whole history, with each time put back into UTC.
+fn alarms_in_utc() -> List<Text> {
+  text = run_command("alarms van --readings").stdout.cut_text("Warm alarm:").1 else ""
+  text.replace(",", " ").words().map(word => time.parse(word).map(format_time) else copy word)
+}
+
+test "changing the offset changes no alarm" (drawn: [Drawn], zone: Zone, setting: Setting)
+    with scenarios {
+  set_time_limit(120s)
+  with_alarms(setting, :short, () => {
+    // Some of the readings come late for a summary.
+    write_file("van/2027-01-07.day", day.encode([reading(2, 4).merged(reading(59, 6))]))
+    _ = log_readings(drawn.map(each => each.reading()))
+    before = alarms_in_utc()
+    expect run_command("{setup} --budget 1M --utc-offset {zone.text}") == CommandResult {}
+    expect alarms_in_utc() == before and not before.is_empty()
+  })
+}
+
+test "condensing changes no figure of a local day, and a later offset never gets a wrong one" (
+  flurry: Flurry,
+  zone: Zone,
+  later: Zone,
+) with scenarios {
+  set_time_limit(120s)
+  with_van("1M --margin 0s --utc-offset {zone.text}", () => {
+    // There are hours of calm around the midnights of both offsets, and a flurry at the first.
+    var all = flurry.map(((offset, heat)) => reading(offset - zone.minutes, heat.value))
+    for each in [zone, later] {
+      all += List.filled_by(600, i => reading(i - 300 - each.minutes, calm_values[i % 3]))
+    }
+
+    _ = log_readings(all)
+    _ = run_command("setup roomy --low 2 --high 8 --budget 1M")
+    _ = run_command("log roomy", input: lines(all))
+    write_file("van/2027-01-20.day", "\n".repeat(20_000))
+    _ = run_command("{setup} --budget 48K")
+    _ = log_readings([])
+    remove_file("van/2027-01-20.day")
+    kept = entries_on(-1) + entries_on(0)
+    expect kept.any(entry => entry.count >= 60)
+
+    for each in [zone, later] {
+      edge = minute(-each.minutes)
+      is_split = kept.any(entry => entry.first < edge <= entry.last)
+      expect not is_split or (each != zone and each.minutes % 60 != 0)
+      for folder in ["van", "roomy"] {
+        _ = run_command("setup {folder} --low 2 --high 8 --budget 1M --utc-offset {each.text}")
+      }
+
+      for period in ["--to 2027-01-06", "--from 2027-01-07 --to 2027-01-07"] {
+        var expected = apart_from_space(run_command("report roomy {period}").stdout)
+        if is_split {
+          expected[5] = "Readings:      unknown"
+          expected.insert(0, split_warning.trim_end())
+        }
+
+        result = run_command("report van {period}")
+        expect apart_from_space(result.stdout) == expected
+        expect result.exit_code == if is_split { 1 } else { 0 }
+      }
+    }
+  })
+}
