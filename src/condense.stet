@@ -1,5 +1,5 @@
 // Replaces calm stretches with summaries.
-import ./local { last_midnight }
+import ./local { is_midnight, last_midnight }
 import ./readings { Entry }
 import ./rules { Rules, is_out }
 import ./timeline { is_in_order, is_recorded, is_untangled }
@@ -59,6 +59,9 @@ pub fn condense(
       if kept.first <= moment <= kept.last { is_recorded(rules, entries, moment) }
     }
   }
+
+  // None crosses a local midnight, unless one of the entries already did.
+  claim every kept in result { joins_no_days(rules, kept, entries) }
 
   excursions = timeline.untangle(in_order(nearby)).filter(entry => not rules.is_calm(entry))
   wanted = in_order(excursions + recent)
@@ -146,6 +149,8 @@ fn summarize(rules: Rules, entries: [Entry], held: [Entry]) -> List<Entry> {
     }
   }
 
+  claim every kept in result { joins_no_days(rules, kept, entries) }
+
   // `is_open` says that the last condensed entry may take in more.
   var condensed = List<Entry>(), is_open = false
   spec var run_start = 0
@@ -161,6 +166,8 @@ fn summarize(rules: Rules, entries: [Entry], held: [Entry]) -> List<Entry> {
         and kept.first <= entries[at - 1].first
         and any source in entries { source.last == kept.last }
     }
+
+    invariant every kept in condensed { joins_no_days(rules, kept, entries) }
 
     // The last entry stands for the run that's being gathered.
     invariant 0 <= run_start <= at
@@ -212,6 +219,14 @@ fn is_near(entry: Entry, protected: [Entry], margin: Duration) -> Bool {
 
 spec fn is_within(a: Entry, b: Entry, margin: Duration) -> Bool {
   a.first - b.last <= margin and b.first - a.last <= margin
+}
+
+spec fn joins_no_days(rules: Rules, summary: Entry, entries: [Entry]) -> Bool {
+  every moment: Moment {
+    if is_midnight(moment, rules.utc_offset) and summary.first < moment <= summary.last {
+      any entry in entries { entry.first < moment <= entry.last }
+    }
+  }
 }
 
 // The summary's times, minimum, maximum, sum and count are exactly those of `run`.

@@ -24,7 +24,16 @@ pub fn format_offset(offset: UtcOffset) -> Text {
 
 // The start of the local day that this moment is in.
 pub fn last_midnight(at: Moment, offset: UtcOffset) -> Moment {
-  (at + 1m * offset).round_down(24h) - 1m * offset
+  claim every moment: Moment {
+    if is_midnight(moment, offset) and moment <= at { moment <= result }
+  }
+
+  at - 1us * (at.micros() + (1m * offset).micros()).floor_mod(24h.micros())
+}
+
+// For claims, which shouldn't rely on `last_midnight`.
+pub spec fn is_midnight(at: Moment, offset: UtcOffset) -> Bool {
+  (at.micros() + offset * 60_000_000) % 24h.micros() == 0
 }
 
 // RFC 3339 can write the years from 0 to 9999.

@@ -36,6 +36,17 @@ spec fn Period.contains(self, span: Span) -> Bool {
     and (if @to is some(date) { @since_midnight(date, span.to) <= 24h.micros() })
 }
 
+// For claims: the entry is wholly in the period, or wholly outside it.
+spec fn Period.holds(self, entry: Entry) -> Bool {
+  (if @from is some(date) { @since_midnight(date, entry.first) >= 0 })
+    and (if @to is some(date) { @since_midnight(date, entry.last) < 24h.micros() })
+}
+
+spec fn Period.misses(self, entry: Entry) -> Bool {
+  (@from is some(date) and @since_midnight(date, entry.last) < 0)
+    or (@to is some(date) and @since_midnight(date, entry.first) >= 24h.micros())
+}
+
 // The part of the span that's in the period.
 fn Period.clip(self, span: Span) -> Span? {
   claim if result is some(part) {
@@ -151,6 +162,7 @@ pub spec fn Report.judges(
 
 pub fn Report.new(rules: Rules, period: Period) -> Report {
   claim result.judges(rules, period, [], [])
+  claim result.total is none and not result.splits_summary
 
   Report { rules, period, ledger: period.start().map(start => Ledger(start)) }
 }
@@ -163,6 +175,14 @@ pub fn Report.add(edit self, day: Day) {
     old @timeline.seen + day.entries(),
     old @doubts + day.doubts(),
   )
+
+  // It counts just the readings of the period's local days, and knows when that can't be done.
+  claim (@total?.count else 0)
+    == (old @total?.count else 0)
+      + day.entries().sum(entry => if @period.holds(entry) { entry.count } else { 0 })
+  claim @splits_summary
+    == (old @splits_summary
+      or day.entries().any(entry => not @period.holds(entry) and not @period.misses(entry)))
 
   doubts = day.doubts()
   if doubts.first() is some(first) and @has_passed(first) {
