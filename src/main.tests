@@ -2176,3 +2176,23 @@ test "condensing changes no figure of a local day, and a later offset never gets
     }
   })
 }
+
+test "a reading far in the future counts toward a spell, until its day is moved away"
+    with scenarios {
+  with_van("1M --warm-alarm 3m --utc-offset -03:00", () => {
+    _ = log_readings(steady(0, 5, 9))
+    before = run_command("alarms van --to 2027-01-07")
+    expect before.stdout.ends_with("-03:00, 4m0s, up to 9, not over\n")
+
+    (value, ending) = each(
+      (4, "2027-01-06T21:04:00-03:00, 4m0s, up to 9"),
+      (9, "2098-12-31T21:00:00-03:00, 631008h0m0s, up to 9"),
+    )
+    _ = run_command("log van", input: "2099-01-01T00:00:00Z {value}\n")
+    after = run_command("alarms van --to 2027-01-07").stdout
+    expect after.contains(ending) and after.contains("not over") == (value == 9)
+
+    _ = move_away("2099-01-01")
+    expect run_command("alarms van --to 2027-01-07") == before
+  })
+}
