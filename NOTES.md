@@ -85,7 +85,8 @@ The only exceptions are those under "Limits" in README.md, and days that were mo
 - `--from` and `--to` are dates at the folder's offset, and a reading at midnight belongs to the day
   that begins then. The days and hours of files, of condensing and of `log`'s warnings are in UTC.
 - An offset of -00:00 is zero.
-- A time whose local year would be outside 0 to 9999 is shown in UTC.
+- A time whose local year would be outside 0 to 9999 is shown in UTC. The midnight that ends 9999 is
+  shown as the last millisecond of that year.
 - A summary ends with the UTC hour, and also at local midnight, by the offset when it's made.
 - A report needs, and warns of, each day's file that has any time within 24 hours of its period.
 

@@ -41,6 +41,7 @@ const first_writable = Moment.from_seconds(-62_167_219_200)
 const end_of_writable = Moment.from_seconds(253_402_300_800)
 
 // RFC 3339 with the offset. A time that can't be written that way is shown in UTC, and not moved.
+// The exception is the end of a period's last possible day, which is shown a millisecond early.
 pub fn format_local(at: Moment, offset: UtcOffset) -> Text {
   on_clock = at + 1m * offset
   if offset == 0 or on_clock < first_writable or on_clock > end_of_writable {
