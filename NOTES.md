@@ -1,11 +1,7 @@
 # Notes
 
 ## Open questions about the spec
-- **What should a report count when a local midnight falls inside an older summary?** That happens
-  when an offset such as +05:30 is set after days were condensed, since a summary can't be split. Any
-  count would break rule 5, so a report that begins or ends there warns, and gives its Readings line
-  as "unknown". The alternatives are to count the summary on the day when it begins, which needs an
-  exception to rule 5, or for `setup` to refuse such an offset.
+None.
 
 ## Rules that must always hold
 1. Each saved reading counts exactly once, raw or summarized, even if it's sent again.
@@ -88,6 +84,8 @@ The only exceptions are those under "Limits" in README.md, and days that were mo
 - A time whose local year would be outside 0 to 9999 is shown in UTC. The midnight that ends 9999 is
   shown as the last millisecond of that year.
 - A summary ends with the UTC hour, and also at local midnight, by the offset when it's made.
+- A summary can't be split, so a report that begins or ends within one warns, and gives its Readings
+  line as "unknown". `setup` accepts an offset that puts a midnight there.
 - A report needs, and warns of, each day's file that has any time within 24 hours of its period.
 
 ## Other rules of alarms

@@ -2046,6 +2046,29 @@ test "a period that would split an older summary has its times, but no count" wi
   })
 }
 
+test "a summary of an hour that local midnight halves gives no count" with scenarios {
+  with_van("16M", () => {
+    write_file("van/2026-03-01.day", "18:00:00 18:59:00 4 6 300 60 39ea4bfb\n")
+    expect run_command("{setup} --budget 16M --utc-offset +05:30") == CommandResult {}
+    expect run_command("report van --from 2026-03-02 --to 2026-03-02") == CommandResult {
+      exit_code: 1,
+      stdout: split_warning + """
+        Period:        2026-03-02T00:00:00+05:30 to 2026-03-03T00:00:00+05:30
+        Range:         2 to 8
+        In range:      29m0s
+        Out of range:  0s
+        Unrecorded:    23h31m0s
+        Readings:      unknown
+        Kept raw:      0
+
+        Nothing recorded:
+          2026-03-02T00:29:00+05:30 to 2026-03-03T00:00:00+05:30, 23h31m0s
+
+        """,
+    }
+  })
+}
+
 test "a local day warns of the files within 24 hours of it, by their UTC names" with scenarios {
   (offset, dates) = each(("+00:01", ["05", "06", "07", "08"]), ("-00:01", ["06", "07", "08", "09"]))
   with_van("1M --cold-alarm 1h --utc-offset {offset}", () => {
