@@ -2219,3 +2219,30 @@ test "a reading far in the future counts toward a spell, until its day is moved 
     expect run_command("alarms van --to 2027-01-07") == before
   })
 }
+
+// Fifty minutes at 14, from a sensor that ends its lines with CR alone.
+fn lines_without_newlines() -> Text { lines(steady(480, 530, 14)).replace("\n", "\r") }
+
+test "a sensor that sends no newline is warned of at once, and once" with scenarios {
+  with_van("16M", () => {
+    process = start_command("log van")
+    for _ in 0..2 {
+      process.type_text(lines_without_newlines())
+      wait(1s)
+      expect process.stderr() == "fridge: line 1: the line is too long\n"
+    }
+  })
+}
+
+test "a line that's too long is one refused line, however it ends" with scenarios {
+  with_van("16M", () => {
+    (rest, saved) = each(("", 0), ("\n" + lines(steady(600, 602, 4)), 2))
+    expect run_command("log van", input: lines_without_newlines() + rest) == CommandResult {
+      exit_code: 1,
+      stdout: "{saved} saved, 0 already recorded, 1 refused\n",
+      stderr: "fridge: line 1: the line is too long\n",
+    }
+
+    expect entries_on(0) == steady(600, 600 + saved, 4)
+  })
+}
