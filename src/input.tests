@@ -20,3 +20,34 @@ test "an endless line is refused in little memory, and the next one is read" {
     refusals: [Refusal { line_number: 1, problem: :too_long }],
   }
 }
+
+// What a serial line may send. A few pieces of filler make a line that's near the limit.
+table Piece | text: Str                | times: Int {
+  good      | "2027-01-07T00:00:00Z 4" | 1
+  newline   | "\n"                     | 1
+  cr        | "\r"                     | 1
+  blanks    | " "                      | 501
+  noise     | "x"                      | 512
+}
+
+test "whatever has arrived, each line of it that's over 1,024 bytes has been refused, just once" (
+  pieces: [Piece],
+) {
+  var input = Input(), sent = "", refusals = List<Refusal>(), reading_count = 0
+  for piece in pieces {
+    text = piece.text.repeat(piece.times)
+    sent += text
+    arrivals = input.feed(text)
+    refusals += arrivals.refusals
+    reading_count += arrivals.readings.size
+    for at, line in sent.split('\n').list() {
+      problems = refusals.filter(it => it.line_number == at + 1).map(it => it.problem)
+      expect if line.size > 1024 { problems == [:too_long] } else { not problems.has(:too_long) }
+    }
+  }
+
+  // Each line that's long or isn't blank is either a reading or a refusal.
+  if input.finish() is some(refusal) { refusals.push(refusal) }
+  expect reading_count + refusals.size
+    == sent.split('\n').list().count(line => line.size > 1024 or not line.is_blank())
+}
