@@ -36,8 +36,10 @@ The only exceptions are those under "Limits" in README.md, and days that were mo
 - Entries that overlap in time are condensed together, so if one is within a margin, all stay.
 - Temperatures are rounded to four places, and are refused beyond 100,000 either way. A comma may
   separate the two fields, and blank lines are skipped.
-- A line over 1,024 bytes is refused, and so is a last line of input with no newline, which may be
-  cut short.
+- Only a newline ends a line, and CR alone doesn't. A line is refused as too long as soon as it passes
+  1,024 bytes, even if it's blank. That's one message and one refused line however it ends, and
+  reading resumes after the next newline.
+- A last line of input with no newline is refused, since it may be cut short.
 - The budget counts files in 4K blocks, and sets 32K aside, so it's at least 48K. While a day with long
   excursions is being condensed, its copy can briefly take the folder past the budget.
 - History is never deleted, and days are never merged. Once excursions fill the budget, or calm days

@@ -17,20 +17,31 @@ pub fn Input.feed(edit self, chunk: [u8]) -> Arrivals {
   for byte in chunk {
     if byte == '\n' {
       @end_line(edit arrivals)
-    } else if @partial.size <= max_line_bytes {
+    } else if not @is_too_long() {
       @partial.push(byte)
+
+      // This can't wait for the line's end, since a sensor may never send one.
+      if @is_too_long() { arrivals.refusals.push(@refusal(:too_long)) }
     }
   }
 
   arrivals
 }
 
+fn Input.is_too_long(self) -> Bool { @partial.size > max_line_bytes }
+
+// A blank line is skipped, and one that's too long has been refused already.
+fn Input.has_line_to_judge(self) -> Bool { not @is_too_long() and not @partial.trim().is_empty() }
+
+fn Input.refusal(self, problem: Problem) -> Refusal {
+  Refusal { line_number: @line_number, problem }
+}
+
 fn Input.end_line(edit self, edit arrivals: Arrivals) {
-  {
-    if @partial.size > max_line_bytes { fail Problem.too_long }
-    if not @partial.trim().is_empty() { arrivals.readings.push(readings.parse(@partial)) }
-  } catch problem {
-    arrivals.refusals.push(Refusal { line_number: @line_number, problem })
+  if @has_line_to_judge() {
+    arrivals.readings.push(readings.parse(@partial)) catch problem {
+      arrivals.refusals.push(@refusal(problem))
+    }
   }
 
   @partial.clear()
@@ -40,6 +51,5 @@ fn Input.end_line(edit self, edit arrivals: Arrivals) {
 // A last line with no newline is refused. If the sender died while writing 45.0, it would read
 // as 4.
 pub fn Input.finish(self) -> Refusal? {
-  if @partial.trim().is_empty() { return none }
-  Refusal { line_number: @line_number, problem: :cut_off }
+  if @has_line_to_judge() { @refusal(:cut_off) } else { none }
 }

@@ -13,12 +13,10 @@ test "it doesn't matter where the input is cut into pieces" {
 
 test "an endless line is refused in little memory, and the next one is read" {
   var input = Input()
-  expect input.feed("2027-01-07T00:00:00Z 4" + " ".repeat(5000)) == Arrivals {}
+  expect input.feed("2027-01-07T00:00:00Z 4" + " ".repeat(5000))
+    == Arrivals { refusals: [Refusal { line_number: 1, problem: :too_long }] }
   expect input.partial.size == max_line_bytes + 1
-  expect input.feed("\n2027-01-07T00:01:00Z 5\n") == Arrivals {
-    readings: [reading(1, 5)],
-    refusals: [Refusal { line_number: 1, problem: :too_long }],
-  }
+  expect input.feed("\n2027-01-07T00:01:00Z 5\n") == Arrivals { readings: [reading(1, 5)] }
 }
 
 // What a serial line may send. A few pieces of filler make a line that's near the limit.
@@ -50,4 +48,11 @@ test "whatever has arrived, each line of it that's over 1,024 bytes has been ref
   if input.finish() is some(refusal) { refusals.push(refusal) }
   expect reading_count + refusals.size
     == sent.split('\n').list().count(line => line.size > 1024 or not line.is_blank())
+}
+
+test "a line may have 1,024 bytes, and no more" {
+  size = each(1024, 1025)
+  var input = Input()
+  expect input.feed("2027-01-07T00:00:00Z 4".pad_end(size)).refusals.size == size - 1024
+  expect input.feed("\n") == Arrivals { readings: List.filled(1025 - size, reading(0, 4)) }
 }
