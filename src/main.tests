@@ -1,5 +1,6 @@
 // These tests run the real main on a simulated machine.
 import file_details
+import io
 import server/scenarios {
   CommandResult, check_all_or_nothing, check_concurrent, power_loss, read_file, read_file_bytes,
   remove_file, run_command, main_host, start_command, wait, write_file,
@@ -2244,5 +2245,21 @@ test "a line that's too long is one refused line, however it ends" with scenario
     }
 
     expect entries_on(0) == steady(600, 600 + saved, 4)
+  })
+}
+
+const lost_folder = "fridge: the folder was renamed, removed or replaced while the logger ran\n"
+
+test "a logger whose folder is replaced stops, and leaves the new one alone" with scenarios {
+  with_van("1M", () => {
+    _ = run_command("setup van --low 2 --high 25 --budget 48K")
+    process = start_command("log van")
+    wait(1s)
+    main_host().run_function(() => io.rename("van", "trial"))
+    expect run_command("{setup} --budget 16M --warm-alarm 30m") == CommandResult {}
+    process.type_text(lines(steady(0, 600, 5) + steady(600, 660, 14) + steady(660, 1440, 5)))
+    wait(1m)
+    expect file_names() == ["van/rules.json"]
+    expect process.exit_code() == 3 and process.stderr() == lost_folder
   })
 }
