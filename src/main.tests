@@ -2263,3 +2263,88 @@ test "a logger whose folder is replaced stops, and leaves the new one alone" wit
     expect process.exit_code() == 3 and process.stderr() == lost_folder
   })
 }
+
+// Everything in a folder, by name.
+fn contents_of(folder: Str) -> Map<Text, List<u8>> {
+  names = main_host().edit_disk(disk => disk.files.keys())
+  Map.of_pairs(names.filter_map(name => {
+    (copy try name.strip_prefix("{folder}/"), try read_file_bytes(name))
+  }))
+}
+
+// Starts a logger and sends it these readings. Just before its file operation of that number,
+// `meddle` runs. This is none if it made fewer.
+fn log_with_meddling(
+  operation: Int,
+  all: [Entry],
+  meddle: concurrent fn(),
+) -> scenarios.HostProcess? {
+  (process, meddled) = sim.pause_at_file_operation(
+    operation,
+    1m,
+    () => {
+      started = start_command("log van")
+      started.type_text(lines(all))
+      wait(5m)
+      started
+    },
+    _ => meddle(),
+  )
+  if meddled is not none { return process }
+  process.signal(:kill)
+  none
+}
+
+type Fate = renamed | removed
+
+test "whenever its folder goes, a logger changes no other, and stops by its next reading"
+    with scenarios {
+  set_time_limit(120s)
+  with_van("1M", () => {
+    (fate, is_replaced) = (each(Fate.all), each(true, false))
+
+    // The logger's rules would condense the other folder's excursion. It has a day to condense as
+    // it starts, a spare file to make, a day to add to and one to begin.
+    _ = run_command("setup first --low 2 --high 25 --budget 48K --warm-alarm 1h")
+    write_file("first/2027-01-07.day", day.encode(steady(0, 700, 14)))
+    write_file("first/2027-01-08.day", day.encode([reading(1440, 5)]))
+    write_file("van/2027-01-07.day", day.encode(steady(0, 700, 14)))
+    (first, other) = (contents_of("first"), contents_of("van"))
+    var operation = 0, stops = 0
+    loop {
+      operation += 1
+      for folder in ["van", "trial"] {
+        main_host().run_function(() => io.remove_tree("./{folder}"))
+      }
+
+      for name, contents in first { write_file("van/{name}", contents) }
+      process = log_with_meddling(operation, [reading(1441, 5), reading(2880, 5)], () => {
+        main_host().run_function(() => match fate {
+          :renamed => io.rename("van", "trial")
+          :removed => io.remove_tree("van")
+        })
+
+        if is_replaced {
+          for name, contents in other { write_file("van/{name}", contents) }
+        }
+      }) else break
+
+      process.type_text(lines([reading(2881, 5)]))
+      process.close_input()
+      if process.wait_for_exit(1m) == 0 {
+        // It hadn't opened a folder yet, so it started with the other one, and went by its rules.
+        expect is_replaced and stops == 0 and entries_on(0) == steady(0, 700, 14)
+        expect fate is :removed or contents_of("trial") == first
+      } else {
+        expect process.exit_code() == 3
+        expect contents_of("van") == if is_replaced { other } else { Map() }
+        expect contents_of("trial").get("2027-01-09.day") != day.encode(steady(2880, 2882, 5))
+
+        // Until it has opened one, the folder is simply missing.
+        if process.stderr() == lost_folder { stops += 1 } else { expect stops == 0 }
+      }
+    }
+
+    expect stops > 50
+  })
+}
