@@ -16,6 +16,8 @@ None.
    the period asked for.
 10. Condensing changes no alarm.
 11. The UTC offset never changes which spells are alarms, or how long they last.
+12. A logger changes no folder but the one it started with, and a folder's readings are only ever
+    condensed by that folder's own rules.
 
 The only exceptions are those under "Limits" in README.md, and days that were moved away.
 
@@ -78,6 +80,11 @@ The only exceptions are those under "Limits" in README.md, and days that were mo
 - Condensing leaves a damaged line, and the sound line on each side of it, as and where they are.
 - A day that can't be read is reported as unrecorded, and neither it nor its neighbors are condensed.
 - One logger or setup may use a folder at a time, and a second exits with 3.
+- If its folder is renamed, removed or replaced, the logger says so and exits with 3, by the next
+  reading that it would save. So it does if a folder above is renamed, or if rules.json comes to have
+  other rules. It goes on if rules.json is only lost or unreadable.
+- A day that's a link to another file in the folder counts as write-protected. Any other link counts
+  as unreadable.
 
 ## Other rules of local time
 - `--from` and `--to` are dates at the folder's offset, and a reading at midnight belongs to the day

@@ -19,7 +19,7 @@ type TryLater {}
 
 // Only whoever holds the folder's lock may have one.
 pub type Keeper {
-  folder: Folder,
+  folder: read Folder,
   rules: Rules,
   needed: Int,
   recent: Recent,

@@ -1,6 +1,8 @@
 // The folder that holds one fridge's history: its rules, and a file for each day.
 import error
 import file_changes
+import file_details
+import file_trees
 import io
 import json
 import system
@@ -10,7 +12,9 @@ import ./readings { Entry }
 import ./rules { Rules }
 import ./space { DayFile, spare_size }
 
-pub type Folder { path: Path }
+// Every file is reached through `handle`, so another folder that takes this one's name is never
+// touched. `place` and `rules_file` are as they were when it was opened.
+pub type Folder { handle: io.Folder, path: Path, place: Text, rules_file: io.Stat? }
 
 pub data Appended {
   statuses: List<Status>,      // One for each reading of the batch.
@@ -26,34 +30,65 @@ pub fn OpenDay.entries(self) -> List<Entry> { @day.entries() }
 
 // A day's file as it was read. Only one of these can be replaced, so a day that has been moved
 // elsewhere can't be saved under its old name.
-pub type Original { date: time.Date, snapshot: file_changes.Snapshot }
-  where snapshot.bytes is not none
+pub type Original { date: time.Date, contents: List<u8> }
 
-fn Original.contents(self) -> [u8] { @snapshot.bytes else panic("the file was there") }
+pub fn Original.day(self) -> Day { day.decode(@date, @contents) }
 
-pub fn Original.day(self) -> Day { day.decode(@date, @contents()) }
+pub fn Folder.open_to_read(path: Path) -> Folder {
+  handle = io.Folder.open_to_read(path) catch io.Error { reason: :missing, .. } {
+    fail not_set_up()
+  }
 
-pub fn Folder.new(path: Path) -> Folder { Folder { path } }
+  Folder.of(handle, path)
+}
+
+pub fn Folder.open_to_edit(path: Path) -> Folder { Folder.of(io.Folder.open_to_edit(path), path) }
+
+fn Folder.of(take handle: io.Folder, path: Path) -> Folder {
+  rules_file = handle.stat("rules.json")
+  Folder { handle, path, place: io.real_path(path), rules_file }
+}
+
+fn not_set_up() -> error.Error {
+  error.other("this folder has no rules.json, so run `fridge setup` first")
+}
+
+// Fails unless the folder is still where it was opened, and hasn't been given other rules.
+pub fn Folder.check_is_same(self, rules: Rules) {
+  own = @handle.stat() else fail gone()
+  if io.stat(@path) is not some(found) or not found.is_same_file(own) { fail gone() }
+
+  // A path such as "." follows its folder around.
+  place = io.real_path(@path) catch io.Error { reason: :missing, .. } { fail gone() }
+  if place != @place { fail gone() }
+
+  // Another folder's files may have been copied in. Rules that are merely lost or unreadable are no
+  // reason to stop logging.
+  if @handle.stat("rules.json") == @rules_file { return }
+  saved = @saved_rules() catch _ { none }
+  if saved is some(current) and current != rules { fail gone() }
+}
+
+fn gone() -> error.Error {
+  error.other("the folder was renamed, removed or replaced while the logger ran")
+}
 
 // Keeps other writers out until it's dropped. The kernel releases it if the process dies.
 pub fn Folder.lock(self) -> io.Lock {
-  io.lock("{@path}/", 0s) catch io.Error { reason: :busy, .. } {
+  @handle.lock(0s) catch io.Error { reason: :busy, .. } {
     fail error.other("a logger is already using this folder")
   }
 }
 
-pub fn Folder.rules(self) -> Rules {
-  @saved_rules() else fail error.other("this folder has no rules.json, so run `fridge setup` first")
-}
+pub fn Folder.rules(self) -> Rules { @saved_rules() else fail not_set_up() }
 
 fn Folder.saved_rules(self) -> Rules? {
-  saved = io.read("{@path}/rules.json") catch io.Error { reason: :missing, .. } { return none }
+  saved = try @contents_of("rules.json")
   json.decode_saved<Rules>(saved) catch e { fail error.other("rules.json can't be read: {e}") }
 }
 
 // `choose` gets the current rules, if there are any, and returns the new ones.
 pub fn Folder.set_up(self, choose: fn(Rules?) -> Rules) {
-  io.make_folders(@path)
   _lock = @lock()
   saved = @saved_rules()
   rules = choose(saved)
@@ -61,30 +96,39 @@ pub fn Folder.set_up(self, choose: fn(Rules?) -> Rules) {
     fail error.other("the range and --max-gap can't change once there are readings")
   }
 
-  io.save("{@path}/rules.json", json.encode(rules) + "\n")
+  @handle.save(@resolve("rules.json"), json.encode(rules) + "\n")
 }
 
 // Lists the daily files, oldest first.
 pub fn Folder.days(self) -> List<DayFile> {
-  io.list(@path).filter_map(entry => {
+  @handle.list().filter_map(entry => {
     date = try time.Date.parse(try entry.name.strip_suffix(".day"))
     DayFile { date, size: entry.stat.size }
   })
 }
 
-fn Folder.path_of(self, date: time.Date) -> Path { "{@path}/{date}.day" }
+// A handle follows no link, but a file may be a link to another in the folder.
+fn Folder.resolve(self, name: Str) -> Text {
+  if @handle.stat(name)?.kind != :link { return name }
+  file_details.resolve_inside_text(@path, name, :follow) catch _ {
+    fail @handle.error(name, :denied)
+  }
+}
+
+// This is none if there's no such file.
+fn Folder.contents_of(self, name: Str) -> List<u8>? {
+  @handle.read(@resolve(name)) catch io.Error { reason: :missing, .. } { none }
+}
+
+fn name_of(date: time.Date) -> Text { "{date}.day" }
 
 // A day that has no file is empty. This needs no lock, since a file only grows or is replaced
 // whole.
-pub fn Folder.read(self, date: time.Date) -> Day {
-  contents = io.read(@path_of(date)) catch io.Error { reason: :missing, .. } { return Day(date) }
-  day.decode(date, contents)
-}
+pub fn Folder.read(self, date: time.Date) -> Day { @original(date)?.day() else Day(date) }
 
 // This is none if the day has no file.
 pub fn Folder.original(self, date: time.Date) -> Original? {
-  snapshot = file_changes.snapshot(@path_of(date))
-  if snapshot.bytes is none { none } else { Original { date, snapshot } }
+  Original { date, contents: try @contents_of(name_of(date)) }
 }
 
 // Adds the readings that their day doesn't hold yet. All have to be of one day. When it returns
@@ -101,7 +145,7 @@ fn Folder.without_writing(self, batch: [Entry], problem: io.Error) -> Appended {
   date = batch[0].date()
   found = @original(date) catch io.Error(unreadable) {
     // If another file can't be read either, it's the disk that's failing.
-    _ = io.read("{@path}/rules.json") catch _ { fail problem }
+    _ = @contents_of("rules.json") catch _ { fail problem }
     return Appended {
       statuses: List.filled(batch.size, Status.new),
       growth: 0,
@@ -110,11 +154,11 @@ fn Folder.without_writing(self, batch: [Entry], problem: io.Error) -> Appended {
   }
 
   original = found else fail problem
-  if problem.reason is not :denied { fail problem }
+  if problem.reason is not :denied | :link { fail problem }
 
   // Readings may be sent again after their day has been write-protected.
   saved = original.day()
-  io.sync(@path_of(date))
+  @handle.sync(@resolve(name_of(date)))
   Appended {
     statuses: batch.map(reading => saved.status_of(reading)),
     growth: 0,
@@ -132,7 +176,7 @@ fn Folder.write_fresh(self, edit open: OpenDay?, batch: [Entry]) -> Appended {
 
   var is_reopened = bookmark is none
   if is_reopened { @rewrite(date) }
-  var file = io.open_appender(@path_of(date), bookmark)
+  var file = @handle.open_appender(name_of(date), bookmark)
   size_before = max(file.size - 1, 0)  // The fresh copy may have gained a newline.
   if file.change is not :same {
     is_reopened = true
@@ -165,7 +209,7 @@ fn Folder.rewrite(self, date: time.Date) {
   original = @original(date) else return
 
   // This is the safest way to add a missing newline, since a torn write of it would spoil its line.
-  contents = day.whole_lines(date, original.contents())
+  contents = day.whole_lines(date, original.contents)
   @replace(original, contents) catch io.Error { reason: :full | :changed, .. } {}
 }
 
@@ -173,25 +217,43 @@ fn Folder.rewrite(self, date: time.Date) {
 // a kill or a power cut, each reading is in the old file or the new one, and never in both.
 // It fails with `changed` if the file has been moved away or edited since it was read.
 pub fn Folder.replace(self, original: Original, contents: [u8]) {
-  original.snapshot.replace_if_unchanged(@path_of(original.date), contents)
+  name = name_of(original.date)
+  options = file_changes.SaveOptions {}
+  file_changes.with_uncommitted_file_in(@handle, name, options, draft => {
+    {
+      draft.file.write_at(0, contents)
+      draft.file.sync()
+    } catch reason {
+      fail @handle.error(name, reason)
+    }
+
+    // The slow part is done, so a day has only an instant in which to be moved and come back.
+    if @contents_of(name) != original.contents { fail @handle.error(name, :changed) }
+    draft.commit_unsynced()
+  })
+
+  @handle.sync()
 }
 
 // Removes any copy that a killed run was writing, and finishes saving any rename that it made.
 pub fn Folder.recover(self) {
-  _ = file_changes.remove_temps(@path)
-  io.sync(@path)
+  for name in @handle.list_names() {
+    if file_trees.is_unfinished(name) { @handle.remove(name, durable: false) }
+  }
+
+  @handle.sync()
 }
 
 // Makes sure that the spare file is there. Returns false if the disk has no room for it.
 pub fn Folder.hold_spare(self) -> Bool {
-  if io.exists("{@path}/spare") { return true }
+  if @handle.exists("spare") { return true }
 
   // A disk that compresses its files would give zeros no space.
-  io.save("{@path}/spare", Random.bytes(spare_size)) catch io.Error { reason: :full, .. } {
+  @handle.save("spare", Random.bytes(spare_size)) catch io.Error { reason: :full, .. } {
     return false
   }
 
   true
 }
 
-pub fn Folder.release_spare(self) { io.remove("{@path}/spare") }
+pub fn Folder.release_spare(self) { @handle.remove("spare") }

@@ -6,6 +6,7 @@ import ./budget { Keeper }
 import ./folder { Folder, OpenDay }
 import ./input { Input, Refusal }
 import ./readings { Entry, format_time }
+import ./rules { Rules }
 import ./siren { Siren }
 
 pub data Tally {
@@ -25,7 +26,8 @@ spec fn Tally.total(self) -> Int { @saved + @repeated + @refused + @in_condensed
 const max_batch = 100
 
 type Logger {
-  folder: Folder,
+  folder: read Folder,
+  rules: Rules,
   keeper: Keeper,
   siren: Siren,
   open_day: OpenDay? = none,
@@ -37,8 +39,15 @@ type Logger {
 pub fn run(folder: Folder) -> Tally {
   _lock = folder.lock()
   rules = folder.rules()
+  log_input(folder, rules) catch e {
+    folder.check_is_same(rules)  // If the folder has gone, that's the cause to give.
+    fail e
+  }
+}
+
+fn log_input(folder: Folder, rules: Rules) -> Tally {
   folder.recover()
-  var logger = Logger { folder, keeper: Keeper(folder, rules), siren: Siren(folder, rules) }
+  var logger = Logger { folder, rules, keeper: Keeper(folder, rules), siren: Siren(folder, rules) }
   var input = Input()
   logger.keeper.fit()
   while io.read_stdin_chunk() is some(chunk) {
@@ -62,6 +71,7 @@ fn Logger.save(edit self, batch: [Entry]) {
   // Each reading is in exactly one of the counts.
   claim if succeeds { @tally.total() == (old @tally).total() + batch.size }
 
+  @folder.check_is_same(@rules)
   appended = @keeper.with_room(() => @folder.append(edit @open_day, batch))
   var held = List<Entry>(), saved = List<Entry>()
   for at, reading in batch {

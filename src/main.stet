@@ -90,10 +90,11 @@ const wrong_usage: u8 = 2
 const failure: u8 = 3
 const gave_alarm: u8 = 4
 
-fn set_up(folder: Folder, setup: Setup) -> u8 {
+fn set_up(path: Path, setup: Setup) -> u8 {
   budget = parse_budget(setup.budget)
     else return cli.report(cli.invalid("fridge", "--budget must be a size of at least 48K"))
-  folder.set_up(current => Rules {
+  io.make_folders(path)
+  Folder.open_to_edit(path).set_up(current => Rules {
     low: setup.low,
     high: setup.high,
     max_gap: setup.max_gap else current?.max_gap else 2m,
@@ -195,10 +196,10 @@ fn read_day(folder: Folder, date: time.Date) -> (Day, Text) {
 
 fn run(command: Command) -> u8 {
   match command {
-    :setup(folder, setup) => set_up(Folder(folder.path()), setup)
-    :log(folder) => log(Folder(folder.path()))
-    :report(folder, days) => print_report(Folder(folder.path()), days)
-    :alarms(folder, days, detail) => print_alarms(Folder(folder.path()), days, detail)
+    :setup(folder, setup) => set_up(folder.path(), setup)
+    :log(folder) => log(Folder.open_to_edit(folder.path()))
+    :report(folder, days) => print_report(Folder.open_to_read(folder.path()), days)
+    :alarms(folder, days, detail) => print_alarms(Folder.open_to_read(folder.path()), days, detail)
   }
 }
 

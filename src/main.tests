@@ -2348,3 +2348,30 @@ test "whenever its folder goes, a logger changes no other, and stops by its next
     expect stops > 50
   })
 }
+
+test "a logger stops if another folder's rules are copied in, but not if its own are lost"
+    with scenarios {
+  with_van("1M", () => {
+    process = start_command("log van")
+    wait(1s)
+    rules = read_file("van/rules.json") else ""
+    (copied, is_other) = each((rules.replace("8.0", "6.0"), true), (rules, false), ("?", false))
+    remove_file("van/rules.json")
+    process.type_text(lines([reading(0, 7)]))
+    wait(1s)
+    write_file("van/rules.json", copied)
+    process.type_text(lines([reading(1, 7)]))
+    wait(1s)
+    expect process.stderr() == if is_other { lost_folder } else { "" }
+    expect entries_on(0) == steady(0, if is_other { 1 } else { 2 }, 7)
+  })
+}
+
+test "a day that's a link within the folder is read, but not added to" with scenarios {
+  with_van("1M", () => {
+    write_file("van/kept", day.encode([reading(0, 4)]))
+    main_host().run_function(() => file_details.make_symlink("kept", "van/2027-01-07.day"))
+    expect log_readings(steady(0, 2, 4)).stdout == "0 saved, 1 already recorded, 1 refused\n"
+    expect run_command(report_today).stdout.contains("Readings:      1 ")
+  })
+}

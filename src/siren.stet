@@ -11,7 +11,7 @@ import ./timeline { untangle }
 import ./watch { Alert, Watch, may_pass_through, outline }
 
 pub type Siren {
-  folder: Folder,
+  folder: read Folder,
   rules: Rules,
   // It has all of the open day, and an outline of each other day that its spells may reach.
   watch: Watch? = none,

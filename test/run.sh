@@ -47,3 +47,24 @@ code=0
 grep -q 'already using' err
 exec 3>&-
 wait "$logger"
+
+# A logger stops if its folder is renamed, even when it knows that folder as ".".
+code=0
+(cd van && exec "$PROGRAM" log .) < sensor > out 2> err &
+logger=$!
+exec 3> sensor
+echo '2027-01-08T00:00:00Z 5' >&3
+tries=0
+until [ -s van/2027-01-08.day ]; do
+  tries=$((tries + 1))
+  [ "$tries" -lt 300 ] || { echo "the reading wasn't saved"; exit 1; }
+  sleep 0.1
+done
+
+mv van trial
+echo '2027-01-09T00:00:00Z 5' >&3
+exec 3>&-
+wait "$logger" || code=$?
+[ "$code" = 3 ]
+[ ! -e trial/2027-01-09.day ]
+grep -q 'was renamed' err
