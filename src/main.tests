@@ -2375,3 +2375,18 @@ test "a day that's a link within the folder is read, but not added to" with scen
     expect run_command(report_today).stdout.contains("Readings:      1 ")
   })
 }
+
+test "a day that's moved away while it's being sent again doesn't stop the logger" with scenarios {
+  with_van("16M --warm-alarm 30m", () => {
+    _ = log_readings(morning(0, 5))
+
+    // At some of these, the logger has the day's file open, and is about to add to it.
+    process = log_with_meddling(each(30..60), morning(0, 5) + steady(1440, 1500, 14), () => {
+      _ = move_away("2027-01-07")
+    }) else panic("the logger makes that many")
+
+    process.close_input()
+    expect process.wait_for_exit(1m) == 4 and process.stderr() == alarm_line("warm", minute(1440))
+    expect entries_on(1) == steady(1440, 1500, 14)
+  })
+}
