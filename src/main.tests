@@ -2390,3 +2390,49 @@ test "a day that's moved away while it's being sent again doesn't stop the logge
     expect entries_on(1) == steady(1440, 1500, 14)
   })
 }
+
+test "whenever a day is moved, each reading that's sent is kept or refused, and logging goes on"
+    with scenarios {
+  set_time_limit(120s)
+  with_van("48K --warm-alarm 30m", () => {
+    (mode, moved) = each((0o644, 0), (0o444, 0), (0, 0), (0o644, 1))
+    date = "{reading(1440 * moved, 5).date()}"
+
+    // The first day is sent again in part, added to, condensed and gone back to.
+    before = steady(0, 700, 5)
+    resent = steady(690, 700, 5)
+    fresh = steady(700, 710, 5) + steady(1440, 1480, 14) + [reading(710, 5)]
+    var operation = 0
+    loop {
+      operation += 1
+      for name in ["07.day", "08.day"] { remove_file("van/2027-01-{name}") }
+      remove_file("old/{date}.day")
+      write_file("old/notes", "")
+      write_file("van/2027-01-07.day", day.encode(before))
+      write_file("van/2027-01-08.day", "")
+      set_mode("2027-01-07", mode)
+      process = log_with_meddling(operation, resent + fresh, () => {
+        main_host().run_function(() => {
+          io.rename("van/{date}.day", "old/{date}.day")
+          file_details.chmod("old/{date}.day", 0o644)
+        })
+      }) else break
+
+      process.close_input()
+      _ = process.wait_for_exit(1m)
+      counts = process.stdout().words().filter_map(word => word.to_int())
+      expect counts.sum() == resent.size + fresh.size
+      expect process.exit_code() == if counts[2] > 0 { 3 } else { 4 }
+      expect counts[2] == 0 or mode != 0o644
+      expect process.stderr().contains("ALARM: a warm spell")
+
+      // What wasn't refused is in the folder, or in the day that was moved.
+      away = day.decode(reading(1440 * moved, 5).date(), read_file_bytes("old/{date}.day") else [])
+      kept = entries_on(0) + entries_on(1) + away.entries()
+      expect before.all(one => kept.any(entry => entry.covers(one)))
+      expect fresh.count(one => not kept.any(entry => entry.covers(one))) <= counts[2]
+    }
+
+    expect operation > 50
+  })
+}
