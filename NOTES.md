@@ -69,6 +69,8 @@ The only exceptions are those under "Limits" in README.md, and days that were mo
   with no file stops the logger.
 - Days that were moved away aren't remembered. A reading that's sent again for one is saved as new,
   and an excursion in one no longer keeps its margin in the next day.
+- Logging goes on whenever a day is moved. Readings that were being added to it just then are saved in
+  a new file, and may be in the moved one too.
 - A day that's moved away in the instant before it's replaced comes back, with all of its readings.
 - A file's last line counts, and is kept, whenever its checksum is right. Any other last line with no
   newline is a torn write, and is dropped with no warning.

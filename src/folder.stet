@@ -136,11 +136,20 @@ pub fn Folder.original(self, date: time.Date) -> Original? {
 pub fn Folder.append(self, edit open: OpenDay?, batch: [Entry]) -> Appended {
   require batch.size > 0
 
-  @write_fresh(edit open, batch) catch io.Error(e) { @without_writing(batch, e) }
+  // If the day is moved away meanwhile, the next try starts a new file.
+  loop {
+    // The write will say why.
+    had_file = @handle.exists(name_of(batch[0].date())) catch _ { false }
+    return @write_fresh(edit open, batch) catch io.Error(e) {
+      if e.reason is :changed { continue }
+      @without_writing(batch, e) else if had_file { continue } else { fail e }
+    }
+  }
 }
 
-// Fails with `problem` again, unless the day's own file can't be read or is write-protected.
-fn Folder.without_writing(self, batch: [Entry], problem: io.Error) -> Appended {
+// Fails with `problem` again, unless the day's own file can't be read or is write-protected. This
+// is none if there's no such file.
+fn Folder.without_writing(self, batch: [Entry], problem: io.Error) -> Appended? {
   if problem.reason is :full { fail problem }
   date = batch[0].date()
   found = @original(date) catch io.Error(unreadable) {
@@ -153,7 +162,7 @@ fn Folder.without_writing(self, batch: [Entry], problem: io.Error) -> Appended {
     }
   }
 
-  original = found else fail problem
+  original = try found
   if problem.reason is not :denied | :link { fail problem }
 
   // Readings may be sent again after their day has been write-protected.
