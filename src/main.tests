@@ -2436,3 +2436,26 @@ test "whenever a day is moved, each reading that's sent is kept or refused, and 
     expect operation > 50
   })
 }
+
+// So many readings of 5, so many seconds apart, from the start of a day. Those that `is_warm` picks
+// by their second of the day are 9.
+fn every_few_seconds(count: Int, step: Int, is_warm: fn(Int) -> Bool) -> List<Entry> {
+  List.filled_by(count, i => {
+    Entry.raw(minute(0) + 1s * (i * step), if is_warm(i * step % 86_400) { 9 } else { 5 })
+  })
+}
+
+fn saved_count(day_count: Int) -> Int {
+  List.filled_by(day_count, entries_on).join([]).sum(entry => entry.count)
+}
+
+test "a few brief excursions each day don't let a small disk stop the logger" with scenarios {
+  set_time_limit(120s)
+  with_van("16M", () => {
+    // A raw day takes 172K, and 20K once it's condensed.
+    all = every_few_seconds(4 * 8640, 10, second => second % 17_280 == 8640)
+    leave_free(596 * 1024)
+    expect log_readings(all) == tally(all.size, 0)
+    expect saved_count(4) == all.size
+  })
+}
