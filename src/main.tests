@@ -2459,3 +2459,78 @@ test "a few brief excursions each day don't let a small disk stop the logger" wi
     expect saved_count(4) == all.size
   })
 }
+
+// A day at two readings a minute, which takes 57,600 bytes while it's raw. It's warm for a while
+// around noon, and `kept` is roughly how many bytes are left once it's condensed.
+table Weather | warm_for: Duration | kept: Int {
+  calm        | 0s                 | 1_700
+  door_opened | 1m                 | 2_900
+  long_spell  | 9h                 | 24_200
+  most_of_day | 20h                | 50_000
+}
+
+type Week = List<Weather> where 1 <= it.size <= 5
+
+const raw_day = 57_600
+
+fn readings_of(week: [Weather]) -> List<Entry> {
+  List.filled_by(week.size * 2880, i => {
+    at = 30s * (i % 2880) - 12h + week[i / 2880].warm_for / 2
+    Entry.raw(minute(0) + 30s * i, if 0s <= at < week[i / 2880].warm_for { 9 } else { 5 })
+  })
+}
+
+type BudgetIs = tiny | just_below | the_same | above
+
+test "the logger saves it all if what can't be condensed leaves room for two raw days" (
+  week: Week,
+  budget: BudgetIs,
+  restarts_daily: Bool,
+) with scenarios {
+  set_time_limit(120s)
+  disk = week.sum(weather => weather.kept) + 2 * raw_day
+  size = match budget {
+    :tiny => 48 * 1024
+    :just_below => disk - 8192
+    :the_same => disk
+    :above => 100 * disk
+  }
+
+  with_van("{size}", () => {
+    all = readings_of(week)
+    leave_free(disk)
+    for run in all.chunks(if restarts_daily { 2000 } else { all.size }) {
+      result = log_readings(run)
+      expect result.stdout == tally(run.size, 0).stdout
+      expect not result.stderr.contains("disk is full")
+    }
+
+    expect saved_count(week.size) == all.size
+  })
+}
+
+test "if the logger says that nothing can be condensed, more room wouldn't change that" (
+  week: Week,
+  has_low_budget: Bool,
+  free_blocks: u8,
+) with scenarios {
+  set_time_limit(120s)
+  with_van(if has_low_budget { "48K" } else { "16M" }, () => {
+    // These days filled the disk under an earlier version.
+    for same_day in readings_of(week).chunks(2880) {
+      write_file("van/{same_day[0].date()}.day", day.encode(same_day))
+    }
+
+    leave_free(4096 * (Int(free_blocks) % 16))
+    warnings = log_readings([]).stderr
+    before = List.filled_by(week.size, entries_on)
+    leave_free(1_000_000)
+    _ = run_command("{setup} --budget 48K")
+    _ = log_readings([])
+    if warnings.contains("what's left can't be condensed") {
+      expect List.filled_by(week.size, entries_on) == before
+    } else if warnings.contains("is full") {
+      expect List.filled_by(week.size, entries_on) != before
+    }
+  })
+}
