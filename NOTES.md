@@ -18,6 +18,7 @@ None.
 11. The UTC offset never changes which spells are alarms, or how long they last.
 12. A logger changes no folder but the one it started with, and a folder's readings are only ever
     condensed by that folder's own rules.
+13. The logger doesn't stop for want of space that condensing could have freed in time.
 
 The only exceptions are those under "Limits" in README.md, and days that were moved away.
 
@@ -44,6 +45,11 @@ The only exceptions are those under "Limits" in README.md, and days that were mo
 - A last line of input with no newline is refused, since it may be cut short.
 - The budget counts files in 4K blocks, and sets 32K aside, so it's at least 48K. While a day with long
   excursions is being condensed, its copy can briefly take the folder past the budget.
+- The spare file is as large as the largest day that may yet be condensed, and at least 16K. Days are
+  condensed until it fits both the budget and the disk. If that can't be done, it goes back to 16K, with
+  no warning. Once the history itself is past the budget, only the disk limits it.
+- The disk is called full when it has no room for that 16K. The warning says whether what's left can't
+  be condensed, or a day could be if there were room for its copy.
 - History is never deleted, and days are never merged. Once excursions fill the budget, or calm days
   do at a block each, the logger warns and goes on for as long as the disk has room.
 - Before the logger goes back to a day's file, as at each start, it saves a fresh copy, in case an
@@ -54,8 +60,8 @@ The only exceptions are those under "Limits" in README.md, and days that were mo
   last one to arrive in this run stay raw.
 - If the oldest day can't be read or written, or the disk has no room for its copy, a newer one is
   condensed. After two warnings that a day can't be read or written, that run leaves it alone.
-- Once condensing has failed to fit the budget, it's tried again when a reading from another hour
-  arrives, and at each start.
+- Once condensing has failed to fit the budget or the spare file, it's tried again when a reading from
+  another hour arrives, before each warning, and at each start.
 - A warning that the budget or the disk is full comes at most once an hour in each run. A report
   warns whenever the history is over its budget.
 - If a reading can't be saved even with the spare file's room, or the disk is failing, the logger

@@ -3,11 +3,11 @@ import io
 import system
 import time
 import ./condense { condense }
-import ./folder { Folder, Original }
+import ./folder { Appended, Folder, Original }
 import ./readings { Entry }
 import ./recent { Recent, long_jump }
 import ./rules { Rules }
-import ./space { DayFile, block, format_size, on_disk }
+import ./space { DayFile, block, format_size, least_spare, on_disk }
 
 const warning_interval = 1h
 
@@ -16,6 +16,22 @@ const max_failures = 2
 
 type Limit = budget | disk
 type TryLater {}
+
+// What to condense for. The whole spare file is as large as any day that may yet be condensed, so
+// that the day's copy fits when the disk fills. It's taken early, since by then it's too late.
+type Goal =
+  | budget            // The history is within the budget.
+  | budget_and_spare  // So is the whole spare file.
+  | whole_spare       // The disk has room for that.
+  | least_spare       // It has room for the smallest one.
+
+// Why a goal wasn't met.
+table Shortfall | words: Str {
+  nothing_left  | "what's left can't be condensed"
+  no_room       | "the disk has no room for the copy that condensing needs"
+}
+
+type Shrinking = freed | unchanged | no_room
 
 // Only whoever holds the folder's lock may have one.
 pub type Keeper {
@@ -27,9 +43,11 @@ pub type Keeper {
   settled: Set<DayFile>,
   // How often each day couldn't be read or replaced.
   failures: Map<time.Date, Int> = Map(),
-  // If condensing has failed to fit the budget, the hour of the last reading that had arrived.
-  stuck_in: Moment? = none,
-  has_spare: Bool = false,
+  // The size of each other day that's larger than the smallest spare file.
+  large_days: Map<time.Date, Int> = Map(),
+  // For each goal that condensing has failed to meet, the hour of the last reading that had
+  // arrived.
+  stuck_in: Map<Goal, Moment?> = Map(),
   warned_at: Map<Limit, MonotonicTime> = Map(),
   pub readonly has_warned: Bool = false,
 }
@@ -53,12 +71,15 @@ pub fn Keeper.new(folder: Folder, rules: Rules) -> Keeper {
     next_day = start
   }
 
-  Keeper { folder, rules, needed: space.needed(files), recent, settled }
+  var keeper = Keeper { folder, rules, needed: space.needed(files), recent, settled }
+  for file in files { keeper.note_size(file) }
+  keeper
 }
 
-pub fn Keeper.note_arrivals(edit self, batch: [Entry], growth: Int) {
+pub fn Keeper.note_arrivals(edit self, batch: [Entry], appended: Appended) {
   for reading in batch { @recent.note_arrival(reading) }
-  @needed += growth
+  @needed += appended.growth
+  if appended.grown is some(file) { @note_size(file) }
 }
 
 // Condenses no more than it takes to fit, and warns if that can't be done.
@@ -66,64 +87,122 @@ pub fn Keeper.fit(edit self) {
   claim if succeeds { @needed <= @rules.budget or @has_warned }
   claim if @has_warned and not old @has_warned { Log.line called }
 
-  if @needed > @rules.budget {
-    @fit_budget() catch TryLater(_) {}
-  }
-
-  if not @has_spare {
-    @fit_disk() catch TryLater(_) {}
-  }
+  @fit_budget() catch TryLater(_) {}
+  @fit_disk() catch TryLater(_) {}
 }
 
-// Runs `write`, and if the disk is full, runs it again with the spare file's room.
-pub fn Keeper.with_room<T: Owned>(edit self, write: fn() -> T fails io.Error) -> T {
-  write() catch io.Error { reason: :full, .. } {
-    @has_spare = false
-    @folder.release_spare()
-    write()
+// Runs `write`, and for as long as the disk is full, gives it `size` more of the spare file's room
+// and runs it again.
+pub fn Keeper.with_room<T: Owned>(self, size: Int, write: fn() -> T fails io.Error) -> T {
+  loop {
+    return write() catch io.Error(e) {
+      if e.reason is :full and @folder.release_spare(size) { continue }
+      fail e
+    }
   }
 }
 
 fn Keeper.fit_budget(edit self) {
   // Someone may have moved old days elsewhere.
-  files = @folder.days()
-  @needed = space.needed(files)
-
-  // A try reads whole days, so one that fails isn't repeated for each reading.
-  hour = @recent.last_arrival.map(reading => reading.first.round_down(1h))
-  if @stuck_in is none or @stuck_in != hour {
-    for file in files {
-      if @needed <= @rules.budget { break }
-      _ = @shrink(file)
-    }
+  if not @meets(:budget_and_spare) { @needed = space.needed(@list_days()) }
+  if not @meets(:budget) {
+    if not @is_due(:budget) and not @may_warn(:budget) { return }
+    if @condense_for(:budget) is some(shortfall) { return @warn(:budget, shortfall) }
   }
 
-  is_over = @needed > @rules.budget
-  @stuck_in = if is_over { hour } else { none }
-  if is_over { @warn(:budget, files) }
+  _ = @stuck_in.swap_remove(:budget)
+  if @meets(:budget_and_spare) or @is_due(:budget_and_spare) {
+    _ = @condense_for(:budget_and_spare)
+  }
 }
 
-// The disk can fill before the budget does, so this condenses until the spare file fits again.
+// The disk can fill before the budget does, so this condenses until the spare file fits.
 fn Keeper.fit_disk(edit self) {
-  @has_spare = @folder.hold_spare()
-  if @has_spare { return }
-  files = @folder.days()
-  for file in files {
-    @has_spare = @shrink(file) and @folder.hold_spare()
-    if @has_spare { return }
+  if @spare_to_hold() > least_spare and @is_due(:whole_spare) {
+    if @condense_for(:whole_spare) is none { return }
   }
 
-  @warn(:disk, files)
+  // What room there is goes to new readings.
+  shortfall = @condense_for(:least_spare) else return
+  _ = @folder.resize_spare(0)
+  @warn(:disk, shortfall)
 }
 
-// Condenses a day if that frees any disk. Returns whether there may be more room now.
-fn Keeper.shrink(edit self, file: DayFile) -> Bool {
-  if file.size <= block or @settled.has(file) or @failures.get(file.date) == max_failures {
-    return false
-  }
+// A try reads whole days, so one that fails isn't repeated for each reading.
+fn Keeper.is_due(self, goal: Goal) -> Bool {
+  @stuck_in.get(goal) is not some(hour) or hour != @last_hour()
+}
 
+fn Keeper.last_hour(self) -> Moment? {
+  @recent.last_arrival.map(reading => reading.first.round_down(1h))
+}
+
+// For a goal on the disk, this takes the spare file's room.
+fn Keeper.meets(self, goal: Goal) -> Bool {
+  match goal {
+    :budget => @needed <= @rules.budget
+    :budget_and_spare => space.fits(@rules.budget, @needed, @whole_spare())
+    :whole_spare => @folder.resize_spare(@spare_to_hold())
+    :least_spare => @folder.resize_spare(least_spare)
+  }
+}
+
+fn Keeper.whole_spare(self) -> Int { on_disk(@large_days.values().max() else least_spare) }
+
+fn Keeper.spare_to_hold(self) -> Int {
+  space.spare_to_hold(@rules.budget, @needed, @whole_spare(), @folder.spare_size())
+}
+
+// This is none once the goal is met.
+fn Keeper.condense_for(edit self, goal: Goal) -> Shortfall? {
+  shortfall = if @meets(goal) { none } else { @shrink_until(goal) }
+  if shortfall is none { _ = @stuck_in.swap_remove(goal) } else { @stuck_in[goal] = @last_hour() }
+  shortfall
+}
+
+fn Keeper.shrink_until(edit self, goal: Goal) -> Shortfall? {
+  loop {
+    var outcomes = Set<Shrinking>()
+    for file in @list_days() {
+      if not @may_shrink(file) { continue }
+      outcome = @shrink(file)
+      if outcome is not :no_room and @meets(goal) { return none }
+      _ = outcomes.add(outcome)
+    }
+
+    if @meets(goal) { return none }
+    if not outcomes.has(:no_room) { return :nothing_left }
+
+    // Calmer days may have made room for a copy that didn't fit.
+    if not outcomes.has(:freed) { return :no_room }
+  }
+}
+
+// This only takes off what has been freed, since the budget may already have been checked.
+fn Keeper.list_days(edit self) -> List<DayFile> {
+  files = @folder.days()
+  @needed = min(@needed, space.needed(files))
+  @large_days.clear()
+  for file in files { @note_size(file) }
+  files
+}
+
+fn Keeper.note_size(edit self, file: DayFile) {
+  if file.size > least_spare and @may_shrink(file) {
+    @large_days[file.date] = file.size
+  } else {
+    _ = @large_days.swap_remove(file.date)
+  }
+}
+
+fn Keeper.may_shrink(self, file: DayFile) -> Bool {
+  file.size > block and not @settled.has(file) and @failures.get(file.date) != max_failures
+}
+
+// Condenses a day if that frees any disk.
+fn Keeper.shrink(edit self, file: DayFile) -> Shrinking {
   (found, neighbors) = @read_with_neighbors(file.date) catch io.Error(e) {
-    return @pass_over(file.date, e)
+    return @pass_over(file, e)
   }
 
   original = found else return @note_moved()
@@ -134,39 +213,41 @@ fn Keeper.shrink(edit self, file: DayFile) -> Bool {
   contents = day.encode_with(condensed)
   freed = on_disk(file.size) - on_disk(contents.size)
   if freed > 0 {
-    // If even the spare room is too little for this day's copy, a calmer day's may fit.
-    folder = @folder
-    @with_room(() => folder.replace(original, contents)) catch io.Error(e) {
+    @with_room(
+      on_disk(contents.size),
+      () => @folder.replace(original, contents),
+    ) catch io.Error(e) {
       match e.reason {
-        :full => return false
+        :full => return :no_room
         :changed => return @note_moved()
-        :denied => return @pass_over(file.date, e)
+        :denied => return @pass_over(file, e)
         else => fail e
       }
     }
 
     @needed -= freed
-    return true
   }
 
-  if not recent.any(entry => @holds_back(entry, file.date)) { _ = @settled.add(file) }
-  false
+  left = if freed > 0 { DayFile { ..file, size: contents.size } } else { file }
+  if not recent.any(entry => @holds_back(entry, file.date)) { _ = @settled.add(left) }
+  @note_size(left)
+  if freed > 0 { :freed } else { :unchanged }
 }
 
 // One bad old file mustn't stop the logging, so the run goes on without condensing that day.
-fn Keeper.pass_over(edit self, date: time.Date, problem: io.Error) -> Bool {
-  Log.line("fridge: warning: can't condense {date}: {problem}")
+fn Keeper.pass_over(edit self, file: DayFile, problem: io.Error) -> Shrinking {
+  Log.line("fridge: warning: can't condense {file.date}: {problem}")
   @has_warned = true
-  @failures.increment(date)
-  if @failures.get(date) != max_failures { fail TryLater {} }
-  false
+  @failures.increment(file.date)
+  if @failures.get(file.date) != max_failures { fail TryLater {} }
+  @note_size(file)
+  :unchanged
 }
 
-// A day has gone since the folder was listed, so others may have too. This only takes off what they
-// freed, since the budget may already have been checked.
-fn Keeper.note_moved(edit self) -> Bool {
-  @needed = min(@needed, space.needed(@folder.days()))
-  true
+// A day has gone since the folder was listed, so others may have too.
+fn Keeper.note_moved(edit self) -> Shrinking {
+  _ = @list_days()
+  :freed
 }
 
 // The day, and the entries of the days on each side of it.
@@ -184,11 +265,16 @@ fn Keeper.holds_back(self, recent: Entry, date: time.Date) -> Bool {
   time.date(recent.first - @rules.margin) <= date <= time.date(recent.last + @rules.margin)
 }
 
-fn Keeper.warn(edit self, limit: Limit, files: [DayFile]) {
-  now = Clock.monotonic()
-  if @warned_at.get(limit) is some(then) and now - then < warning_interval { return }
-  @warned_at[limit] = now
+fn Keeper.may_warn(self, limit: Limit) -> Bool {
+  @warned_at.get(limit) is not some(then) or Clock.monotonic() - then >= warning_interval
+}
+
+// To be true, this has to follow a try at condensing every day.
+fn Keeper.warn(edit self, limit: Limit, shortfall: Shortfall) {
+  if not @may_warn(limit) { return }
+  @warned_at[limit] = Clock.monotonic()
   @has_warned = true
+  files = @folder.days()
   var out_of_range = 0
   for file in files {
     day = @folder.read(file.date) catch io.Error(_) { continue }  // This only words the warning.
@@ -200,7 +286,7 @@ fn Keeper.warn(edit self, limit: Limit, files: [DayFile]) {
     :disk => "the disk"
   }
 
-  message = "{what_is_full} is full, and what's left can't be condensed "
+  message = "{what_is_full} is full, and {shortfall.words} "
     + "({out_of_range.with_noun("excursion reading", "excursion readings")} in "
     + "{files.size.with_noun("day", "days")}). Logging goes on while the disk has room. "
     + "Give it more space, or move old days elsewhere."

@@ -10,7 +10,7 @@ import time
 import ./day { Day, Status }
 import ./readings { Entry }
 import ./rules { Rules }
-import ./space { DayFile, spare_size }
+import ./space { DayFile }
 
 // Every file is reached through `handle`, so another folder that takes this one's name is never
 // touched. `place` and `rules_file` are as they were when it was opened.
@@ -18,7 +18,8 @@ pub type Folder { handle: io.Folder, path: Path, place: Text, rules_file: io.Sta
 
 pub data Appended {
   statuses: List<Status>,      // One for each reading of the batch.
-  growth: Int,                 // At least how much more disk the history takes.
+  growth: Int = 0,             // At least how much more disk the history takes.
+  grown: DayFile? = none,      // The day's file, if it was written.
   obstacle: io.Error? = none,  // Why the new readings weren't saved, if they weren't.
   is_reopened: Bool = false,   // The day isn't as the last call left it, or is another one.
 }
@@ -155,11 +156,7 @@ fn Folder.without_writing(self, batch: [Entry], problem: io.Error) -> Appended? 
   found = @original(date) catch io.Error(unreadable) {
     // If another file can't be read either, it's the disk that's failing.
     _ = @contents_of("rules.json") catch _ { fail problem }
-    return Appended {
-      statuses: List.filled(batch.size, Status.new),
-      growth: 0,
-      obstacle: unreadable,
-    }
+    return Appended { statuses: List.filled(batch.size, Status.new), obstacle: unreadable }
   }
 
   original = try found
@@ -168,11 +165,7 @@ fn Folder.without_writing(self, batch: [Entry], problem: io.Error) -> Appended? 
   // Readings may be sent again after their day has been write-protected.
   saved = original.day()
   @handle.sync(@resolve(name_of(date)))
-  Appended {
-    statuses: batch.map(reading => saved.status_of(reading)),
-    growth: 0,
-    obstacle: problem,
-  }
+  Appended { statuses: batch.map(reading => saved.status_of(reading)), obstacle: problem }
 }
 
 fn Folder.write_fresh(self, edit open: OpenDay?, batch: [Entry]) -> Appended {
@@ -207,8 +200,9 @@ fn Folder.write_fresh(self, edit open: OpenDay?, batch: [Entry]) -> Appended {
   // Even repeats need this, since the run that wrote them may have been killed before its sync.
   file.sync()
   growth = space.growth(size_before, file.size)
+  grown = DayFile { date, size: file.size }
   open = OpenDay { day: known, bookmark: file.into_bookmark() }
-  Appended { statuses, growth, is_reopened }
+  Appended { statuses, growth, grown, is_reopened }
 }
 
 // If a sync failed, and its writer was stopped before it could cut those lines off, they read back
@@ -253,16 +247,41 @@ pub fn Folder.recover(self) {
   @handle.sync()
 }
 
-// Makes sure that the spare file is there. Returns false if the disk has no room for it.
-pub fn Folder.hold_spare(self) -> Bool {
-  if @handle.exists("spare") { return true }
+pub fn Folder.spare_size(self) -> Int { @handle.stat("spare")?.size else 0 }
 
-  // A disk that compresses its files would give zeros no space.
-  @handle.save("spare", Random.bytes(spare_size)) catch io.Error { reason: :full, .. } {
-    return false
+// Returns false if the disk has no room for all of it.
+pub fn Folder.resize_spare(self, size: Int) -> Bool {
+  if @spare_size() == size { return true }
+  @write_spare(size) catch io.Error(e) {
+    match e.reason {
+      :full => return false
+      :denied => {}  // The folder is write-protected, so there's no condensing to make room for.
+      else => fail e
+    }
   }
 
   true
 }
 
-pub fn Folder.release_spare(self) { @handle.remove("spare") }
+// Gives up this much of the spare file. Returns false if it had none to give.
+pub fn Folder.release_spare(self, size: Int) -> Bool {
+  held = @spare_size()
+  _ = @resize_spare(max(held - size, 0))
+  @spare_size() < held
+}
+
+fn Folder.write_spare(self, size: Int) {
+  if size == 0 { return @handle.remove("spare") }
+  file = @handle.open_to_write("spare") catch io.Error { reason: :denied | :link, .. } {
+    @handle.remove("spare")  // It may have been write-protected along with the days.
+    @handle.open_to_write("spare")
+  }
+
+  // A disk that compresses its files would give zeros no space.
+  held = file.size()
+  if size < held { file.resize(size) } else { file.add(Random.bytes(size - held)) }
+  file.sync() catch e {
+    @handle.remove("spare")  // Its size no longer says how much of the disk it holds.
+    fail e
+  }
+}

@@ -8,6 +8,7 @@ import ./input { Input, Refusal }
 import ./readings { Entry, format_time }
 import ./rules { Rules }
 import ./siren { Siren }
+import ./space { least_spare }
 
 pub data Tally {
   saved: Int = 0,
@@ -72,7 +73,7 @@ fn Logger.save(edit self, batch: [Entry]) {
   claim if succeeds { @tally.total() == (old @tally).total() + batch.size }
 
   @folder.check_is_same(@rules)
-  appended = @keeper.with_room(() => @folder.append(edit @open_day, batch))
+  appended = @keeper.with_room(least_spare, () => @folder.append(edit @open_day, batch))
   var held = List<Entry>(), saved = List<Entry>()
   for at, reading in batch {
     match appended.statuses[at] {
@@ -98,7 +99,7 @@ fn Logger.save(edit self, batch: [Entry]) {
   }
 
   // A refused reading mustn't take the margin away from the newest that was saved.
-  @keeper.note_arrivals(held, appended.growth)
+  @keeper.note_arrivals(held, appended)
   @keeper.fit()
 }
 

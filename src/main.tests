@@ -552,14 +552,29 @@ test "a disk that's smaller than the budget is kept from filling" with scenarios
   })
 }
 
-test "when something else fills the disk, a calm day makes room" with scenarios {
+// Fills the disk, and leaves the spare file as small as an earlier version's was.
+fn fill_disk_early() {
+  write_file("van/spare", "?".repeat(16 * 1024))
+  leave_free(0)
+}
+
+test "when something else fills the disk, the oldest day makes room" with scenarios {
+  with_van("1M", () => {
+    _ = log_readings(steady(0, 1000, 9) + steady(1000, 1440, 4) + morning(1, 4))
+    leave_free(0)
+    expect log_readings([reading(2880, 4)]) == tally(1, 0)
+    expect raw_on(0).size == 1015 and entries_on(1) == morning(1, 4)
+  })
+}
+
+test "if the oldest day's copy doesn't fit, a calm day makes room for it" with scenarios {
   with_van("1M", () => {
     // The first day's copy would be larger than the spare file.
     first_day = steady(0, 1000, 9) + steady(1000, 1440, 4)
     _ = log_readings(first_day + morning(1, 4))
-    leave_free(0)
+    fill_disk_early()
     expect log_readings([reading(2880, 4)]) == tally(1, 0)
-    expect entries_on(0) == first_day and entries_on(1).size == 4
+    expect raw_on(0) == first_day[..1015] and raw_on(1) == morning(1, 4)[224..]
     expect read_file_bytes("van/spare") is not none
   })
 }
@@ -569,8 +584,8 @@ test "the logger warns of the budget if the disk has no room to condense in" wit
     all = steady(0, 1000, 9) + steady(1000, 1440, 4)
     _ = log_readings(all)
     _ = run_command("{setup} --budget 56K")
-    leave_free(0)
-    expect log_readings([]).stderr.contains("the budget of 56K is full")
+    fill_disk_early()
+    expect log_readings([]).stderr.contains("the budget of 56K is full, and the disk has no room")
     expect entries_on(0) == all
 
     leave_free(1_000_000)
@@ -2532,5 +2547,68 @@ test "if the logger says that nothing can be condensed, more room wouldn't chang
     } else if warnings.contains("is full") {
       expect List.filled_by(week.size, entries_on) != before
     }
+  })
+}
+
+test "a folder that's already stuck says why, and goes on once one old day is moved away"
+    with scenarios {
+  set_time_limit(120s)
+  with_van(each("200K", "16M"), () => {
+    all = readings_of(List.filled(5, Weather.long_spell))
+    for same_day in all[..3 * 2880].chunks(2880) {
+      write_file("van/{same_day[0].date()}.day", day.encode(same_day))
+    }
+
+    leave_free(0)
+    stuck = log_readings(all[3 * 2880..])
+    expect stuck.exit_code == 3 and stuck.stderr.contains("the disk has no room for the copy")
+    expect not stuck.stderr.contains("can't be condensed")
+
+    _ = move_away("2027-01-07")
+    leave_free(raw_day)
+    expect log_readings(all[3 * 2880..]) == tally(2 * 2880, 0)
+  })
+}
+
+test "the spare file grows with the days, but not past the budget" with scenarios {
+  (budget, spare, raw_days) = each((1024, 32, 3), (144, 32, 3), (140, 32, 2), (64, 20, 0))
+  with_van("{budget}K", () => {
+    for same_day in steady(0, 3 * 1440, 4).chunks(720) {
+      expect log_readings(same_day) == tally(720, 0)
+      expect contents_of("van").values().sum(file => file.size.round_up(4096))
+        <= (budget - 12) * 1024
+    }
+
+    expect read_file_bytes("van/spare")?.size == spare * 1024
+    expect [0, 1, 2].count(number => raw_on(number).size == 1440) == raw_days
+  })
+}
+
+test "a write-protected spare file is replaced, and a write-protected folder does without"
+    with scenarios {
+  with_van("1M", () => {
+    _ = log_readings([])
+    write_file("van/2027-01-07.day", day.encode(steady(0, 1440, 4)))
+    (mode, size) = each((0o755, 32), (0o555, 16))
+    main_host().run_function(() => {
+      file_details.chmod("van/spare", 0o444)
+      file_details.chmod("van", mode)
+    })
+
+    expect log_readings([reading(0, 4)]) == tally(0, 1)
+    expect read_file_bytes("van/spare")?.size == size * 1024
+  })
+}
+
+test "whatever fails while the spare file grows on a full disk, each reading counts once"
+    with scenarios {
+  set_time_limit(120s)
+  with_van("1M", () => {
+    _ = log_readings(steady(0, 819, 4))
+    leave_free(2000)
+    _ = simulate(() => log_readings([reading(819, 4)]))
+    expect log_readings([reading(819, 4), reading(1440, 4)]).exit_code == 0
+    power_loss()
+    expect [0, 1].map(number => entries_on(number).sum(entry => entry.count)) == [820, 1]
   })
 }
