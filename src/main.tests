@@ -1,12 +1,14 @@
 // These tests run the real main on a simulated machine.
 import file_details
 import io
+import random
 import server/scenarios {
   CommandResult, check_all_or_nothing, check_concurrent, power_loss, read_file, read_file_bytes,
   remove_file, run_command, main_host, start_command, wait, write_file,
 }
 import sim
 import time
+import unix { FileControl }
 import ./day
 import ./helpers { lines, minute, reading, steady }
 import ./model { model_gains, model_spells }
@@ -2610,5 +2612,65 @@ test "whatever fails while the spare file grows on a full disk, each reading cou
     expect log_readings([reading(819, 4), reading(1440, 4)]).exit_code == 0
     power_loss()
     expect [0, 1].map(number => entries_on(number).sum(entry => entry.count)) == [820, 1]
+  })
+}
+
+// How a sender may order the readings of several days.
+type Order = oldest_first | newest_first | alternating | shuffled
+
+fn in_order_of(order: Order, all: [Entry]) -> List<Entry> {
+  match order {
+    :oldest_first => copy all
+    :newest_first => all.reversed()
+    :alternating => all.sorted_by(one => one.first - one.date().start_of_day())
+    :shuffled => {
+      var mixed = copy all, rng = random.new(1)
+      rng.shuffle(edit mixed)
+      mixed
+    }
+  }
+}
+
+// The bytes that have been read and written so far.
+fn traffic() -> (Int, Int) {
+  (
+    Fs.read.calls.sum(call => if call.result is :ok(contents) { contents.size } else { 0 })
+      + Disk.read_at.calls.sum(call => if call.result is :ok(size) { size } else { 0 }),
+    Disk.write_at.calls.sum(call => call.args.data.size)
+      + FileControl.append.calls.sum(call => call.args.data.size),
+  )
+}
+
+type DayCount = Int where 2 <= it <= 4
+
+test "in any order, at any pace and on any budget, reads and writes keep in step with the input" (
+  order: Order,
+  day_count: DayCount,
+  weather: Weather,
+  is_line_by_line: Bool,
+  has_low_budget: Bool,
+  alarm: Setting,
+) with scenarios {
+  set_time_limit(120s)
+  with_van("{if has_low_budget { "48K" } else { "16M" }} --warm-alarm {alarm.option}", () => {
+    // Each day has the five hours around noon.
+    all = readings_of(List.filled(day_count, weather))
+      .filter(one => 570m <= one.first - one.date().start_of_day() < 870m)
+    process = start_command("log van")
+    for piece in in_order_of(order, all).chunks(if is_line_by_line { 1 } else { all.size }) {
+      process.type_text(lines(piece))
+      wait(1s)
+    }
+
+    process.close_input()
+    _ = process.wait_for_exit(1h)
+    (bytes_read, bytes_written) = traffic()
+    expect process.stdout().starts_with("{saved_count(day_count)} saved")
+    expect has_low_budget or saved_count(day_count) == all.size
+
+    // Condensing reads each day with its neighbors, and may write it again each hour.
+    size = day.encode(all).size
+    expect size <= bytes_written <= 16 * 1024 + size * if has_low_budget { 8 } else { 2 }
+    expect bytes_read <= size * if has_low_budget { 60 } else { 4 }
   })
 }
