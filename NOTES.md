@@ -52,8 +52,8 @@ The only exceptions are those under "Limits" in README.md, and days that were mo
   be condensed, or a day could be if there were room for its copy.
 - History is never deleted, and days are never merged. Once excursions fill the budget, or calm days
   do at a block each, the logger warns and goes on for as long as the disk has room.
-- Before the logger goes back to a day's file, as at each start, it saves a fresh copy, in case an
-  earlier sync of it failed. That's skipped on a full disk.
+- Before a run first adds to a day's file, and again after a failed write, it saves a fresh copy, in
+  case an earlier sync of it failed. That's skipped on a full disk.
 - After a jump forward of over 30 days, the margin before the jump stays raw for good. A shorter jump
   is taken for an outage.
 - A day is only condensed if that frees a block. The margins around the newest reading and around the

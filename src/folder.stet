@@ -21,13 +21,37 @@ pub data Appended {
   growth: Int = 0,             // At least how much more disk the history takes.
   grown: DayFile? = none,      // The day's file, if it was written.
   obstacle: io.Error? = none,  // Why the new readings weren't saved, if they weren't.
-  is_reopened: Bool = false,   // The day isn't as the last call left it, or is another one.
+  is_reopened: Bool = false,   // The day had to be read, so it may not be as it was last seen.
 }
 
-// The day that was last added to, so that its file needn't be read again for each reading.
-pub type OpenDay { day: Day, bookmark: io.Bookmark? }
+// The days that this run has added to, so that their files needn't be read or copied again for each
+// reading, even if the readings of several days are mixed.
+pub type OpenDays {
+  bookmarks: Map<time.Date, io.Bookmark> = Map(),
+  days: Map<time.Date, OpenDay> = Map(),
+  arrivals: Int = 0,
+}
 
-pub fn OpenDay.entries(self) -> List<Entry> { @day.entries() }
+// `last_used` is what `arrivals` was then.
+type OpenDay { day: Day, last_used: Int }
+
+// A day is let go once this many readings in a row have been for others, so memory doesn't grow
+// with the length of a run.
+const max_idle = 50_000
+
+pub fn OpenDays.new() -> OpenDays { OpenDays {} }
+
+pub fn OpenDays.has(self, date: time.Date) -> Bool { @days.has(date) }
+
+pub fn OpenDays.entries(self, date: time.Date) -> List<Entry> {
+  open = @days.get(date) else panic("the day is open")
+  open.day.entries()
+}
+
+pub fn OpenDays.close_idle(edit self) {
+  arrivals = @arrivals
+  @days.retain((_, open) => arrivals - open.last_used <= max_idle)
+}
 
 // A day's file as it was read. Only one of these can be replaced, so a day that has been moved
 // elsewhere can't be saved under its old name.
@@ -134,7 +158,7 @@ pub fn Folder.original(self, date: time.Date) -> Original? {
 
 // Adds the readings that their day doesn't hold yet. All have to be of one day. When it returns
 // with no obstacle, they'll survive a power cut.
-pub fn Folder.append(self, edit open: OpenDay?, batch: [Entry]) -> Appended {
+pub fn Folder.append(self, edit open: OpenDays, batch: [Entry]) -> Appended {
   require batch.size > 0
 
   // If the day is moved away meanwhile, the next try starts a new file.
@@ -168,20 +192,17 @@ fn Folder.without_writing(self, batch: [Entry], problem: io.Error) -> Appended? 
   Appended { statuses: batch.map(reading => saved.status_of(reading)), obstacle: problem }
 }
 
-fn Folder.write_fresh(self, edit open: OpenDay?, batch: [Entry]) -> Appended {
-  // Taking it means that after a failure, the next call goes by what's in the file.
+fn Folder.write_fresh(self, edit open: OpenDays, batch: [Entry]) -> Appended {
+  // Taking these means that after a failure, the next call goes by what's in the file.
   date = batch[0].date()
-  var known = Day(date), bookmark: io.Bookmark? = none
-  if open.take() is some(last) and last.day.date == date {
-    (known, bookmark) = (last.day, last.bookmark)
-  }
-
-  var is_reopened = bookmark is none
-  if is_reopened { @rewrite(date) }
+  bookmark = open.bookmarks.swap_remove(date)
+  last = open.days.swap_remove(date)
+  if bookmark is none { @rewrite(date) }
   var file = @handle.open_appender(name_of(date), bookmark)
   size_before = max(file.size - 1, 0)  // The fresh copy may have gained a newline.
-  if file.change is not :same {
-    is_reopened = true
+  is_reopened = last is none or file.change is not :same
+  var known = if take last is some(kept) { take kept.day } else { Day(date) }
+  if is_reopened {
     contents = file.file.read_all()
     known = day.decode(date, contents)
     whole = day.whole_lines(date, contents)
@@ -201,7 +222,9 @@ fn Folder.write_fresh(self, edit open: OpenDay?, batch: [Entry]) -> Appended {
   file.sync()
   growth = space.growth(size_before, file.size)
   grown = DayFile { date, size: file.size }
-  open = OpenDay { day: known, bookmark: file.into_bookmark() }
+  open.arrivals += batch.size
+  open.days[date] = OpenDay { day: known, last_used: open.arrivals }
+  if file.into_bookmark() is some(next) { open.bookmarks[date] = next }
   Appended { statuses, growth, grown, is_reopened }
 }
 

@@ -3,7 +3,7 @@ import io
 import system
 import time
 import ./budget { Keeper }
-import ./folder { Folder, OpenDay }
+import ./folder { Folder, OpenDays }
 import ./input { Input, Refusal }
 import ./readings { Entry, format_time }
 import ./rules { Rules }
@@ -31,7 +31,7 @@ type Logger {
   rules: Rules,
   keeper: Keeper,
   siren: Siren,
-  open_day: OpenDay? = none,
+  open_days: OpenDays = OpenDays(),
   tally: Tally = Tally {},
 }
 
@@ -73,7 +73,7 @@ fn Logger.save(edit self, batch: [Entry]) {
   claim if succeeds { @tally.total() == (old @tally).total() + batch.size }
 
   @folder.check_is_same(@rules)
-  appended = @keeper.with_room(least_spare, () => @folder.append(edit @open_day, batch))
+  appended = @keeper.with_room(least_spare, () => @folder.append(edit @open_days, batch))
   var held = List<Entry>(), saved = List<Entry>()
   for at, reading in batch {
     match appended.statuses[at] {
@@ -93,13 +93,12 @@ fn Logger.save(edit self, batch: [Entry]) {
   }
 
   // An alarm comes before condensing, which may take a while, or fail.
-  if appended.is_reopened { @siren.forget_day() }
-  if not saved.is_empty() {
-    @siren.note_saved(@open_day else panic("the readings' day is open"), saved)
-  }
+  if appended.is_reopened { @siren.forget_day(batch[0].date()) }
+  @siren.note_saved(@open_days, saved)
 
   // A refused reading mustn't take the margin away from the newest that was saved.
   @keeper.note_arrivals(held, appended)
+  @open_days.close_idle()
   @keeper.fit()
 }
 

@@ -1841,8 +1841,8 @@ test "the logger reads only the days that a spell reaches, and not again at each
     expect log_readings(days[40..].join([])).stderr == alarm_line("warm", minute(1440 * 30))
 
     // Any run reads the rules and the newest day, and looks for each new day before it's written.
-    // The spell needs the last calm day, and each of its own but the last.
-    expect Fs.read.calls.size - reads_before == (2 + 20) + (1 + 29)
+    // The spell needs the last calm day, and each of its own from the earlier run.
+    expect Fs.read.calls.size - reads_before == (2 + 20) + (1 + 10)
   })
 }
 
@@ -2672,5 +2672,20 @@ test "in any order, at any pace and on any budget, reads and writes keep in step
     size = day.encode(all).size
     expect size <= bytes_written <= 16 * 1024 + size * if has_low_budget { 8 } else { 2 }
     expect bytes_read <= size * if has_low_budget { 60 } else { 4 }
+  })
+}
+
+test "a day that was let go is read again, and still counts toward its spell" with scenarios {
+  set_time_limit(120s)
+  with_van("16M --warm-alarm 24h", () => {
+    // More readings come between the first day's than the logger keeps an idle day for.
+    first = steady(-1, 0, 9)
+    between = every_few_seconds(51_000, 1, _ => true)
+    last = [1440, -1, -2].map(at => reading(at, 9))
+    expect log_readings(first + between + last) == CommandResult {
+      ..tally(between.size + 3, 1),
+      exit_code: 4,
+      stderr: alarm_line("warm", minute(-1)) + alarm_line("warm", minute(-2)),
+    }
   })
 }

@@ -2,7 +2,7 @@
 import io
 import system
 import time
-import ./folder { Folder, OpenDay }
+import ./folder { Folder, OpenDays }
 import ./local { format_local }
 import ./readings { Entry }
 import ./rules { Rules }
@@ -13,38 +13,39 @@ import ./watch { Alert, Watch, may_pass_through, outline }
 pub type Siren {
   folder: read Folder,
   rules: Rules,
-  // It has all of the open day, and an outline of each other day that its spells may reach.
-  watch: Watch? = none,
-  // Those outlines, so that a long spell's days aren't all read again at each midnight.
-  outlines: Map<DayFile, List<Entry>> = Map(),
+  watch: Watch,
+  // The days that the watch has any of.
+  watched: Set<time.Date> = Set(),
+  // It has all of these, which are open.
+  whole: Set<time.Date> = Set(),
+  // It has an outline of each other day that their spells may reach. This says whether a spell may
+  // pass through it.
+  outlined: Map<DayFile, Bool> = Map(),
   // If one of those days couldn't be read, the hour of the reading that needed it.
   failed_in: Moment? = none,
   announced: Set<Alert> = Set(),
 }
 
-pub fn Siren.new(folder: Folder, rules: Rules) -> Siren { Siren { folder, rules } }
+pub fn Siren.new(folder: Folder, rules: Rules) -> Siren {
+  Siren { folder, rules, watch: Watch(rules) }
+}
 
 pub fn Siren.has_sounded(self) -> Bool { not @announced.is_empty() }
 
-// For when another day is opened, or the same one has been condensed.
-pub fn Siren.forget_day(edit self) { @watch = none }
+// For when a day has been read again, since it may have been condensed or moved away.
+pub fn Siren.forget_day(edit self, date: time.Date) { _ = @whole.swap_remove(date) }
 
-// `day` already has the readings in `saved`.
-pub fn Siren.note_saved(edit self, day: OpenDay, saved: [Entry]) {
-  require saved.size > 0
-
-  if not @rules.has_alarms() { return }
+// `open` already has the readings in `saved`.
+pub fn Siren.note_saved(edit self, open: OpenDays, saved: [Entry]) {
+  if not @rules.has_alarms() or saved.is_empty() { return }
   hour = saved[0].first.round_down(1h)
-  var watch = match @watch.take() {
-    some(current) if @failed_in is none or @failed_in == hour => current
-    else => @watch_before(day, saved)
+  if saved.any(reading => not @whole.has(reading.date())) or (@failed_in else hour) != hour {
+    @catch_up(open, saved, hour)
   }
 
   for reading in saved {
-    for alert in watch.add(reading) { @announce(alert) }
+    for alert in @watch.add(reading) { @announce(alert) }
   }
-
-  @watch = watch
 }
 
 fn Siren.announce(edit self, alert: Alert) {
@@ -55,42 +56,47 @@ fn Siren.announce(edit self, alert: Alert) {
   Log.line("fridge: ALARM: {system.unquoted_line(message)}")
 }
 
-// A watch on the history as it was before these readings were saved.
-fn Siren.watch_before(edit self, day: OpenDay, saved: [Entry]) -> Watch {
-  files = @folder.days()
-  date = saved[0].date()
-  var known = replace(edit @outlines, Map())
-  @failed_in = none
-  hour = saved[0].first.round_down(1h)
-  earlier = @reach(files.filter(file => file.date < date).reversed(), edit known, hour)
-  later = @reach(files.filter(file => file.date > date), edit known, hour)
+// Brings the watch to the history as it was before these readings were saved.
+fn Siren.catch_up(edit self, open: OpenDays, saved: [Entry], hour: Moment) {
+  files = Map.of(@folder.days(), file => (file.date, file))
+  @whole.retain(date => open.has(date) and files.has(date))
   fresh = Set.of(saved)
-  own = untangle(day.entries().filter(entry => not fresh.has(entry)))
-  Watch(@rules, earlier.reversed().join([]) + own + later.join([]))
-}
-
-// The outlines of these days, which come nearest first, as far as one that no spell passes through.
-fn Siren.reach(
-  edit self,
-  files: [DayFile],
-  edit known: Map<DayFile, List<Entry>>,
-  hour: Moment,
-) -> List<List<Entry>> {
-  var found = List<List<Entry>>()
-  for file in files {
-    entries = known.swap_remove(file) else (@read_outline(file.date) catch io.Error(_) {
-      @failed_in = hour
-      continue
-    })
-
-    @outlines[file] = entries
-    found.push(entries)
-    if not may_pass_through(@rules, entries) { break }
+  for reading in saved {
+    date = reading.date()
+    if not @whole.add(date) { continue }
+    @watch.set_day(date, untangle(open.entries(date).filter(entry => not fresh.has(entry))))
   }
 
-  found
+  // From each whole day, go each way as far as a day that no spell passes through.
+  @failed_in = none
+  known = replace(edit @outlined, Map())
+  dates = Set.of(files.keys()).union(@whole).keys().sorted()
+  for sweep in [dates, dates.reversed()] {
+    var is_reached = false
+    for date in sweep {
+      if @whole.has(date) {
+        is_reached = true
+      } else if is_reached and files.get(date) is some(file) {
+        is_reached = @outlined.get(file)
+          else known.get(file)
+          else (@add_outline(date) catch io.Error(_) {
+            @failed_in = hour
+            continue
+          })
+
+        @outlined[file] = is_reached
+      }
+    }
+  }
+
+  needed = Set.of(@outlined.map((file, _) => file.date)).union(@whole)
+  for date in @watched.difference(needed) { @watch.set_day(date, []) }
+  @watched = needed
 }
 
-fn Siren.read_outline(self, date: time.Date) -> List<Entry> {
-  outline(@rules, untangle(@folder.read(date).entries()))
+// Returns whether a spell may pass through the day.
+fn Siren.add_outline(edit self, date: time.Date) -> Bool {
+  entries = outline(@rules, untangle(@folder.read(date).entries()))
+  @watch.set_day(date, entries)
+  may_pass_through(@rules, entries)
 }

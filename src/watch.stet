@@ -1,5 +1,7 @@
 // Keeps the spells up to date as readings arrive, in any order. A reading only changes the time
 // between the entries on each side of it, so a long spell is never gone through again.
+import sorted { SortedMap }
+import time
 import ./readings { Entry }
 import ./rules { Rules }
 import ./spells { Kind, Spells }
@@ -9,12 +11,16 @@ pub data Alert { kind: Kind, start: Moment }
 
 data Extent { from: Moment, to: Moment }
 
-// `entries` are untangled. Only the kinds whose alarms are on have `spells`.
-pub type Watch { rules: Rules, entries: List<Entry>, spells: Map<Kind, List<Extent>> }
+// `entries` are untangled, and go by their first times. Spells go by their ends, and only the kinds
+// whose alarms are on have any.
+pub type Watch {
+  rules: Rules,
+  entries: SortedMap<Moment, Entry> = SortedMap(),
+  spells: Map<Kind, SortedMap<Moment, Extent>>,
+}
 
-pub fn Watch.new(rules: Rules, take entries: List<Entry>) -> Watch {
-  spells = Map.of(watched(rules), kind => (kind, extents(rules, kind, entries)))
-  Watch { rules, entries, spells }
+pub fn Watch.new(rules: Rules) -> Watch {
+  Watch { rules, spells: Map.of(watched(rules), kind => (kind, SortedMap<Moment, Extent>())) }
 }
 
 fn watched(rules: Rules) -> List<Kind> { Kind.all.filter(kind => kind.setting(rules) is not none) }
@@ -25,21 +31,32 @@ fn extents(rules: Rules, kind: Kind, entries: [Entry]) -> List<Extent> {
   spells.found.map(spell => Extent { from: spell.from, to: spell.to })
 }
 
+// Puts these entries, which are untangled, in place of those that it had of the day.
+pub fn Watch.set_day(edit self, date: time.Date, entries: [Entry]) {
+  whole = Extent { from: date.start_of_day(), to: date.start_of_day() + 24h - 1us }
+  @entries.remove_range(whole.from, whole.from + 24h)
+  for entry in entries { _ = @entries.put(entry.first, entry) }
+  (nearby, changed) = @with_neighbors(entries, whole)
+  for kind, edit spells in @spells {
+    _ = redraw(edit spells, changed, extents(@rules, kind, nearby))
+  }
+}
+
 pub fn Watch.add(edit self, reading: Entry) -> List<Alert> {
-  at = @entries.partition_point(entry => entry.last < reading.first)
-  if edit @entries.get(at) is some(entry) and entry.first <= reading.first {
-    entry = entry.merged(reading)
-  } else {
-    @entries.insert(at, reading)
+  var entry = reading
+  if @last_before(reading.first + 1us) is some(found) and reading.first <= found.last {
+    entry = found.merged(reading)
   }
 
-  nearby = @entries[max(at - 1, 0)..min(at + 2, @entries.size)]
-  changed = Extent { from: nearby[0].first, to: nearby[nearby.size - 1].last }
+  _ = @entries.put(entry.first, entry)
+  (nearby, changed) = @with_neighbors([entry], Extent { from: entry.first, to: entry.last })
   var alerts = List<Alert>()
   for kind, edit spells in @spells {
-    for grown in redraw(edit spells, changed, extents(@rules, kind, nearby)) {
-      if kind.is_alarm(@rules, grown.to - grown.from) {
-        alerts.push(Alert { kind, start: grown.from })
+    (before, after) = redraw(edit spells, changed, extents(@rules, kind, nearby))
+    for spell in after {
+      has_grown = not before.any(was => was.from <= spell.from and spell.to <= was.to)
+      if has_grown and kind.is_alarm(@rules, spell.to - spell.from) {
+        alerts.push(Alert { kind, start: spell.from })
       }
     }
   }
@@ -47,13 +64,40 @@ pub fn Watch.add(edit self, reading: Entry) -> List<Alert> {
   alerts
 }
 
-// Puts `inside` in place of what the spells had of the `changed` time. Returns the spells that have
-// gained any time.
-fn redraw(edit spells: List<Extent>, changed: Extent, inside: [Extent]) -> List<Extent> {
-  start = spells.partition_point(spell => spell.to < changed.from)
-  end = spells.partition_point(spell => spell.from <= changed.to)
-  before = spells[start..end]
-  var pieces = copy inside
+fn Watch.last_before(self, moment: Moment) -> Entry? {
+  for entry in @entries.iter().less_than(moment).descending() { return entry.value }
+  none
+}
+
+fn Watch.first_after(self, moment: Moment) -> Entry? {
+  for entry in @entries.iter().greater_than(moment) { return entry.value }
+  none
+}
+
+// Adds the entry on each side to those that are `inside` the extent, and widens it to take them in.
+fn Watch.with_neighbors(self, inside: [Entry], extent: Extent) -> (List<Entry>, Extent) {
+  (before, after) = (@last_before(extent.from), @first_after(extent.to))
+  var nearby = List<Entry>()
+  if before is some(entry) { nearby.push(entry) }
+  nearby.extend(inside)
+  if after is some(entry) { nearby.push(entry) }
+  (nearby, Extent { from: before?.first else extent.from, to: after?.last else extent.to })
+}
+
+// Puts `inside` in place of what the spells had of the `changed` time. Returns the spells that
+// reach that time, as they were and as they are.
+fn redraw(
+  edit spells: SortedMap<Moment, Extent>,
+  changed: Extent,
+  take inside: List<Extent>,
+) -> (List<Extent>, List<Extent>) {
+  var before = List<Extent>()
+  for spell in spells.iter().at_least(changed.from) {
+    if spell.value.from > changed.to { break }
+    before.push(spell.value)
+  }
+
+  var pieces = inside
   if before.first() is some(first) and first.from < changed.from {
     pieces.insert(0, Extent { from: first.from, to: changed.from })
   }
@@ -63,11 +107,9 @@ fn redraw(edit spells: List<Extent>, changed: Extent, inside: [Extent]) -> List<
   }
 
   after = joined(pieces)
-  grown =
-    after.filter(spell => not before.any(was => was.from <= spell.from and spell.to <= was.to))
-  spells.remove_range(start, end)
-  for offset, spell in after { spells.insert(start + offset, spell) }
-  grown
+  for spell in before { _ = spells.remove(spell.to) }
+  for spell in after { _ = spells.put(spell.to, spell) }
+  (before, after)
 }
 
 fn joined(pieces: [Extent]) -> List<Extent> {

@@ -7,7 +7,7 @@ const both_on = Rules { ..usual_rules, warm_alarm: 3m, cold_alarm: 0s }
 
 // The alerts that the last of these readings gives.
 fn last_alerts(all: [Entry]) -> List<Alert> {
-  var watch = Watch(both_on, [])
+  var watch = Watch(both_on)
   for one in all[..all.size - 1] { _ = watch.add(one) }
   watch.add(all[all.size - 1])
 }
@@ -45,7 +45,8 @@ test "each reading's alerts match a plain model, in any order" (
   has_summary: Bool,
 ) {
   var all: List<Entry> = if has_summary { [reading(2, 4).merged(reading(4, 5))] } else { [] }
-  var watch = Watch(both_on, all)
+  var watch = Watch(both_on)
+  watch.set_day(time.date(minute(0)), all)
   for (at, level) in drawn {
     one = reading(at, level.value)
     warm = model_gains(all, one, true, 3m).map(start => Alert { kind: :warm, start })
@@ -59,4 +60,19 @@ test "an outline has the same spells as its entries" (drawn: [(Minute, Level)], 
   all = drawn.map(((at, level)) => reading(at, level.value))
   entries = timeline.untangle(all.sorted_by(one => one.first))
   expect extents(both_on, kind, outline(both_on, entries)) == extents(both_on, kind, entries)
+}
+
+test "whichever days are set, and in any order, the spells are those of the last entries for each" (
+  steps: [(Bool, List<(Minute, Level)>)],
+  kind: Kind,
+) {
+  var watch = Watch(both_on), days = [List<Entry>(), List<Entry>()]
+  for (is_today, drawn) in steps {
+    date = time.date(minute(if is_today { 0 } else { -1 }))
+    own = drawn.map(((at, level)) => reading(at, level.value)).filter(one => one.date() == date)
+    entries = timeline.untangle(own.sorted_by(one => one.first))
+    watch.set_day(date, entries)
+    days[if is_today { 1 } else { 0 }] = entries
+    expect watch.spells.get(kind)?.values() == extents(both_on, kind, days[0] + days[1])
+  }
 }
