@@ -60,8 +60,9 @@ The only exceptions are those under "Limits" in README.md, and days that were mo
   last one to arrive in this run stay raw.
 - If the oldest day can't be read or written, or the disk has no room for its copy, a newer one is
   condensed. After two warnings that a day can't be read or written, that run leaves it alone.
-- Once condensing has failed to fit the budget or the spare file, it's tried again when a reading from
-  another hour arrives, before each warning, and at each start.
+- Once condensing has failed to fit the budget or the spare file, it's tried again once for each hour
+  that readings come from. Those tries pass over a day that had nothing to give and has grown by less
+  than an eighth. Every day is tried before each warning, and at each start.
 - A warning that the budget or the disk is full comes at most once an hour in each run. A report
   warns whenever the history is over its budget.
 - If a reading can't be saved even with the spare file's room, or the disk is failing, the logger

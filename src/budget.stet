@@ -31,6 +31,10 @@ table Shortfall | words: Str {
   no_room       | "the disk has no room for the copy that condensing needs"
 }
 
+// When many days are mixed, each has grown a little at every try, and reading them all would be
+// slow.
+type Search = every_day | grown_days
+
 type Shrinking = freed | unchanged | no_room
 
 // Only whoever holds the folder's lock may have one.
@@ -39,15 +43,14 @@ pub type Keeper {
   rules: Rules,
   needed: Int,
   recent: Recent,
-  // Files that have no block to give up, and won't have unless they change.
-  settled: Set<DayFile>,
+  // The sizes of files that have no block to give up, and won't have unless they change.
+  settled: Map<time.Date, Int>,
   // How often each day couldn't be read or replaced.
   failures: Map<time.Date, Int> = Map(),
   // The size of each other day that's larger than the smallest spare file.
   large_days: Map<time.Date, Int> = Map(),
-  // For each goal that condensing has failed to meet, the hour of the last reading that had
-  // arrived.
-  stuck_in: Map<Goal, Moment?> = Map(),
+  // For each goal that condensing has failed to meet, the hour of the last reading before each try.
+  stuck_in: Map<Goal, Set<Moment?>> = Map(),
   warned_at: Map<Limit, MonotonicTime> = Map(),
   pub readonly has_warned: Bool = false,
 }
@@ -55,13 +58,13 @@ pub type Keeper {
 
 pub fn Keeper.new(folder: Folder, rules: Rules) -> Keeper {
   files = folder.days()
-  var recent = Recent(), settled = Set<DayFile>(), next_day: Moment? = none
+  var recent = Recent(), settled = Map<time.Date, Int>(), next_day: Moment? = none
   for file in reverse files {
     // Only the last day, and those that a long jump may follow, have to be read.
     start = file.date.start_of_day()
     if next_day is not some(next) or next + 24h - start > long_jump {
       day = folder.read(file.date) catch io.Error(_) {
-        _ = settled.add(file)  // It may have the newest readings, so it's left as it is.
+        settled[file.date] = file.size  // It may have the newest readings, so it's left as it is.
         continue
       }
 
@@ -105,32 +108,32 @@ pub fn Keeper.with_room<T: Owned>(self, size: Int, write: fn() -> T fails io.Err
 fn Keeper.fit_budget(edit self) {
   // Someone may have moved old days elsewhere.
   if not @meets(:budget_and_spare) { @needed = space.needed(@list_days()) }
-  if not @meets(:budget) {
-    if not @is_due(:budget) and not @may_warn(:budget) { return }
-    if @condense_for(:budget) is some(shortfall) { return @warn(:budget, shortfall) }
+  for goal in [Goal.budget, :budget_and_spare] {
+    if @meets(goal) { _ = @stuck_in.swap_remove(goal) }
   }
 
-  _ = @stuck_in.swap_remove(:budget)
-  if @meets(:budget_and_spare) or @is_due(:budget_and_spare) {
-    _ = @condense_for(:budget_and_spare)
+  if not @meets(:budget) and @may_warn(:budget) {
+    if @condense_for(:budget, :every_day) is some(shortfall) { return @warn(:budget, shortfall) }
   }
+
+  if @pursue(:budget) { _ = @pursue(:budget_and_spare) }
 }
 
 // The disk can fill before the budget does, so this condenses until the spare file fits.
 fn Keeper.fit_disk(edit self) {
-  if @spare_to_hold() > least_spare and @is_due(:whole_spare) {
-    if @condense_for(:whole_spare) is none { return }
-  }
+  if @spare_to_hold() > least_spare and @pursue(:whole_spare) { return }
 
   // What room there is goes to new readings.
-  shortfall = @condense_for(:least_spare) else return
+  shortfall = @condense_for(:least_spare, :every_day) else return
   _ = @folder.resize_spare(0)
   @warn(:disk, shortfall)
 }
 
-// A try reads whole days, so one that fails isn't repeated for each reading.
-fn Keeper.is_due(self, goal: Goal) -> Bool {
-  @stuck_in.get(goal) is not some(hour) or hour != @last_hour()
+// Returns whether the goal is met. A try reads whole days, so after one has failed, there's only
+// another for each hour that readings come from.
+fn Keeper.pursue(edit self, goal: Goal) -> Bool {
+  hours = @stuck_in.get(goal) else return @condense_for(goal, :every_day) is none
+  not hours.has(@last_hour()) and @condense_for(goal, :grown_days) is none
 }
 
 fn Keeper.last_hour(self) -> Moment? {
@@ -154,17 +157,23 @@ fn Keeper.spare_to_hold(self) -> Int {
 }
 
 // This is none once the goal is met.
-fn Keeper.condense_for(edit self, goal: Goal) -> Shortfall? {
-  shortfall = if @meets(goal) { none } else { @shrink_until(goal) }
-  if shortfall is none { _ = @stuck_in.swap_remove(goal) } else { @stuck_in[goal] = @last_hour() }
+fn Keeper.condense_for(edit self, goal: Goal, search: Search) -> Shortfall? {
+  shortfall = if @meets(goal) { none } else { @shrink_until(goal, search) }
+  if shortfall is none {
+    _ = @stuck_in.swap_remove(goal)
+  } else {
+    hour = @last_hour()
+    _ = @stuck_in.get_or_insert(goal, Set()).add(hour)
+  }
+
   shortfall
 }
 
-fn Keeper.shrink_until(edit self, goal: Goal) -> Shortfall? {
+fn Keeper.shrink_until(edit self, goal: Goal, search: Search) -> Shortfall? {
   loop {
     var outcomes = Set<Shrinking>()
     for file in @list_days() {
-      if not @may_shrink(file) { continue }
+      if not @may_shrink(file) or (search is :grown_days and @has_barely_grown(file)) { continue }
       outcome = @shrink(file)
       if outcome is not :no_room and @meets(goal) { return none }
       _ = outcomes.add(outcome)
@@ -196,7 +205,13 @@ fn Keeper.note_size(edit self, file: DayFile) {
 }
 
 fn Keeper.may_shrink(self, file: DayFile) -> Bool {
-  file.size > block and not @settled.has(file) and @failures.get(file.date) != max_failures
+  file.size > block
+    and @settled.get(file.date) != file.size
+    and @failures.get(file.date) != max_failures
+}
+
+fn Keeper.has_barely_grown(self, file: DayFile) -> Bool {
+  @settled.get(file.date) is some(size) and size < file.size < size + size / 8
 }
 
 // Condenses a day if that frees any disk.
@@ -229,7 +244,7 @@ fn Keeper.shrink(edit self, file: DayFile) -> Shrinking {
   }
 
   left = if freed > 0 { DayFile { ..file, size: contents.size } } else { file }
-  if not recent.any(entry => @holds_back(entry, file.date)) { _ = @settled.add(left) }
+  if not recent.any(entry => @holds_back(entry, file.date)) { @settled[left.date] = left.size }
   @note_size(left)
   if freed > 0 { :freed } else { :unchanged }
 }
