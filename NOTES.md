@@ -128,6 +128,8 @@ The only exceptions are those under "Limits" in README.md, and days that were mo
 - `log` judges each reading as it's saved. One that makes an alarm or lengthens one is announced, even
   if it's in range and only adds its wait. One that's refused or already recorded isn't, and nor is
   one that adds no time to an alarm.
+- Readings are judged in the order that they came, even if days are mixed. Only if the disk fills just
+  then may one day's readings be saved and judged ahead of another's that came with them.
 - In a run, an alarm is announced again only if a late reading has moved its start.
 - When `log` looks for the ends of a spell, it takes a day that it can't read for unrecorded, with no
   warning.

@@ -79,8 +79,9 @@ pub fn Keeper.new(folder: Folder, rules: Rules) -> Keeper {
   keeper
 }
 
-pub fn Keeper.note_arrivals(edit self, batch: [Entry], appended: Appended) {
-  for reading in batch { @recent.note_arrival(reading) }
+pub fn Keeper.note_arrival(edit self, reading: Entry) { @recent.note_arrival(reading) }
+
+pub fn Keeper.note_growth(edit self, appended: Appended) {
   @needed += appended.growth
   if appended.grown is some(file) { @note_size(file) }
 }

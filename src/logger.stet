@@ -2,8 +2,9 @@
 import io
 import system
 import time
+import ./batches { batches }
 import ./budget { Keeper }
-import ./folder { Folder, OpenDays }
+import ./folder { Appended, Folder, OpenDays }
 import ./input { Input, Refusal }
 import ./readings { Entry, format_time }
 import ./rules { Rules }
@@ -21,10 +22,6 @@ pub data Tally {
 }
 
 spec fn Tally.total(self) -> Int { @saved + @repeated + @refused + @in_condensed_time }
-
-// This many readings fit in a block, so a backlog can't run far past the budget before it's
-// condensed.
-const max_batch = 100
 
 type Logger {
   folder: read Folder,
@@ -53,8 +50,9 @@ fn log_input(folder: Folder, rules: Rules) -> Tally {
   logger.keeper.fit()
   while io.read_stdin_chunk() is some(chunk) {
     arrivals = input.feed(chunk)
-    for same_day in arrivals.readings.chunks_by(reading => reading.date()) {
-      for batch in same_day.chunks(max_batch) { logger.save(batch) }
+    for batch in take batches(arrivals.readings) {
+      var rest = batch
+      while not rest.is_empty() { rest = logger.save(rest) }
     }
 
     for refusal in arrivals.refusals { logger.refuse(refusal) }
@@ -68,18 +66,66 @@ fn log_input(folder: Folder, rules: Rules) -> Tally {
   }
 }
 
-fn Logger.save(edit self, batch: [Entry]) {
-  // Each reading is in exactly one of the counts.
-  claim if succeeds { @tally.total() == (old @tally).total() + batch.size }
+// Returns the readings that are still to be saved. There are only any if the disk has just filled.
+fn Logger.save(edit self, batch: [Entry]) -> List<Entry> {
+  // Each of the others is in exactly one of the counts.
+  claim if succeeds {
+    @tally.total() + result.size == (old @tally).total() + batch.size
+  }
 
   @folder.check_is_same(@rules)
-  appended = @keeper.with_room(least_spare, () => @folder.append(edit @open_days, batch))
-  var held = List<Entry>(), saved = List<Entry>()
-  for at, reading in batch {
+  var written = Map<time.Date, Appended>()
+  @write(batch, edit written) catch e {
+    _ = @note(batch, written)  // The days that were saved may have an alarm.
+    fail e
+  }
+
+  // An alarm comes before condensing, which may take a while, or fail.
+  rest = @note(batch, written)
+  @open_days.close_idle()
+  @keeper.fit()
+  rest
+}
+
+// It stops after a day that found the disk full, since condensing needs the rest of the spare room.
+fn Logger.write(edit self, batch: [Entry], edit written: Map<time.Date, Appended>) {
+  claim @tally == old @tally
+
+  for date, same_day in batch.group_by(reading => reading.date()) {
+    var tries = 0
+    appended = @keeper.with_room(least_spare, () => {
+      tries += 1
+      @folder.append(edit @open_days, same_day)
+    })
+
+    if appended.is_reopened { @siren.forget_day(date) }
+    @keeper.note_growth(appended)
+    written[date] = appended
+    if tries > 1 { return }
+  }
+}
+
+// Counts and judges the readings in the order that they came. Returns those whose days weren't
+// written.
+fn Logger.note(edit self, batch: [Entry], written: Map<time.Date, Appended>) -> List<Entry> {
+  claim if succeeds {
+    @tally.total() + result.size == (old @tally).total() + batch.size
+  }
+
+  var saved = List<Entry>(), rest = List<Entry>(), places = Map<time.Date, Int>()
+  for reading in batch {
+    date = reading.date()
+    appended = written.get(date) else {
+      rest.push(reading)
+      continue
+    }
+
+    at = places.get(date) else 0
+    places[date] = at + 1
     match appended.statuses[at] {
       :new if appended.obstacle is some(obstacle) => {
-        @refuse_for_day(reading.date(), obstacle)
-        continue
+        @refuse_for_day(date, obstacle)
+        continue  // A refused reading mustn't take the margin away from the newest that was saved.
       }
       :new => {
         @tally.saved += 1
@@ -89,17 +135,11 @@ fn Logger.save(edit self, batch: [Entry]) {
       :in_condensed_time => @note_condensed(reading)
     }
 
-    held.push(reading)
+    @keeper.note_arrival(reading)
   }
 
-  // An alarm comes before condensing, which may take a while, or fail.
-  if appended.is_reopened { @siren.forget_day(batch[0].date()) }
   @siren.note_saved(@open_days, saved)
-
-  // A refused reading mustn't take the margin away from the newest that was saved.
-  @keeper.note_arrivals(held, appended)
-  @open_days.close_idle()
-  @keeper.fit()
+  rest
 }
 
 // The warning can't wait for the tally, since a run usually ends in a power cut.

@@ -2503,6 +2503,7 @@ test "the logger saves it all if what can't be condensed leaves room for two raw
   week: Week,
   budget: BudgetIs,
   restarts_daily: Bool,
+  mixes_days: Bool,
 ) with scenarios {
   set_time_limit(120s)
   disk = week.sum(weather => weather.kept) + 2 * raw_day
@@ -2514,7 +2515,8 @@ test "the logger saves it all if what can't be condensed leaves room for two raw
   }
 
   with_van("{size}", () => {
-    all = readings_of(week)
+    var all = readings_of(week)
+    if mixes_days { all = in_order_of(:alternating, all) }
     leave_free(disk)
     for run in all.chunks(if restarts_daily { 2000 } else { all.size }) {
       result = log_readings(run)
@@ -2687,5 +2689,100 @@ test "a day that was let go is read again, and still counts toward its spell" wi
       exit_code: 4,
       stderr: alarm_line("warm", minute(-1)) + alarm_line("warm", minute(-2)),
     }
+  })
+}
+
+test "two days that alternate make one alarm across midnight" with scenarios {
+  with_van("16M --warm-alarm 5m", () => {
+    input = """
+      2026-03-01T23:55:00Z 5
+      2026-03-02T00:00:00Z 12
+      2026-03-01T23:56:00Z 5
+      2026-03-02T00:01:00Z 9
+      2026-03-01T23:57:00Z 9
+      2026-03-02T00:02:00Z 6
+      2026-03-01T23:58:00Z 11
+      2026-03-02T00:03:00Z 5
+      2026-03-01T23:59:00Z 10
+      2026-03-02T00:04:00Z 4
+      2026-03-01T23:57:00Z 9
+
+      """
+    expect run_command("log van", input: input) == CommandResult {
+      ..tally(10, 1),
+      exit_code: 4,
+      stderr: alarm_line("warm", time_of("2026-03-01T23:56:00Z")),
+    }
+
+    expect run_command("alarms van --from 2026-03-01 --to 2026-03-02 --readings") == CommandResult {
+      exit_code: 4,
+      stdout: """
+        Period:        2026-03-01T00:00:00Z to 2026-03-03T00:00:00Z
+        Unrecorded:    47h51m0s
+        Warm alarm:    5m0s above 8
+        Cold alarm:    off
+        Alarms:        1
+          2026-03-01T23:56:00Z to 2026-03-02T00:02:00Z, 6m0s, up to 12
+            2026-03-01T23:57:00Z 9
+            2026-03-01T23:58:00Z 11
+            2026-03-01T23:59:00Z 10
+            2026-03-02T00:00:00Z 12
+            2026-03-02T00:01:00Z 9
+
+        """,
+    }
+
+    // A line that's too long comes next, and then two more readings.
+    _ = run_command(
+      "log van",
+      input: lines_without_newlines() + "\n2026-03-02T10:00:00Z 4\n2026-03-02T10:01:00Z 6\n",
+    )
+    expect run_command("report van --from 2026-03-02 --to 2026-03-02") == CommandResult {
+      stdout: """
+        Period:        2026-03-02T00:00:00Z to 2026-03-03T00:00:00Z
+        Range:         2 to 8
+        In range:      3m0s
+        Out of range:  2m0s
+        Unrecorded:    23h55m0s
+        Readings:      7 (min 4, max 12, mean 6.5714)
+        Kept raw:      7
+
+        Excursions:
+          2026-03-02T00:00:00Z to 2026-03-02T00:02:00Z, 2m0s, up to 12
+
+        Nothing recorded:
+          2026-03-02T00:04:00Z to 2026-03-02T10:00:00Z, 9h56m0s
+          2026-03-02T10:01:00Z to 2026-03-03T00:00:00Z, 13h59m0s
+
+        """,
+    }
+  })
+}
+
+test "if one of two mixed days stops the logger, the other's alarm is still announced"
+    with scenarios {
+  with_alarms(:at_once, :off, () => {
+    _ = log_readings([reading(0, 4)])
+    remove_file("van/spare")
+    leave_free(40)  // That's two lines.
+    result = log_readings([10, 1440, 11].map(at => reading(at, 9)))
+    expect result.exit_code == 3 and result.stderr.contains(alarm_line("warm", minute(10)))
+    expect entries_on(0).size == 3 and entries_on(1).is_empty()
+  })
+}
+
+test "whatever fails while days are mixed, each reading counts once" with scenarios {
+  set_time_limit(120s)
+  with_van("1M", () => {
+    _ = log_readings([reading(-1, 4)])
+    mixed = [-2, 0, -3, 1].map(at => reading(at, 4))
+    result = simulate(() => log_readings(mixed))
+    if each(false, true) { power_loss() }
+    expect entries_on(-1).has(reading(-1, 4))
+    if result.exit_code == 0 { expect entries_on(-1) + entries_on(0) == steady(-3, 2, 4) }
+    expect log_readings(mixed).exit_code == 0
+    power_loss()
+    expect_file("2027-01-06", [-1, -2, -3].map(at => reading(at, 4)))
+    expect_file("2027-01-07", steady(0, 2, 4))
   })
 }

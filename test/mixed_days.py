@@ -53,3 +53,6 @@ month = list(range(0, 30 * DAY, 60))
 random.Random(1).shuffle(month)
 check(alternating(5400), "--budget 16M")
 check(month, "--budget 16M")
+check(month, "--budget 16M --warm-alarm 30m --cold-alarm 0s")
+check(alternating(DAY), "--budget 16M --warm-alarm 30m")
+check(range(DAY)[::-1], "--budget 16M --cold-alarm 30m")
