@@ -10,7 +10,7 @@ import time
 import ./day { Day, Status }
 import ./readings { Entry }
 import ./rules { Rules }
-import ./space { DayFile }
+import ./space { DayFile, least_spare }
 
 // Every file is reached through `handle`, so another folder that takes this one's name is never
 // touched. `place` and `rules_file` are as they were when it was opened.
@@ -300,9 +300,11 @@ fn Folder.write_spare(self, size: Int) {
     @handle.open_to_write("spare")
   }
 
-  // A disk that compresses its files would give zeros no space.
   held = file.size()
-  if size < held { file.resize(size) } else { file.add(Random.bytes(size - held)) }
+  if size < held { file.resize(size) }
+
+  // A disk that compresses its files would give zeros no space.
+  for at in held..size by least_spare { file.add(Random.bytes(min(size - at, least_spare))) }
   file.sync() catch e {
     @handle.remove("spare")  // Its size no longer says how much of the disk it holds.
     fail e

@@ -2786,3 +2786,12 @@ test "whatever fails while days are mixed, each reading counts once" with scenar
     expect_file("2027-01-07", steady(0, 2, 4))
   })
 }
+
+test "the spare file can grow by the size of a day at a reading a second, all at once"
+    with scenarios {
+  with_van("16M", () => {
+    write_file("van/2027-01-06.day", "?".repeat(1_728_000))
+    expect log_readings([reading(0, 4)]) == tally(1, 0)
+    expect read_file_bytes("van/spare")?.size == 1_728_512
+  })
+}
