@@ -55,6 +55,12 @@ pub type Keeper {
   pub readonly has_warned: Bool = false,
 }
   claim @has_warned or @warned_at.is_empty()
+  claim every method {
+    @rules == old @rules and if old @has_warned { @has_warned }
+  }
+
+  // Making room on the disk can't undo having met the budget.
+  claim every method except [note_growth, fit, fit_budget] { @needed <= old @needed }
 
 pub fn Keeper.new(folder: Folder, rules: Rules) -> Keeper {
   files = folder.days()
@@ -171,6 +177,10 @@ fn Keeper.condense_for(edit self, goal: Goal, search: Search) -> Shortfall? {
 }
 
 fn Keeper.shrink_until(edit self, goal: Goal, search: Search) -> Shortfall? {
+  claim if succeeds and result is none and goal is :budget { @needed <= @rules.budget }
+  claim if @has_warned and not old @has_warned { Log.line called }
+  claim if fails TryLater(_) { @has_warned }
+
   loop {
     var outcomes = Set<Shrinking>()
     for file in @list_days() {
@@ -217,6 +227,9 @@ fn Keeper.has_barely_grown(self, file: DayFile) -> Bool {
 
 // Condenses a day if that frees any disk.
 fn Keeper.shrink(edit self, file: DayFile) -> Shrinking {
+  claim if @has_warned and not old @has_warned { Log.line called }
+  claim if fails TryLater(_) { @has_warned }
+
   (found, neighbors) = @read_with_neighbors(file.date) catch io.Error(e) {
     return @pass_over(file, e)
   }
@@ -288,9 +301,9 @@ fn Keeper.may_warn(self, limit: Limit) -> Bool {
 // To be true, this has to follow a try at condensing every day.
 fn Keeper.warn(edit self, limit: Limit, shortfall: Shortfall) {
   if not @may_warn(limit) { return }
+  files = @folder.days()
   @warned_at[limit] = Clock.monotonic()
   @has_warned = true
-  files = @folder.days()
   var out_of_range = 0
   for file in files {
     day = @folder.read(file.date) catch io.Error(_) { continue }  // This only words the warning.
