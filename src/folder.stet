@@ -163,7 +163,7 @@ pub fn Folder.append(self, edit open: OpenDays, batch: [Entry]) -> Appended {
 
   // If the day is moved away meanwhile, the next try starts a new file.
   loop {
-    // The write will say why.
+    // If the file can't even be looked up, the write fails too, and says why.
     had_file = @handle.exists(name_of(batch[0].date())) catch _ { false }
     return @write_fresh(edit open, batch) catch io.Error(e) {
       if e.reason is :changed { continue }
@@ -264,7 +264,8 @@ pub fn Folder.replace(self, original: Original, contents: [u8]) {
 // Removes any copy that a killed run was writing, and finishes saving any rename that it made.
 pub fn Folder.recover(self) {
   for name in @handle.list_names() {
-    if file_trees.is_unfinished(name) { @handle.remove(name, durable: false) }
+    if not file_trees.is_unfinished(name) { continue }
+    @handle.remove(name, durable: false) catch io.Error { reason: :denied | :not_empty, .. } {}
   }
 
   @handle.sync()
@@ -278,7 +279,8 @@ pub fn Folder.resize_spare(self, size: Int) -> Bool {
   @write_spare(size) catch io.Error(e) {
     match e.reason {
       :full => return false
-      :denied => {}  // The folder is write-protected, so there's no condensing to make room for.
+      :denied => {}   // The folder is write-protected, so there's no condensing to make room for.
+      :missing => {}  // It was moved away meanwhile, and the next call makes another.
       else => fail e
     }
   }

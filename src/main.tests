@@ -2795,3 +2795,16 @@ test "the spare file can grow by the size of a day at a reading a second, all at
     expect read_file_bytes("van/spare")?.size == 1_728_512
   })
 }
+
+test "a copy that a killed run left is removed, or passed over in a write-protected folder"
+    with scenarios {
+  with_van("1M", () => {
+    _ = log_readings([reading(0, 4)])
+    copy_name = "van/.2027-01-07.day.b9a46bc011fcda25.saving~"
+    write_file(copy_name, "?")
+    mode = each(0o755, 0o555)
+    main_host().run_function(() => file_details.chmod("van", mode))
+    expect log_readings([reading(0, 4)]) == tally(0, 1)
+    expect (read_file(copy_name) is none) == (mode == 0o755)
+  })
+}
