@@ -57,12 +57,13 @@ The only exceptions are those under "Limits" in README.md, and days that were mo
 - After a jump forward of over 30 days, the margin before the jump stays raw for good. A shorter jump
   is taken for an outage.
 - A day is only condensed if that frees a block. The margins around the newest reading and around the
-  last one to arrive in this run stay raw.
+  last one to arrive in this run stay raw. If several days' readings came mixed together, so does the
+  margin around the last of each.
 - If the oldest day can't be read or written, or the disk has no room for its copy, a newer one is
   condensed. After two warnings that a day can't be read or written, that run leaves it alone.
 - Once condensing has failed to fit the budget or the spare file, it's tried again once for each hour
-  that readings come from. Those tries pass over a day that had nothing to give and has grown by less
-  than an eighth. Every day is tried before each warning, and at each start.
+  that readings come from. Those tries pass over an older day that has grown by less than an eighth
+  since its last. Every day is tried before each warning, and at each start.
 - A warning that the budget or the disk is full comes at most once an hour in each run. A report
   warns whenever the history is over its budget.
 - If a reading can't be saved even with the spare file's room, or the disk is failing, the logger

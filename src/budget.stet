@@ -43,11 +43,13 @@ pub type Keeper {
   rules: Rules,
   needed: Int,
   recent: Recent,
-  // The sizes of files that have no block to give up, and won't have unless they change.
-  settled: Map<time.Date, Int>,
+  // Files that have no block to give up, and won't have unless they change.
+  settled: Set<DayFile>,
+  // Each day's size after its last try, unless the newest or the last reading held it back then.
+  tried_sizes: Map<time.Date, Int> = Map(),
   // How often each day couldn't be read or replaced.
   failures: Map<time.Date, Int> = Map(),
-  // The size of each other day that's larger than the smallest spare file.
+  // The size of each day that may yet be condensed, if it's larger than the smallest spare file.
   large_days: Map<time.Date, Int> = Map(),
   // For each goal that condensing has failed to meet, the hour of the last reading before each try.
   stuck_in: Map<Goal, Set<Moment?>> = Map(),
@@ -64,13 +66,13 @@ pub type Keeper {
 
 pub fn Keeper.new(folder: Folder, rules: Rules) -> Keeper {
   files = folder.days()
-  var recent = Recent(), settled = Map<time.Date, Int>(), next_day: Moment? = none
+  var recent = Recent(), settled = Set<DayFile>(), next_day: Moment? = none
   for file in reverse files {
     // Only the last day, and those that a long jump may follow, have to be read.
     start = file.date.start_of_day()
     if next_day is not some(next) or next + 24h - start > long_jump {
       day = folder.read(file.date) catch io.Error(_) {
-        settled[file.date] = file.size  // It may have the newest readings, so it's left as it is.
+        _ = settled.add(file)  // It may have the newest readings, so it's left as it is.
         continue
       }
 
@@ -85,7 +87,7 @@ pub fn Keeper.new(folder: Folder, rules: Rules) -> Keeper {
   keeper
 }
 
-pub fn Keeper.note_arrival(edit self, reading: Entry) { @recent.note_arrival(reading) }
+pub fn Keeper.note_arrivals(edit self, batch: [Entry]) { @recent.note_batch(batch) }
 
 pub fn Keeper.note_growth(edit self, appended: Appended) {
   @needed += appended.growth
@@ -216,13 +218,11 @@ fn Keeper.note_size(edit self, file: DayFile) {
 }
 
 fn Keeper.may_shrink(self, file: DayFile) -> Bool {
-  file.size > block
-    and @settled.get(file.date) != file.size
-    and @failures.get(file.date) != max_failures
+  file.size > block and not @settled.has(file) and @failures.get(file.date) != max_failures
 }
 
 fn Keeper.has_barely_grown(self, file: DayFile) -> Bool {
-  @settled.get(file.date) is some(size) and size < file.size < size + size / 8
+  @tried_sizes.get(file.date) is some(size) and size <= file.size < size + size / 8
 }
 
 // Condenses a day if that frees any disk.
@@ -237,7 +237,7 @@ fn Keeper.shrink(edit self, file: DayFile) -> Shrinking {
   original = found else return @note_moved()
   day = original.day()
   entries = day.entries()
-  recent = @recent.readings()
+  recent = @recent.readings() + @recent.last_of_each_day
   condensed = condense(@rules, entries, entries + neighbors, recent, day.beside_damage())
   contents = day.encode_with(condensed)
   freed = on_disk(file.size) - on_disk(contents.size)
@@ -258,7 +258,13 @@ fn Keeper.shrink(edit self, file: DayFile) -> Shrinking {
   }
 
   left = if freed > 0 { DayFile { ..file, size: contents.size } } else { file }
-  if not recent.any(entry => @holds_back(entry, file.date)) { @settled[left.date] = left.size }
+  if not recent.any(entry => @holds_back(entry, file.date)) { _ = @settled.add(left) }
+  if @recent.readings().any(entry => @holds_back(entry, file.date)) {
+    _ = @tried_sizes.swap_remove(file.date)
+  } else {
+    @tried_sizes[file.date] = left.size
+  }
+
   @note_size(left)
   if freed > 0 { :freed } else { :unchanged }
 }

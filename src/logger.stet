@@ -112,7 +112,8 @@ fn Logger.note(edit self, batch: [Entry], written: Map<time.Date, Appended>) -> 
     @tally.total() + result.size == (old @tally).total() + batch.size
   }
 
-  var saved = List<Entry>(), rest = List<Entry>(), places = Map<time.Date, Int>()
+  var held = List<Entry>(), saved = List<Entry>(), rest = List<Entry>()
+  var places = Map<time.Date, Int>()
   for reading in batch {
     date = reading.date()
     appended = written.get(date) else {
@@ -125,7 +126,7 @@ fn Logger.note(edit self, batch: [Entry], written: Map<time.Date, Appended>) -> 
     match appended.statuses[at] {
       :new if appended.obstacle is some(obstacle) => {
         @refuse_for_day(date, obstacle)
-        continue  // A refused reading mustn't take the margin away from the newest that was saved.
+        continue
       }
       :new => {
         @tally.saved += 1
@@ -135,9 +136,11 @@ fn Logger.note(edit self, batch: [Entry], written: Map<time.Date, Appended>) -> 
       :in_condensed_time => @note_condensed(reading)
     }
 
-    @keeper.note_arrival(reading)
+    held.push(reading)
   }
 
+  // A refused reading mustn't take the margin away from the newest that was saved.
+  @keeper.note_arrivals(held)
   @siren.note_saved(@open_days, saved)
   rest
 }

@@ -2808,3 +2808,16 @@ test "a copy that a killed run left is removed, or passed over in a write-protec
     expect (read_file(copy_name) is none) == (mode == 0o755)
   })
 }
+
+test "a backlog that's mixed with live readings keeps the margin before its excursion"
+    with scenarios {
+  set_time_limit(120s)
+  with_van("48K", () => {
+    // The budget fills just before one of these.
+    at = each(400, 500, 600, 700, 800)
+    backlog = steady(0, at, 4) + [reading(at, 9)]
+    all = in_order_of(:alternating, backlog + steady(1440, 1440 + at, 4))
+    expect log_readings(all) == tally(all.size, 0)
+    expect Set.of(raw_on(0)).has_all(Set.of(backlog[at - 15..]))
+  })
+}

@@ -1,5 +1,6 @@
 // The readings that the next one is likely to follow. It may begin an excursion, so the margin
 // around these has to stay raw.
+import time
 import ./readings { Entry }
 
 // After a longer jump forward, the sender's clock may be wrong, and may come back to where it was.
@@ -11,12 +12,25 @@ pub type Recent {
   ends: List<Entry> = [],
   // After the sender's clock has been set back, the next reading follows this one instead.
   pub readonly last_arrival: Entry? = none,
+  // If days are mixed, it may follow the last of any day that was in the last batch.
+  pub readonly last_of_each_day: List<Entry> = [],
 }
 
 pub fn Recent.new() -> Recent { Recent {} }
 
 pub fn Recent.readings(self) -> List<Entry> {
   if @last_arrival is some(last) { @ends + [last] } else { @ends }
+}
+
+pub fn Recent.note_batch(edit self, batch: [Entry]) {
+  if batch.is_empty() { return }
+  var last_of = Map<time.Date, Entry>()
+  for reading in batch {
+    @note_arrival(reading)
+    last_of[reading.date()] = reading
+  }
+
+  @last_of_each_day = last_of.values()
 }
 
 pub fn Recent.note_arrival(edit self, reading: Entry) {
