@@ -16,10 +16,11 @@ import ./readings { Entry, Temperature, format_degrees, format_time }
 
 const setup = "setup van --low 2 --high 8"
 
-// Runs a test's commands on a machine where the folder `van` has been set up.
-fn with_van(budget: Str, scene: fn()) {
+// Runs a test's commands on a machine where the folder `van` has been set up. `options` are
+// any others for `setup`.
+fn with_van(budget: Str, options: Str = "", scene: fn()) {
   scenarios.run(main, autostart: false, () => {
-    expect run_command("{setup} --budget {budget}") == CommandResult {}
+    expect run_command("{setup} --budget {budget} {options}") == CommandResult {}
     scene()
   })
 }
@@ -1170,7 +1171,7 @@ test "no wait beside a damaged line is in range, before or after condensing" (
   is_in_order: Bool,
 ) with scenarios {
   set_time_limit(120s)
-  with_van("48K --margin 0s", () => {
+  with_van("48K", "--margin 0s", () => {
     // Each day also has a calm stretch far from midnight, and a later day fills the budget.
     written = if is_in_order { drawn.sorted_by(line => line.at) } else { copy drawn }
     evening = encode_written(written.filter(line => line.at < 0))
@@ -1543,7 +1544,7 @@ test "an alarm that's not over is listed in any later period" with scenarios {
 
 test "bad days don't end an alarm, and are warned of if they're in it or a report needs them"
     with scenarios {
-  with_van("1M --warm-alarm 1h", () => {
+  with_van("1M", "--warm-alarm 1h", () => {
     _ = log_readings([reading(0, 9), reading(1440 * 6, 9), reading(1440 * 6 + 1, 4)])
     for date in ["05", "07", "13", "14", "20"] {
       saved = read_file("van/2027-01-{date}.day") else ""
@@ -1575,7 +1576,7 @@ test "bad days don't end an alarm, and are warned of if they're in it or a repor
 }
 
 test "alarms warns of the budget as a report does" with scenarios {
-  with_van("48K --cold-alarm 0s", () => {
+  with_van("48K", "--cold-alarm 0s", () => {
     _ = log_readings(steady(0, 1000, 9))
     result = run_command("alarms van")
     expect result.exit_code == 1
@@ -1605,7 +1606,7 @@ table Setting | option: Str | least: Duration? {
 }
 
 fn with_alarms(warm: Setting, cold: Setting, scene: fn()) {
-  with_van("1M --warm-alarm {warm.option} --cold-alarm {cold.option}", scene)
+  with_van("1M", "--warm-alarm {warm.option} --cold-alarm {cold.option}", scene)
 }
 
 // What `alarms` should print after its count, for a period between these days.
@@ -1725,7 +1726,7 @@ type Flurries = List<Flurry> where it.size <= 4
 
 test "condensing changes no alarm, even with no margin" (flurries: Flurries) with scenarios {
   set_time_limit(120s)
-  with_van("1M --margin 0s --warm-alarm 0s --cold-alarm 2m", () => {
+  with_van("1M", "--margin 0s --warm-alarm 0s --cold-alarm 2m", () => {
     var all = steady(-480, -121, 4)
     for at, flurry in flurries {
       middle = 120 * (at - 1)
@@ -1816,14 +1817,14 @@ test "a day that couldn't be read is tried again in the next hour" with scenario
 }
 
 test "a late reading takes all of a summary that was made in the same run" with scenarios {
-  with_van("48K --warm-alarm 30m", () => {
+  with_van("48K", "--warm-alarm 30m", () => {
     expect log_readings(steady(0, 1000, 4) + [reading(70, 9)])
       == CommandResult { ..tally(1001, 0), exit_code: 4, stderr: alarm_line("warm", minute(59)) }
   })
 }
 
 test "spells that touch at a day's only reading are one to the logger" with scenarios {
-  with_van("1M --max-gap 24h --warm-alarm 24h", () => {
+  with_van("1M", "--max-gap 24h --warm-alarm 24h", () => {
     _ = log_readings([reading(-2000, 9), reading(-1, 9), reading(720, 4)])
     expect log_readings([reading(1440, 9)]).stderr == alarm_line("warm", minute(-2000))
   })
@@ -1879,7 +1880,7 @@ test "the logger's alarms match a plain model, across restarts and in any order"
 
 test "the offset can change once there are readings, and stays as it was if it's left out"
     with scenarios {
-  with_van("1M --utc-offset +05:30", () => {
+  with_van("1M", "--utc-offset +05:30", () => {
     _ = log_readings([reading(0, 4)])
     (option, field) = each(
       ("", `,"utc_offset_minutes":330`),
@@ -1896,7 +1897,7 @@ test "the offset can change once there are readings, and stays as it was if it's
 }
 
 test "a wrong offset is a wrong command line, and changes nothing" with scenarios {
-  with_van("1M --utc-offset +05:30", () => {
+  with_van("1M", "--utc-offset +05:30", () => {
     before = read_file("van/rules.json")
     offset = each("+14:01", "-12:01", "+05:60", "05:30", "+5:30", "Z", "")
     result = run_command("{setup} --budget 2M --utc-offset={offset}")
@@ -1906,7 +1907,7 @@ test "a wrong offset is a wrong command line, and changes nothing" with scenario
 }
 
 test "every time that's shown is local, over the whole history" with scenarios {
-  with_van("1M --warm-alarm 3m", () => {
+  with_van("1M", "--warm-alarm 3m", () => {
     _ = log_readings([reading(0, 4), reading(1, 9), reading(2, 10)])
     _ = run_command("{setup} --budget 1M --utc-offset -03:30")
     expect log_readings([reading(3, 4), reading(10, 4)]).stderr
@@ -1943,7 +1944,7 @@ test "every time that's shown is local, over the whole history" with scenarios {
 
 test "a van east of Greenwich is reported by its own clock, and then by a western one"
     with scenarios {
-  with_van("1M --warm-alarm 3m --utc-offset +05:30", () => {
+  with_van("1M", "--warm-alarm 3m --utc-offset +05:30", () => {
     input = """
       2026-03-01T18:26:00Z 5
       2026-03-01T18:27:00Z 7
@@ -2031,7 +2032,7 @@ const split_warning = "Warning: the period begins or ends within a summary that 
   + "another offset, so its readings can't be counted.\n"
 
 test "a period that would split an older summary has its times, but no count" with scenarios {
-  with_van("1M --warm-alarm 1h", () => {
+  with_van("1M", "--warm-alarm 1h", () => {
     // The summary's last reading is the first of 8 January at +05:30.
     summary = reading(1109, 4).merged(reading(1110, 6))
     write_file("van/2027-01-07.day", day.encode([summary, reading(1111, 5)]))
@@ -2089,7 +2090,7 @@ test "a summary of an hour that local midnight halves gives no count" with scena
 
 test "a local day warns of the files within 24 hours of it, by their UTC names" with scenarios {
   (offset, dates) = each(("+00:01", ["05", "06", "07", "08"]), ("-00:01", ["06", "07", "08", "09"]))
-  with_van("1M --cold-alarm 1h --utc-offset {offset}", () => {
+  with_van("1M", "--cold-alarm 1h --utc-offset {offset}", () => {
     for number in 4..=10 { write_file("van/2027-01-{number.zero_pad(2)}.day", "?\n") }
     warnings = dates.map(date => {
       "Warning: 2027-01-{date}.day has 1 damaged line, so readings may be missing.\n"
@@ -2135,10 +2136,10 @@ test "a van with an offset answers as one in Greenwich does, if their clocks rea
   last: Midnight,
 ) with scenarios {
   set_time_limit(120s)
-  options = "1M --warm-alarm {setting.option} --cold-alarm 0s"
+  options = "--warm-alarm {setting.option} --cold-alarm 0s"
     + if has_long_gap { " --max-gap 24h" } else { "" }
-  with_van("{options} --utc-offset {zone.text}", () => {
-    _ = run_command("setup greenwich --low 2 --high 8 --budget {options}")
+  with_van("1M", "{options} --utc-offset {zone.text}", () => {
+    _ = run_command("setup greenwich --low 2 --high 8 --budget 1M {options}")
     input = lines(drawn.map(((one, is_near_file_end)) => {
       shift = if is_near_file_end { zone.minutes } else { 0 }
       reading(1440 * one.midnight + one.offset + shift, one.heat.value)
@@ -2178,7 +2179,7 @@ test "condensing changes no figure of a local day, and a later offset never gets
   later: Zone,
 ) with scenarios {
   set_time_limit(120s)
-  with_van("1M --margin 0s --utc-offset {zone.text}", () => {
+  with_van("1M", "--margin 0s --utc-offset {zone.text}", () => {
     // There are hours of calm around the midnights of both offsets, and a flurry at the first.
     var all = flurry.map(((offset, heat)) => reading(offset - zone.minutes, heat.value))
     for each in [zone, later] {
@@ -2220,7 +2221,7 @@ test "condensing changes no figure of a local day, and a later offset never gets
 
 test "a reading far in the future counts toward a spell, until its day is moved away"
     with scenarios {
-  with_van("1M --warm-alarm 3m --utc-offset -03:00", () => {
+  with_van("1M", "--warm-alarm 3m --utc-offset -03:00", () => {
     _ = log_readings(steady(0, 5, 9))
     before = run_command("alarms van --to 2027-01-07")
     expect before.stdout.ends_with("-03:00, 4m0s, up to 9, not over\n")
@@ -2394,7 +2395,7 @@ test "a day that's a link within the folder is read, but not added to" with scen
 }
 
 test "a day that's moved away while it's being sent again doesn't stop the logger" with scenarios {
-  with_van("16M --warm-alarm 30m", () => {
+  with_van("16M", "--warm-alarm 30m", () => {
     _ = log_readings(morning(0, 5))
 
     // At some of these, the logger has the day's file open, and is about to add to it.
@@ -2411,7 +2412,7 @@ test "a day that's moved away while it's being sent again doesn't stop the logge
 test "whenever a day is moved, each reading that's sent is kept or refused, and logging goes on"
     with scenarios {
   set_time_limit(120s)
-  with_van("48K --warm-alarm 30m", () => {
+  with_van("48K", "--warm-alarm 30m", () => {
     (mode, moved) = each((0o644, 0), (0o444, 0), (0, 0), (0o644, 1))
     date = "{reading(1440 * moved, 5).date()}"
 
@@ -2654,7 +2655,7 @@ test "in any order, at any pace and on any budget, reads and writes keep in step
   alarm: Setting,
 ) with scenarios {
   set_time_limit(120s)
-  with_van("{if has_low_budget { "48K" } else { "16M" }} --warm-alarm {alarm.option}", () => {
+  with_van(if has_low_budget { "48K" } else { "16M" }, "--warm-alarm {alarm.option}", () => {
     // Each day has the five hours around noon.
     all = readings_of(List.filled(day_count, weather))
       .filter(one => 570m <= one.first - one.date().start_of_day() < 870m)
@@ -2679,7 +2680,7 @@ test "in any order, at any pace and on any budget, reads and writes keep in step
 
 test "a day that was let go is read again, and still counts toward its spell" with scenarios {
   set_time_limit(120s)
-  with_van("16M --warm-alarm 24h", () => {
+  with_van("16M", "--warm-alarm 24h", () => {
     // More readings come between the first day's than the logger keeps an idle day for.
     first = steady(-1, 0, 9)
     between = every_few_seconds(51_000, 1, _ => true)
@@ -2693,7 +2694,7 @@ test "a day that was let go is read again, and still counts toward its spell" wi
 }
 
 test "two days that alternate make one alarm across midnight" with scenarios {
-  with_van("16M --warm-alarm 5m", () => {
+  with_van("16M", "--warm-alarm 5m", () => {
     input = """
       2026-03-01T23:55:00Z 5
       2026-03-02T00:00:00Z 12
