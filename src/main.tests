@@ -252,19 +252,22 @@ fn entries_on(day_number: Int) -> List<Entry> {
 
 fn raw_on(day_number: Int) -> List<Entry> { entries_on(day_number).filter(entry => entry.is_raw()) }
 
+// How many readings a day's file has, raw or summarized.
+fn count_on(day_number: Int) -> Int { entries_on(day_number).sum(entry => entry.count) }
+
+// That count for each of the first so many days.
+fn daily_counts(day_count: Int) -> List<Int> { List.filled_by(day_count, count_on) }
+
 // The first four hours of a day, which take two blocks until they're condensed.
 fn morning(day_number: Int, value: Temperature) -> List<Entry> {
   steady(day_number * 1440, day_number * 1440 + 240, value)
 }
 
-// A report, apart from warnings and how many readings are raw.
-fn figures() -> List<Text> {
-  text = run_command("report van --from 2027-01-07 --to 2027-01-10").stdout
-  text.lines().filter_map(line => if line.starts_with("Kept") or line.starts_with("Warn") {
-    none
-  } else {
-    copy line
-  })
+// The lines of a report that condensing mustn't change, which are all but those about space.
+fn figures(report: CommandResult) -> List<Text> {
+  report.stdout.lines()
+    .filter(line => not line.starts_with("Kept raw:") and not line.contains("its budget is"))
+    .map(line => copy line)
 }
 
 test "the oldest days are condensed first, and only when space is short" with scenarios {
@@ -286,10 +289,11 @@ test "a lower budget takes effect when the logger starts, and changes no figure"
   with_van("1M", () => {
     _ = log_readings(steady(0, 1439, 4) + [reading(1439, 9)] + steady(1440, 2400, 4))
     write_file("van/2027-01-09.day", "")  // A crash can leave a day's file empty.
-    before = figures()
+    report = "report van --from 2027-01-07 --to 2027-01-10"
+    before = run_command(report)
     _ = run_command("{setup} --budget 48K")
     expect log_readings([]) == tally(0, 0)
-    expect figures() == before
+    expect figures(run_command(report)) == figures(before)
 
     // What stays raw is the margin of yesterday's excursion, and that of the newest reading.
     expect raw_on(1) == steady(1440, 1455, 4) + steady(2384, 2400, 4)
@@ -301,7 +305,7 @@ test "a budget that's smaller than a day still holds, and the margin stays raw" 
     all = steady(0, 700, 4) + steady(700, 710, 9) + steady(710, 1440, 4)
     expect log_readings(all) == tally(1440, 0)
     expect Set.of(entries_on(0)).has_all(Set.of(all[685..725]))
-    expect entries_on(0).sum(entry => entry.count) == 1440
+    expect count_on(0) == 1440
     expect run_command(report_today).exit_code == 0
   })
 }
@@ -468,7 +472,7 @@ test "if no later day can be read at the start, a day's last readings stay raw" 
     faults = "error(Fs.read, 2, failed(other)), error(Fs.read, 3, failed(other))"
     expect simulate(replay: faults, () => log_readings([])) == tally(0, 0)
     expect raw_on(0) == full_history()[85..116] + full_history()[224..240]
-    expect entries_on(0).sum(entry => entry.count) == 240
+    expect count_on(0) == 240
   })
 }
 
@@ -484,8 +488,8 @@ test "whatever fails while logging and condensing, each reading counts once" wit
     if each(false, true) { power_loss() }
 
     // What was saved before is still there, and no more than what was sent has been added.
-    expect entries_on(0).sum(entry => entry.count) == 240 and entries_on(0).has(reading(100, 9))
-    expect entries_on(1).sum(entry => entry.count) is 240 | 241
+    expect count_on(0) == 240 and entries_on(0).has(reading(100, 9))
+    expect count_on(1) is 240 | 241
     expect entries_on(2).all(entry => arriving.has(entry))
     if result.exit_code == 0 { expect entries_on(2) == arriving[1..] }
 
@@ -549,9 +553,7 @@ test "a disk that's smaller than the budget is kept from filling" with scenarios
   with_van("1M", () => {
     leave_free(40_000)
     expect log_readings(steady(0, 4 * 1440, 4)) == tally(4 * 1440, 0)
-    for day_number in 0..4 {
-      expect entries_on(day_number).sum(entry => entry.count) == 1440
-    }
+    expect daily_counts(4) == [1440, 1440, 1440, 1440]
   })
 }
 
@@ -623,7 +625,7 @@ test "whatever fails while making room on a full disk, each reading counts once"
     _ = simulate(() => log_readings([reading(2880, 4)]))
     expect log_readings([reading(2880, 4)]).exit_code == 0
     power_loss()
-    expect [0, 1, 2].map(number => entries_on(number).sum(entry => entry.count)) == [240, 240, 1]
+    expect daily_counts(3) == [240, 240, 1]
   })
 }
 
@@ -669,16 +671,6 @@ type Event = calm | warm_spell | cold_reading | switch_off | next_evening | stra
 type Events = List<Event> where it.size <= 10
 
 const calm_values: List<Temperature> = [2, 4.5, 8]
-
-// The lines of a report that condensing mustn't change.
-fn figures_of(folder: Str) -> List<Text> {
-  text = run_command("report {folder} --from 2027-01-07 --to 2027-01-20").stdout
-  text.cut_text("Period:").1
-      ?.lines()
-      .filter(line => not line.starts_with("Kept"))
-      .map(line => copy line)
-    else []
-}
 
 // `sent` is in order, and has at most one reading for each minute.
 fn expect_faithful_history(sent: [Entry]) {
@@ -741,7 +733,10 @@ test "on a tight budget, any history keeps its readings, margins and figures" (e
     }
 
     expect run_command("log roomy", input: lines(all)).exit_code == 0
-    expect figures_of("van") == figures_of("roomy") and not figures_of("van").is_empty()
+    period = "--from 2027-01-07 --to 2027-01-20"
+    report = run_command("report van {period}")
+    expect figures(report) == figures(run_command("report roomy {period}"))
+    expect report.stdout.contains("Period:")
   })
 }
 
@@ -787,7 +782,7 @@ test "whenever a day is moved away, the logger goes on and leaves no other in it
       for number, sent in days {
         if number == moved and read_file("van/{date}.day") is none { continue }
         if number == moved { returns += 1 }
-        expect entries_on(number).sum(entry => entry.count) == sent.size
+        expect count_on(number) == sent.size
       }
     }
 
@@ -837,7 +832,7 @@ test "whatever is wrong with an old day, new readings are saved and other days m
     if each(false, true) { leave_free(4000) } else { _ = run_command("{setup} --budget 48K") }
     for number in 3..=4 {
       expect log_readings(resent + morning(number, 4)).stdout == tally(240, resent.size).stdout
-      expect entries_on(number).sum(entry => entry.count) == 240
+      expect count_on(number) == 240
     }
 
     expect entries_on(2).size == 4 and read_file("van/2027-01-07.day") == before
@@ -870,7 +865,7 @@ test "while the budget stays full, the history is read again each hour and not f
       wait(1m)
     }
 
-    expect entries_on(start / 1440).sum(entry => entry.count) == start % 1440 + 120
+    expect count_on(start / 1440) == start % 1440 + 120
     expect Fs.read.calls.size - reads_before < 60
   })
 }
@@ -1184,19 +1179,13 @@ test "no wait beside a damaged line is in range, before or after condensing" (
     totals = "In range:      {time.format_duration(1m * (2 * 239 + safe))}\n"
       + "Out of range:  {time.format_duration(1m * out_of_range)}\n"
     report = "report van --from 2027-01-06 --to 2027-01-07"
-    before = run_command(report).stdout
-    expect before.contains(totals)
+    before = run_command(report)
+    expect before.stdout.contains(totals)
 
     expect log_readings([]) == tally(0, 0)
     expect entries_on(-1)[0].count == 60 and entries_on(0).any(entry => entry.count == 60)
-    expect apart_from_space(run_command(report).stdout) == apart_from_space(before)
+    expect figures(run_command(report)) == figures(before)
   })
-}
-
-fn apart_from_space(report: Str) -> List<Text> {
-  report.lines()
-    .filter(line => not line.starts_with("Kept") and not line.contains("budget"))
-    .map(line => copy line)
 }
 
 test "a whole reading that has lost its newline counts, and is kept" with scenarios {
@@ -2205,14 +2194,14 @@ test "condensing changes no figure of a local day, and a later offset never gets
       }
 
       for period in ["--to 2027-01-06", "--from 2027-01-07 --to 2027-01-07"] {
-        var expected = apart_from_space(run_command("report roomy {period}").stdout)
+        var expected = figures(run_command("report roomy {period}"))
         if is_split {
           expected[5] = "Readings:      unknown"
           expected.insert(0, split_warning.trim_end())
         }
 
         result = run_command("report van {period}")
-        expect apart_from_space(result.stdout) == expected
+        expect figures(result) == expected
         expect result.exit_code == if is_split { 1 } else { 0 }
       }
     }
@@ -2463,10 +2452,6 @@ fn every_few_seconds(count: Int, step: Int, is_warm: fn(Int) -> Bool) -> List<En
   })
 }
 
-fn saved_count(day_count: Int) -> Int {
-  List.filled_by(day_count, entries_on).join([]).sum(entry => entry.count)
-}
-
 test "a few brief excursions each day don't let a small disk stop the logger" with scenarios {
   set_time_limit(120s)
   with_van("16M", () => {
@@ -2474,7 +2459,7 @@ test "a few brief excursions each day don't let a small disk stop the logger" wi
     all = every_few_seconds(4 * 8640, 10, second => second % 17_280 == 8640)
     leave_free(596 * 1024)
     expect log_readings(all) == tally(all.size, 0)
-    expect saved_count(4) == all.size
+    expect daily_counts(4).sum() == all.size
   })
 }
 
@@ -2525,7 +2510,7 @@ test "the logger saves it all if what can't be condensed leaves room for two raw
       expect not result.stderr.contains("disk is full")
     }
 
-    expect saved_count(week.size) == all.size
+    expect daily_counts(week.size).sum() == all.size
   })
 }
 
@@ -2614,7 +2599,7 @@ test "whatever fails while the spare file grows on a full disk, each reading cou
     _ = simulate(() => log_readings([reading(819, 4)]))
     expect log_readings([reading(819, 4), reading(1440, 4)]).exit_code == 0
     power_loss()
-    expect [0, 1].map(number => entries_on(number).sum(entry => entry.count)) == [820, 1]
+    expect daily_counts(2) == [820, 1]
   })
 }
 
@@ -2668,8 +2653,8 @@ test "in any order, at any pace and on any budget, reads and writes keep in step
     process.close_input()
     _ = process.wait_for_exit(1h)
     (bytes_read, bytes_written) = traffic()
-    expect process.stdout().starts_with("{saved_count(day_count)} saved")
-    expect has_low_budget or saved_count(day_count) == all.size
+    expect process.stdout().starts_with("{daily_counts(day_count).sum()} saved")
+    expect has_low_budget or daily_counts(day_count).sum() == all.size
 
     // Condensing reads each day with its neighbors, and may write it again each hour.
     size = day.encode(all).size
