@@ -63,7 +63,8 @@ test "setup refuses rules that make no sense" with scenarios {
   })
 }
 
-test "once there are readings, only the budget and the margin can change" with scenarios {
+test "once there are readings, the range and --max-gap can't change, but the budget and margin can"
+    with scenarios {
   with_van("1M", () => {
     write_file("van/2027-01-07.day", "")
     expect run_command("{setup} --budget 2M --margin 1h") == CommandResult {}
@@ -268,6 +269,17 @@ fn figures(report: CommandResult) -> List<Text> {
   report.stdout.lines()
     .filter(line => not line.starts_with("Kept raw:") and not line.contains("its budget is"))
     .map(line => copy line)
+}
+
+// Has the logger condense every day that it can, and returns its result. It only condenses until
+// the history fits, so this lowers the budget to 48K and overfills that with a later day. That day
+// is blank lines, which are neither readings nor damage, and it's removed afterwards.
+fn condense_everything() -> CommandResult {
+  write_file("van/2027-01-20.day", "\n".repeat(20_000))
+  _ = run_command("{setup} --budget 48K")
+  result = log_readings([])
+  remove_file("van/2027-01-20.day")
+  result
 }
 
 test "the oldest days are condensed first, and only when space is short" with scenarios {
@@ -1167,13 +1179,12 @@ test "no wait beside a damaged line is in range, before or after condensing" (
 ) with scenarios {
   set_time_limit(120s)
   with_van("48K", "--margin 0s", () => {
-    // Each day also has a calm stretch far from midnight, and a later day fills the budget.
+    // Each day also has a calm stretch far from midnight, so that condensing frees a block.
     written = if is_in_order { drawn.sorted_by(line => line.at) } else { copy drawn }
     evening = encode_written(written.filter(line => line.at < 0))
     night = encode_written(written.filter(line => line.at >= 0))
     write_file("van/2027-01-06.day", day.encode(morning(-1, 4)) + evening)
     write_file("van/2027-01-07.day", night + day.encode(steady(600, 840, 4)))
-    write_file("van/2027-01-20.day", "\n".repeat(20_000))
 
     (safe, out_of_range) = minutes_by_model(written)
     totals = "In range:      {time.format_duration(1m * (2 * 239 + safe))}\n"
@@ -1182,7 +1193,7 @@ test "no wait beside a damaged line is in range, before or after condensing" (
     before = run_command(report)
     expect before.stdout.contains(totals)
 
-    expect log_readings([]) == tally(0, 0)
+    expect condense_everything() == tally(0, 0)
     expect entries_on(-1)[0].count == 60 and entries_on(0).any(entry => entry.count == 60)
     expect figures(run_command(report)) == figures(before)
   })
@@ -1726,10 +1737,7 @@ test "condensing changes no alarm, even with no margin" (flurries: Flurries) wit
     _ = log_readings(all + steady(600, 840, 4))
     command = "alarms van --from 2027-01-06 --to 2027-01-07 --readings"
     before = run_command(command)
-    write_file("van/2027-01-20.day", "\n".repeat(20_000))
-    _ = run_command("{setup} --budget 48K")
-    _ = log_readings([])
-    remove_file("van/2027-01-20.day")
+    _ = condense_everything()
     expect entries_on(-1)[0].count == 60 and entries_on(0).any(entry => entry.count == 60)
     expect run_command(command) == before
   })
@@ -2178,10 +2186,7 @@ test "condensing changes no figure of a local day, and a later offset never gets
     _ = log_readings(all)
     _ = run_command("setup roomy --low 2 --high 8 --budget 1M")
     _ = run_command("log roomy", input: lines(all))
-    write_file("van/2027-01-20.day", "\n".repeat(20_000))
-    _ = run_command("{setup} --budget 48K")
-    _ = log_readings([])
-    remove_file("van/2027-01-20.day")
+    _ = condense_everything()
     kept = entries_on(-1) + entries_on(0)
     expect kept.any(entry => entry.count >= 60)
 
