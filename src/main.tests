@@ -1,38 +1,77 @@
-// These tests run the real main on a simulated machine.
+// Runs the real main on a simulated machine, for the tests in end_to_end/. That folder has a file
+// for each subject, and the helpers that several subjects use are in end_to_end/shared/.
 import file_details
 import io
 import random
-import server/scenarios {
-  CommandResult, check_all_or_nothing, check_concurrent, power_loss, read_file, read_file_bytes,
-  remove_file, run_command, main_host, start_command, wait, write_file,
-}
 import sim
 import time
 import unix { FileControl }
+import server/scenarios {
+  CommandResult, check_all_or_nothing, check_concurrent, main_host, power_loss, read_file,
+  read_file_bytes, remove_file, run_command, start_command, wait, write_file,
+}
 import ./day
+import ./end_to_end/shared/files {
+  contents_of, count_on, daily_counts, entries_on, expect_faithful_history, expect_file, file_names,
+  leave_free, move_away, raw_on, set_mode,
+}
+import ./end_to_end/shared/output {
+  alarm_line, condensed_warning, figures, full_warning, refusal_warning, tally,
+}
 import ./helpers { lines, minute, reading, steady }
 import ./model { model_gains, model_spells }
 import ./readings { Entry, Temperature, format_degrees, format_time }
 
-const setup = "setup van --low 2 --high 8"
+pub const setup = "setup van --low 2 --high 8"
+pub const report_today = "report van --from 2027-01-07 --to 2027-01-07"
 
 // Runs a test's commands on a machine where the folder `van` has been set up. `options` are
 // any others for `setup`.
-fn with_van(budget: Str, options: Str = "", scene: fn()) {
+pub fn with_van(budget: Str, options: Str = "", scene: fn()) {
   scenarios.run(main, autostart: false, () => {
     expect run_command("{setup} --budget {budget} {options}") == CommandResult {}
     scene()
   })
 }
 
-fn log_readings(all: [Entry]) -> CommandResult { run_command("log van", input: lines(all)) }
-
-fn tally(saved: Int, repeated: Int) -> CommandResult {
-  CommandResult { stdout: "{saved} saved, {repeated} already recorded, 0 refused\n" }
+pub fn with_alarms(warm: Setting, cold: Setting, scene: fn()) {
+  with_van("1M", "--warm-alarm {warm.option} --cold-alarm {cold.option}", scene)
 }
 
-fn expect_file(date: Str, entries: [Entry]) {
-  expect read_file("van/{date}.day") == day.encode(entries).utf8_lossy()
+pub fn log_readings(all: [Entry]) -> CommandResult { run_command("log van", input: lines(all)) }
+
+// Has the logger condense every day that it can, and returns its result. It only condenses until
+// the history fits, so this lowers the budget to 48K and overfills that with a later day. That day
+// is blank lines, which are neither readings nor damage, and it's removed afterwards.
+pub fn condense_everything() -> CommandResult {
+  write_file("van/2027-01-20.day", "\n".repeat(20_000))
+  _ = run_command("{setup} --budget 48K")
+  result = log_readings([])
+  remove_file("van/2027-01-20.day")
+  result
+}
+
+// Starts a logger and sends it these readings. Just before its file operation of that number,
+// `meddle` runs. This is none if it made fewer.
+pub fn log_with_meddling(
+  operation: Int,
+  all: [Entry],
+  meddle: concurrent fn(),
+) -> scenarios.HostProcess? {
+  (process, meddled) = sim.pause_at_file_operation(
+    operation,
+    1m,
+    () => {
+      started = start_command("log van")
+      started.type_text(lines(all))
+      wait(5m)
+      started
+    },
+    _ => meddle(),
+  )
+  if meddled is not none { return process }
+  process.signal(:kill)
+  none
 }
 
 test "setup saves the rules" with scenarios {
@@ -191,8 +230,6 @@ test "two writers at once act as if one ran after the other" with scenarios {
   )
 }
 
-const report_today = "report van --from 2027-01-07 --to 2027-01-07"
-
 test "a report covers the days that were asked for" with scenarios {
   with_van("1M", () => {
     _ = log_readings(steady(-5, 0, 9) + steady(0, 61, 4))
@@ -246,40 +283,9 @@ test "a report warns of damage, and doesn't count the lost time as safe" with sc
   })
 }
 
-fn entries_on(day_number: Int) -> List<Entry> {
-  date = reading(day_number * 1440, 4).date()
-  day.decode(date, (read_file("van/{date}.day") else "").bytes).entries()
-}
-
-fn raw_on(day_number: Int) -> List<Entry> { entries_on(day_number).filter(entry => entry.is_raw()) }
-
-// How many readings a day's file has, raw or summarized.
-fn count_on(day_number: Int) -> Int { entries_on(day_number).sum(entry => entry.count) }
-
-// That count for each of the first so many days.
-fn daily_counts(day_count: Int) -> List<Int> { List.filled_by(day_count, count_on) }
-
 // The first four hours of a day, which take two blocks until they're condensed.
 fn morning(day_number: Int, value: Temperature) -> List<Entry> {
   steady(day_number * 1440, day_number * 1440 + 240, value)
-}
-
-// The lines of a report that condensing mustn't change, which are all but those about space.
-fn figures(report: CommandResult) -> List<Text> {
-  report.stdout.lines()
-    .filter(line => not line.starts_with("Kept raw:") and not line.contains("its budget is"))
-    .map(line => copy line)
-}
-
-// Has the logger condense every day that it can, and returns its result. It only condenses until
-// the history fits, so this lowers the budget to 48K and overfills that with a later day. That day
-// is blank lines, which are neither readings nor damage, and it's removed afterwards.
-fn condense_everything() -> CommandResult {
-  write_file("van/2027-01-20.day", "\n".repeat(20_000))
-  _ = run_command("{setup} --budget 48K")
-  result = log_readings([])
-  remove_file("van/2027-01-20.day")
-  result
 }
 
 test "the oldest days are condensed first, and only when space is short" with scenarios {
@@ -401,9 +407,6 @@ test "a day that a late reading held back from the day before is condensed too" 
   })
 }
 
-const full_warning =
-  "fridge: warning: the budget of 48K is full, and what's left can't be condensed "
-
 test "when excursions fill the budget, the logger warns and keeps them all" with scenarios {
   with_van("48K", () => {
     expect log_readings(steady(0, 1000, 9)) == CommandResult {
@@ -457,10 +460,6 @@ test "the warning is repeated each hour, until old days are moved away" with sce
 // Two days that fill a budget of 48K, the first with an excursion.
 fn full_history() -> List<Entry> {
   steady(0, 100, 4) + [reading(100, 9)] + steady(101, 240, 5) + morning(1, 4)
-}
-
-fn file_names() -> List<Text> {
-  main_host().edit_disk(disk => disk.files.keys()).filter(name => name.contains("van/")).sorted()
 }
 
 test "whatever fails during condensing, a day is the old one or the new one" with scenarios {
@@ -555,10 +554,6 @@ test "a report that runs during condensing counts each reading once" with scenar
 
     expect entries_on(0).size < 240
   })
-}
-
-fn leave_free(bytes: Int) {
-  main_host().edit_disk(disk => { disk.free_bytes = bytes })
 }
 
 test "a disk that's smaller than the budget is kept from filling" with scenarios {
@@ -684,28 +679,6 @@ type Events = List<Event> where it.size <= 10
 
 const calm_values: List<Temperature> = [2, 4.5, 8]
 
-// `sent` is in order, and has at most one reading for each minute.
-fn expect_faithful_history(sent: [Entry]) {
-  saved = List.filled_by(14, entries_on).join([])
-  excursions = sent.filter(one => one.min < 2 or one.min > 8)
-  var rest = sent[..]
-  for entry in saved {
-    // It stands for exactly the next readings, with no outage among them and no excursion near.
-    expect entry.count <= rest.size
-    run = rest[..entry.count]
-    rest = rest[entry.count..]
-    values = run.map(one => one.min)
-    expect entry.first == run[0].first and entry.last == run.last()?.first
-    expect entry.min == values.min() and entry.max == values.max() and entry.sum == values.sum()
-    if entry.count > 1 {
-      expect entry.last - entry.first == 1m * (entry.count - 1)
-      expect excursions.all(one => entry.first - one.first > 15m or one.first - entry.last > 15m)
-    }
-  }
-
-  expect rest.is_empty()
-}
-
 test "on a tight budget, any history keeps its readings, margins and figures" (events: Events)
     with scenarios {
   set_time_limit(120s)
@@ -752,13 +725,6 @@ test "on a tight budget, any history keeps its readings, margins and figures" (e
   })
 }
 
-// Moves a day out of the folder, as a person might, and returns what its file held.
-fn move_away(date: Str) -> List<u8> {
-  contents = read_file_bytes("van/{date}.day") else panic("the day has a file")
-  remove_file("van/{date}.day")
-  contents
-}
-
 test "a day that's moved away while an older one is condensed doesn't come back" with scenarios {
   with_van("1M", () => {
     _ = log_readings(morning(0, 4) + morning(1, 4) + morning(2, 4) + [reading(4320, 4)])
@@ -802,10 +768,6 @@ test "whenever a day is moved away, the logger goes on and leaves no other in it
     // then, a whole copy comes back.
     expect returns <= 4 and operation > 20
   })
-}
-
-fn set_mode(date: Str, mode: Int) {
-  main_host().run_function(() => file_details.chmod("van/{date}.day", mode))
 }
 
 test "an old day that's write-protected doesn't stop the logging" with scenarios {
@@ -916,11 +878,6 @@ test "whichever neighbor is bad and whatever is full, each warning comes only on
     expect warnings.contains(if is_disk_full { "the disk is full" } else { full_warning })
     expect entries_on(0) == steady(0, 850, 4)
   })
-}
-
-fn condensed_warning(at: Str) -> Text {
-  "fridge: warning: the reading at {at} is in condensed time, so it wasn't saved. Either it was "
-    + "sent again, or the sender's clock is wrong. Any more of these are only counted.\n"
 }
 
 test "a reading in condensed time isn't called a repeat" with scenarios {
@@ -1287,10 +1244,6 @@ test "whatever fails while adding after a line with no newline, that line is kep
   })
 }
 
-fn refusal_warning(date: Str, reason: Str) -> Text {
-  "fridge: warning: can't save readings for {date}: \"van/{date}.day\": {reason}\n"
-}
-
 test "a reading for a day that can't be read is refused, and the rest are saved" with scenarios {
   with_van("1M", () => {
     write_file("van/2026-02-20.day/note", "A folder in its place makes this day unreadable.\n")
@@ -1605,10 +1558,6 @@ table Setting | option: Str | least: Duration? {
   long        | "24h"       | 24h
 }
 
-fn with_alarms(warm: Setting, cold: Setting, scene: fn()) {
-  with_van("1M", "--warm-alarm {warm.option} --cold-alarm {cold.option}", scene)
-}
-
 // What `alarms` should print after its count, for a period between these days.
 fn expected_alarms(
   all: [Entry],
@@ -1741,11 +1690,6 @@ test "condensing changes no alarm, even with no margin" (flurries: Flurries) wit
     expect entries_on(-1)[0].count == 60 and entries_on(0).any(entry => entry.count == 60)
     expect run_command(command) == before
   })
-}
-
-fn alarm_line(kind: Str, start: Moment) -> Text {
-  "fridge: ALARM: a {kind} spell that began at {format_time(start)} has lasted long enough to "
-    + "spoil the medicine.\n"
 }
 
 fn time_of(text: Str) -> Moment { time.parse(text) else panic("it's a time") }
@@ -2274,37 +2218,6 @@ test "a logger whose folder is replaced stops, and leaves the new one alone" wit
     expect file_names() == ["van/rules.json"]
     expect process.exit_code() == 3 and process.stderr() == lost_folder
   })
-}
-
-// Everything in a folder, by name.
-fn contents_of(folder: Str) -> Map<Text, List<u8>> {
-  names = main_host().edit_disk(disk => disk.files.keys())
-  Map.of_pairs(names.filter_map(name => {
-    (copy try name.strip_prefix("{folder}/"), try read_file_bytes(name))
-  }))
-}
-
-// Starts a logger and sends it these readings. Just before its file operation of that number,
-// `meddle` runs. This is none if it made fewer.
-fn log_with_meddling(
-  operation: Int,
-  all: [Entry],
-  meddle: concurrent fn(),
-) -> scenarios.HostProcess? {
-  (process, meddled) = sim.pause_at_file_operation(
-    operation,
-    1m,
-    () => {
-      started = start_command("log van")
-      started.type_text(lines(all))
-      wait(5m)
-      started
-    },
-    _ => meddle(),
-  )
-  if meddled is not none { return process }
-  process.signal(:kill)
-  none
 }
 
 type Fate = renamed | removed
