@@ -2,7 +2,6 @@
 // for each subject, and the helpers that several subjects use are in end_to_end/shared/.
 import file_details
 import io
-import random
 import sim
 import time
 import unix { FileControl }
@@ -11,12 +10,19 @@ import server/scenarios {
   read_file_bytes, remove_file, run_command, start_command, wait, write_file,
 }
 import ./day
+import ./end_to_end/shared/drawn {
+  Drawn, Flurry, Level, Midnight, Minute, Order, Setting, Weather, in_order_of, readings_of,
+}
 import ./end_to_end/shared/files {
   contents_of, count_on, daily_counts, entries_on, expect_faithful_history, expect_file, file_names,
   leave_free, move_away, raw_on, set_mode,
 }
 import ./end_to_end/shared/output {
   alarm_line, condensed_warning, figures, full_warning, refusal_warning, tally,
+}
+import ./end_to_end/shared/samples {
+  calm_values, every_few_seconds, full_history, lines_without_newlines, log_later_days, morning,
+  time_of, write_old_folder,
 }
 import ./helpers { lines, minute, reading, steady }
 import ./model { model_gains, model_spells }
@@ -283,11 +289,6 @@ test "a report warns of damage, and doesn't count the lost time as safe" with sc
   })
 }
 
-// The first four hours of a day, which take two blocks until they're condensed.
-fn morning(day_number: Int, value: Temperature) -> List<Entry> {
-  steady(day_number * 1440, day_number * 1440 + 240, value)
-}
-
 test "the oldest days are condensed first, and only when space is short" with scenarios {
   with_van("52K", () => {
     expect log_readings(morning(0, 4) + morning(1, 4)) == tally(480, 0)
@@ -455,11 +456,6 @@ test "the warning is repeated each hour, until old days are moved away" with sce
       expect process.stderr().count(full_warning) == expected_warnings
     }
   })
-}
-
-// Two days that fill a budget of 48K, the first with an excursion.
-fn full_history() -> List<Entry> {
-  steady(0, 100, 4) + [reading(100, 9)] + steady(101, 240, 5) + morning(1, 4)
 }
 
 test "whatever fails during condensing, a day is the old one or the new one" with scenarios {
@@ -676,8 +672,6 @@ test "whatever fails as the logger starts, the newest readings stay raw" with sc
 // A van's life, around midnight. Each stretch of calm is more than a block of readings.
 type Event = calm | warm_spell | cold_reading | switch_off | next_evening | stray | restart | resend
 type Events = List<Event> where it.size <= 10
-
-const calm_values: List<Temperature> = [2, 4.5, 8]
 
 test "on a tight budget, any history keeps its readings, margins and figures" (events: Events)
     with scenarios {
@@ -943,16 +937,6 @@ fn expected_result(saved: [Entry], access: Map<time.Date, Access>, sent: [Entry]
     stdout: "{new} saved, {repeated} already recorded, {refused} refused{last_count}\n",
     stderr: warnings.join(""),
   }
-}
-
-// Few times and values, on both sides of midnight, so that ties and near misses are common.
-type Minute = Int where -5 <= it <= 4
-
-table Level | value: Temperature {
-  cool      | 3
-  low       | 4
-  high      | 6
-  warm      | 9
 }
 
 // Each day has a summary, a raw reading within its time, and one beside it.
@@ -1378,55 +1362,6 @@ test "setup refuses an alarm that isn't from 0s to 24h, or off" with scenarios {
   })
 }
 
-// A folder from before there were alarms, whose last readings are warm.
-fn write_old_folder() {
-  write_file(
-    "van/rules.json",
-    `{"low":2.0000,"high":8.0000,"max_gap_seconds":120,"margin_seconds":900,"budget_bytes":1048576}`
-      + "\n",
-  )
-  write_file(
-    "van/2026-03-01.day",
-    """
-      08:00:00 08:59:00 4 6 300 60 efbd36be
-      09:00:00 5 9fd40582
-      09:01:00 9 5d3e9a0c
-      09:02:00 9.5 2e8db07b
-      09:03:00 5 1940772c
-      17:58:00 6 9fb6495e
-      17:59:00 9 c455876a
-      18:00:00 10 bdd298d2
-
-      """,
-  )
-}
-
-// Turns on the old folder's alarms, and logs the days that followed it.
-fn log_later_days() -> CommandResult {
-  write_old_folder()
-  expect run_command("{setup} --budget 1M --warm-alarm 30m --cold-alarm 4m") == CommandResult {}
-  input = """
-    2026-03-04T07:00:00Z 14
-    2026-03-04T07:01:00Z 8
-    2026-03-04T08:00:00Z 2
-    2026-03-04T08:01:00Z 1.9
-    2026-03-04T08:02:00Z 2
-    2026-03-04T08:03:00Z -0.5
-    2026-03-04T08:04:00Z 2
-    2026-03-04T09:00:00Z 5
-    2026-03-04T09:02:00Z 1
-    2026-03-04T09:03:59Z 5
-    2026-03-04T12:00:00Z 5
-    2026-03-04T12:01:00Z 9
-    2026-03-04T13:00:00Z 5
-    2026-03-05T23:57:00Z 0
-    2026-03-05T23:59:00Z 1
-    2026-03-06T00:02:00Z 1.5
-
-    """
-  run_command("log van", input: input)
-}
-
 test "an existing folder has both alarms off" with scenarios {
   with_van("1M", () => {
     write_old_folder()
@@ -1535,27 +1470,6 @@ test "alarms warns of the budget as a report does" with scenarios {
     expect result.exit_code == 1
     expect result.stdout.starts_with("Warning: the history needs 52K, and its budget is 48K.\n")
   })
-}
-
-// A reading within a few minutes of one of four midnights, so that a spell can last for days.
-data Drawn { midnight: Midnight, offset: Offset, heat: Heat }
-type Midnight = Int where 0 <= it <= 3
-type Offset = Int where -3 <= it <= 3
-
-table Heat | value: Temperature {
-  cold     | 1
-  calm     | 5
-  warm     | 9
-  hot      | 12
-}
-
-fn Drawn.reading(self) -> Entry { reading(1440 * @midnight + @offset, @heat.value) }
-
-table Setting | option: Str | least: Duration? {
-  off         | "off"       | none
-  at_once     | "0s"        | 0s
-  short       | "3m"        | 3m
-  long        | "24h"       | 24h
 }
 
 // What `alarms` should print after its count, for a period between these days.
@@ -1669,8 +1583,6 @@ test "alarms that begin together list warm first, each with its own readings" wi
   })
 }
 
-// Each of these follows two hours of calm, so that there's something to condense beside it.
-type Flurry = List<(Offset, Heat)> where it.size <= 6
 type Flurries = List<Flurry> where it.size <= 4
 
 test "condensing changes no alarm, even with no margin" (flurries: Flurries) with scenarios {
@@ -1691,8 +1603,6 @@ test "condensing changes no alarm, even with no margin" (flurries: Flurries) wit
     expect run_command(command) == before
   })
 }
-
-fn time_of(text: Str) -> Moment { time.parse(text) else panic("it's a time") }
 
 test "the logger announces each alarm, counting the readings of earlier runs" with scenarios {
   with_van("1M", () => {
@@ -2177,9 +2087,6 @@ test "a reading far in the future counts toward a spell, until its day is moved 
   })
 }
 
-// Fifty minutes at 14, from a sensor that ends its lines with CR alone.
-fn lines_without_newlines() -> Text { lines(steady(480, 530, 14)).replace("\n", "\r") }
-
 test "a sensor that sends no newline is warned of at once, and once" with scenarios {
   with_van("16M", () => {
     process = start_command("log van")
@@ -2362,14 +2269,6 @@ test "whenever a day is moved, each reading that's sent is kept or refused, and 
   })
 }
 
-// So many readings of 5, so many seconds apart, from the start of a day. Those that `is_warm` picks
-// by their second of the day are 9.
-fn every_few_seconds(count: Int, step: Int, is_warm: fn(Int) -> Bool) -> List<Entry> {
-  List.filled_by(count, i => {
-    Entry.raw(minute(0) + 1s * (i * step), if is_warm(i * step % 86_400) { 9 } else { 5 })
-  })
-}
-
 test "a few brief excursions each day don't let a small disk stop the logger" with scenarios {
   set_time_limit(120s)
   with_van("16M", () => {
@@ -2381,25 +2280,9 @@ test "a few brief excursions each day don't let a small disk stop the logger" wi
   })
 }
 
-// A day at two readings a minute, which takes 57,600 bytes while it's raw. It's warm for a while
-// around noon, and `kept` is roughly how many bytes are left once it's condensed.
-table Weather | warm_for: Duration | kept: Int {
-  calm        | 0s                 | 1_700
-  door_opened | 1m                 | 2_900
-  long_spell  | 9h                 | 24_200
-  most_of_day | 20h                | 50_000
-}
-
 type Week = List<Weather> where 1 <= it.size <= 5
 
 const raw_day = 57_600
-
-fn readings_of(week: [Weather]) -> List<Entry> {
-  List.filled_by(week.size * 2880, i => {
-    at = 30s * (i % 2880) - 12h + week[i / 2880].warm_for / 2
-    Entry.raw(minute(0) + 30s * i, if 0s <= at < week[i / 2880].warm_for { 9 } else { 5 })
-  })
-}
 
 type BudgetIs = tiny | just_below | the_same | above
 
@@ -2519,22 +2402,6 @@ test "whatever fails while the spare file grows on a full disk, each reading cou
     power_loss()
     expect daily_counts(2) == [820, 1]
   })
-}
-
-// How a sender may order the readings of several days.
-type Order = oldest_first | newest_first | alternating | shuffled
-
-fn in_order_of(order: Order, all: [Entry]) -> List<Entry> {
-  match order {
-    :oldest_first => copy all
-    :newest_first => all.reversed()
-    :alternating => all.sorted_by(one => one.first - one.date().start_of_day())
-    :shuffled => {
-      var mixed = copy all, rng = random.new(1)
-      rng.shuffle(edit mixed)
-      mixed
-    }
-  }
 }
 
 // The bytes that have been read and written so far.
