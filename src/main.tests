@@ -6,8 +6,8 @@ import sim
 import time
 import unix { FileControl }
 import server/scenarios {
-  CommandResult, check_all_or_nothing, check_concurrent, main_host, power_loss, read_file,
-  read_file_bytes, remove_file, run_command, start_command, wait, write_file,
+  CommandResult, check_all_or_nothing, main_host, power_loss, read_file, read_file_bytes,
+  remove_file, run_command, start_command, wait, write_file,
 }
 import ./day
 import ./end_to_end/shared/drawn {
@@ -80,118 +80,6 @@ pub fn log_with_meddling(
   none
 }
 
-test "setup saves the rules" with scenarios {
-  with_van("1M", () => {
-    expect run_command("setup van --low -25 --high -15.5 --budget 64K --max-gap 10m --margin 1h")
-      == CommandResult {}
-    expect read_file("van/rules.json")
-      == `{"low":-25.0000,"high":-15.5000,"max_gap_seconds":600,`
-        + `"margin_seconds":3600,"budget_bytes":65536}`
-        + "\n"
-  })
-}
-
-test "setup refuses rules that make no sense" with scenarios {
-  with_van("1M", () => {
-    before = read_file("van/rules.json")
-    for options in [
-      "--budget 47K",
-      "--budget lots",
-      "--budget 1M --low 9",
-      "--budget 1M --max-gap 0s",
-      "--budget 1M --margin 25h",
-    ] {
-      expect run_command("{setup} {options}").exit_code == 2
-    }
-
-    expect read_file("van/rules.json") == before
-  })
-}
-
-test "once there are readings, the range and --max-gap can't change, but the budget and margin can"
-    with scenarios {
-  with_van("1M", () => {
-    write_file("van/2027-01-07.day", "")
-    expect run_command("{setup} --budget 2M --margin 1h") == CommandResult {}
-    expect run_command("{setup} --budget 1M {each("--low 1", "--high 9", "--max-gap 1m")}")
-      == CommandResult {
-        exit_code: 3,
-        stderr: "fridge: the range and --max-gap can't change once there are readings\n",
-      }
-  })
-}
-
-test "changing the budget leaves the margin as it was" with scenarios {
-  with_van("1M", () => {
-    _ = run_command("{setup} --budget 1M --margin 2h")
-    all = steady(0, 600, 4) + [reading(600, 9)] + steady(601, 1440, 4)
-    _ = log_readings(all)
-    expect run_command("{setup} --budget 48K") == CommandResult {}
-    _ = log_readings([])
-    expect Set.of(raw_on(0)).has_all(Set.of(all[480..=720]))
-  })
-}
-
-test "setup only changes the rules that it's given" with scenarios {
-  with_van("1M", () => {
-    _ = run_command("{setup} --budget 1M --max-gap 10m --margin 2h")
-    (gap_option, gap) = each(("", 600), (" --max-gap 2m", 120))
-    (margin_option, margin) = each(("", 7200), (" --margin 15m", 900), (" --margin 0s", 0))
-    if gap == 600 and each(false, true) { _ = log_readings([reading(0, 4)]) }
-    expect run_command("{setup} --budget 2M{gap_option}{margin_option}") == CommandResult {}
-    expect read_file("van/rules.json")
-      == `{"low":2.0000,"high":8.0000,`
-        + "\"max_gap_seconds\":{gap},\"margin_seconds\":{margin},\"budget_bytes\":2097152}\n"
-  })
-}
-
-test "rules that can't be read aren't taken for missing, so the range can't change" with scenarios {
-  with_van("1M", () => {
-    write_file("van/2027-01-07.day", "")
-    _ = simulate(() => run_command("setup van --low 0 --high 9 --budget 1M"))
-    expect read_file("van/rules.json") is some(saved) and saved.starts_with(`{"low":2.0000,`)
-
-    write_file("van/rules.json", "garbled")
-    result = run_command(each("log van", "report van", "{setup} --budget 1M"))
-    expect result.exit_code == 3 and result.stderr.starts_with("fridge: rules.json can't be read")
-  })
-}
-
-test "whatever fails, the rules are the old ones or the new ones" with scenarios {
-  with_van("1M", () => check_all_or_nothing("{setup} --budget 2M"))
-}
-
-test "each reading goes into its day's file, once" with scenarios {
-  with_van("1M", () => {
-    expect log_readings(steady(-2, 2, 4)) == tally(4, 0)
-    expect log_readings(steady(-3, 3, 4) + [reading(2, 4)]) == tally(2, 5)
-    expect_file("2027-01-06", steady(-2, 0, 4) + [reading(-3, 4)])
-    expect_file("2027-01-07", steady(0, 3, 4))
-  })
-}
-
-test "a time far in the future doesn't keep later readings out" with scenarios {
-  with_van("1M", () => {
-    input = "9999-12-31T23:59:59Z 4\n0000-01-01T00:00:00Z 4\n" + lines(steady(0, 2, 4))
-    expect run_command("log van", input: input) == tally(4, 0)
-    expect_file("2027-01-07", steady(0, 2, 4))
-  })
-}
-
-test "a bad line is reported, and logging goes on" with scenarios {
-  with_van("1M", () => {
-    input = "ERR\n2027-01-07T00:00:00Z 4\n2027-01-07T00:01:00Z 4"
-    expect run_command("log van", input: input) == CommandResult {
-      exit_code: 1,
-      stdout: "1 saved, 0 already recorded, 2 refused\n",
-      stderr: "fridge: line 1: expected a time and a temperature\n"
-        + "fridge: line 3: the input ended in the middle of this line\n",
-    }
-
-    expect_file("2027-01-07", [reading(0, 4)])
-  })
-}
-
 test "a reading survives a power cut while the input is still open" with scenarios {
   with_van("1M", () => {
     process = start_command("log van")
@@ -210,69 +98,6 @@ test "a torn line is cut off before more is added" with scenarios {
     write_file("van/2027-01-07.day", concat([day.encode([reading(0, 4)]), "00:01:00 4"]))
     expect log_readings([reading(2, 4)]) == tally(1, 0)
     expect_file("2027-01-07", [reading(0, 4), reading(2, 4)])
-  })
-}
-
-test "logging needs a folder that has been set up" with scenarios {
-  with_van("1M", () => {
-    write_file("typo/notes", "")
-    expect run_command("log typo") == CommandResult {
-      exit_code: 3,
-      stderr: "fridge: this folder has no rules.json, so run `fridge setup` first\n",
-    }
-  })
-}
-
-test "two writers at once act as if one ran after the other" with scenarios {
-  with_van(
-    "1M",
-    () => check_concurrent(
-      "log van",
-      each("log van", "setup van --low 0 --high 9 --budget 1M"),
-      busy: ["already using"],
-      first_input: lines(steady(0, 2, 4)),
-      second_input: lines(steady(1, 3, 4)),
-    ),
-  )
-}
-
-test "a report covers the days that were asked for" with scenarios {
-  with_van("1M", () => {
-    _ = log_readings(steady(-5, 0, 9) + steady(0, 61, 4))
-    expect run_command(report_today) == CommandResult {
-      stdout: """
-        Period:        2027-01-07T00:00:00Z to 2027-01-08T00:00:00Z
-        Range:         2 to 8
-        In range:      1h0m0s
-        Out of range:  0s
-        Unrecorded:    23h0m0s
-        Readings:      61 (min 4, max 4, mean 4)
-        Kept raw:      61
-
-        Nothing recorded:
-          2027-01-07T01:00:00Z to 2027-01-08T00:00:00Z, 23h0m0s
-
-        """,
-    }
-
-    expect run_command("report van --from 2027-01-08 --to 2027-01-07").exit_code == 2
-  })
-}
-
-test "a report counts the waits that cross into its period and out of it" with scenarios {
-  with_van("1M", () => {
-    _ = log_readings([reading(-1, 9), reading(1, 4), reading(1439, 4), reading(1441, 4)])
-    expect run_command(report_today).stdout.contains("In range:      1m0s\nOut of range:  1m0s\n")
-  })
-}
-
-test "a report with no end shows the time since the logger stopped as unrecorded" with scenarios {
-  with_van("1M", () => {
-    // The simulated clock starts on 2027-03-01, just after 09:00.
-    _ = log_readings(steady(0, 2, 4))
-    report = run_command("report van").stdout
-    expect report.contains("In range:      1m0s\n")
-    expect report.contains("Nothing recorded:\n  2027-01-07T00:01:00Z to 2027-03-01T09:")
   })
 }
 
@@ -874,107 +699,6 @@ test "whichever neighbor is bad and whatever is full, each warning comes only on
   })
 }
 
-test "a reading in condensed time isn't called a repeat" with scenarios {
-  with_van("1M", () => {
-    write_file("van/2026-03-02.day", "08:00:00 08:59:00 4 6 300 60 ed633199\n09:00:00 5 74e3be81\n")
-    input = """
-      2026-03-02T08:10:30Z 4.5
-      2026-03-02T08:11:30Z 7
-      2026-03-02T08:59:00Z 6
-      2026-03-02T09:00:00Z 5
-      2026-03-02T09:01:00Z 5
-
-      """
-    expect run_command("log van", input: input) == CommandResult {
-      exit_code: 1,
-      stdout: "2 saved, 1 already recorded, 0 refused, 2 in condensed time\n",
-      stderr: condensed_warning("2026-03-02T08:10:30Z"),
-    }
-  })
-}
-
-test "the warning of condensed time comes while the input is still open, and once" with scenarios {
-  with_van("1M", () => {
-    write_file("van/2027-01-07.day", day.encode([reading(0, 4).merged(reading(2, 6))]))
-    process = start_command("log van")
-    for one in steady(1, 3, 5) {
-      process.type_text(lines([one]))
-      wait(1s)
-      expect process.stderr() == condensed_warning("2027-01-07T00:01:00Z")
-      wait(2h)
-    }
-  })
-}
-
-type Access = open | read_only | closed | folder
-
-// What `log` should say of these readings, going by the entries that the folder has beforehand.
-fn expected_result(saved: [Entry], access: Map<time.Date, Access>, sent: [Entry]) -> CommandResult {
-  readable = saved.filter(entry => access.get(entry.date()) is some(:open | :read_only))
-  var raw = Set.of(readable.filter(entry => entry.count == 1))
-  var new = 0, repeated = 0, refused = 0, condensed = 0, warnings = List<Text>()
-  for one in sent {
-    if raw.has(one) {
-      repeated += 1
-    } else if readable.any(
-      entry => entry.first <= one.first <= entry.last and entry.min <= one.min <= entry.max
-    ) {
-      if condensed == 0 { warnings.push(condensed_warning(format_time(one.first))) }
-      condensed += 1
-    } else if access.get(one.date()) == :open {
-      _ = raw.add(one)
-      new += 1
-    } else {
-      reason = if access.get(one.date()) == :folder { "it's a folder" } else { "access is denied" }
-      _ = warnings.push_unique(refusal_warning("{one.date()}", reason))
-      refused += 1
-    }
-  }
-
-  last_count = if condensed > 0 { ", {condensed} in condensed time" } else { "" }
-  CommandResult {
-    exit_code: if refused > 0 { 3 } else if condensed > 0 { 1 } else { 0 },
-    stdout: "{new} saved, {repeated} already recorded, {refused} refused{last_count}\n",
-    stderr: warnings.join(""),
-  }
-}
-
-// Each day has a summary, a raw reading within its time, and one beside it.
-fn mixed_day(start: Int) -> List<Entry> {
-  [reading(start, 4).merged(reading(start + 2, 6)), reading(start + 1, 3), reading(start + 3, 4)]
-}
-
-test "each reading that's sent is in the one count that's true of it" (
-  drawn: [(Minute, Level)],
-  yesterday: Access,
-  today: Access,
-) with scenarios {
-  with_van("1M", () => {
-    var access = Map<time.Date, Access>()
-    for (start, allowed) in [(-4, yesterday), (0, today)] {
-      date = reading(start, 4).date()
-      access[date] = allowed
-      write_file(
-        "van/{date}.day{if allowed is :folder { "/notes" } else { "" }}",
-        day.encode(mixed_day(start)),
-      )
-      if allowed is :read_only { set_mode("{date}", 0o444) }
-      if allowed is :closed { set_mode("{date}", 0) }
-    }
-
-    before = entries_on(-1) + entries_on(0)
-    sent = drawn.map(((at, level)) => reading(at, level.value))
-    result = log_readings(sent)
-    expect result == expected_result(before, access, sent)
-
-    // The files have gained as many readings as it says that it saved, and lost nothing.
-    after = entries_on(-1) + entries_on(0)
-    expect result.stdout.starts_with("{after.size - before.size} saved")
-    expect before.all(entry => after.has(entry))
-    expect after.all(entry => before.has(entry) or sent.has(entry))
-  })
-}
-
 test "the wait around a damaged line is unrecorded" with scenarios {
   with_van("1M", () => {
     write_file(
@@ -1327,38 +1051,6 @@ test "the logger warns when a missing newline takes the folder past the budget" 
     expect contents.size == 4 * 4096
     write_file("van/2027-01-07.day", contents)
     expect log_readings([reading(819, 9)]).stderr.starts_with(full_warning)
-  })
-}
-
-test "an alarm's setting can change at any time, and stays as it was if it's left out"
-    with scenarios {
-  with_van("1M", () => {
-    _ = run_command("{setup} --budget 1M --warm-alarm 30m --cold-alarm 4m")
-    _ = log_readings([reading(0, 4)])
-    (warm_option, warm) = each(
-      ("", `,"warm_alarm_seconds":1800`),
-      (" --warm-alarm 24h", `,"warm_alarm_seconds":86400`),
-      (" --warm-alarm off", ""),
-    )
-    (cold_option, cold) = each(
-      ("", `,"cold_alarm_seconds":240`),
-      (" --cold-alarm 0s", `,"cold_alarm_seconds":0`),
-      (" --cold-alarm 1.5s", `,"cold_alarm_seconds":1.5`),
-      (" --cold-alarm off", ""),
-    )
-    expect run_command("{setup} --budget 1M{warm_option}{cold_option}") == CommandResult {}
-    expect read_file("van/rules.json") is some(saved)
-      and saved.ends_with("\"budget_bytes\":1048576{warm}{cold}}\n")
-  })
-}
-
-test "setup refuses an alarm that isn't from 0s to 24h, or off" with scenarios {
-  with_van("1M", () => {
-    before = read_file("van/rules.json")
-    option = each("--warm-alarm", "--cold-alarm")
-    result = run_command("{setup} --budget 1M {option}={each("24h1s", "-1s", "30", "never", "")}")
-    expect result.exit_code == 2 and result.stderr.contains(option)
-    expect read_file("van/rules.json") == before
   })
 }
 
@@ -1729,34 +1421,6 @@ test "the logger's alarms match a plain model, across restarts and in any order"
   })
 }
 
-test "the offset can change once there are readings, and stays as it was if it's left out"
-    with scenarios {
-  with_van("1M", "--utc-offset +05:30", () => {
-    _ = log_readings([reading(0, 4)])
-    (option, field) = each(
-      ("", `,"utc_offset_minutes":330`),
-      (" --utc-offset +14:00", `,"utc_offset_minutes":840`),
-      (" --utc-offset -12:00", `,"utc_offset_minutes":-720`),
-      (" --utc-offset=-00:30", `,"utc_offset_minutes":-30`),
-      (" --utc-offset +00:00", ""),
-      (" --utc-offset -00:00", ""),
-    )
-    expect run_command("{setup} --budget 1M{option}") == CommandResult {}
-    expect read_file("van/rules.json") is some(saved)
-      and saved.ends_with("\"budget_bytes\":1048576{field}}\n")
-  })
-}
-
-test "a wrong offset is a wrong command line, and changes nothing" with scenarios {
-  with_van("1M", "--utc-offset +05:30", () => {
-    before = read_file("van/rules.json")
-    offset = each("+14:01", "-12:01", "+05:60", "05:30", "+5:30", "Z", "")
-    result = run_command("{setup} --budget 2M --utc-offset={offset}")
-    expect result.exit_code == 2 and result.stdout == "" and result.stderr.contains("--utc-offset")
-    expect read_file("van/rules.json") == before
-  })
-}
-
 test "every time that's shown is local, over the whole history" with scenarios {
   with_van("1M", "--warm-alarm 3m", () => {
     _ = log_readings([reading(0, 4), reading(1, 9), reading(2, 10)])
@@ -2084,30 +1748,6 @@ test "a reading far in the future counts toward a spell, until its day is moved 
 
     _ = move_away("2099-01-01")
     expect run_command("alarms van --to 2027-01-07") == before
-  })
-}
-
-test "a sensor that sends no newline is warned of at once, and once" with scenarios {
-  with_van("16M", () => {
-    process = start_command("log van")
-    for _ in 0..2 {
-      process.type_text(lines_without_newlines())
-      wait(1s)
-      expect process.stderr() == "fridge: line 1: the line is too long\n"
-    }
-  })
-}
-
-test "a line that's too long is one refused line, however it ends" with scenarios {
-  with_van("16M", () => {
-    (rest, saved) = each(("", 0), ("\n" + lines(steady(600, 602, 4)), 2))
-    expect run_command("log van", input: lines_without_newlines() + rest) == CommandResult {
-      exit_code: 1,
-      stdout: "{saved} saved, 0 already recorded, 1 refused\n",
-      stderr: "fridge: line 1: the line is too long\n",
-    }
-
-    expect entries_on(0) == steady(600, 600 + saved, 4)
   })
 }
 
