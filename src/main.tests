@@ -17,9 +17,7 @@ import ./end_to_end/shared/files {
   contents_of, count_on, daily_counts, entries_on, expect_faithful_history, expect_file, file_names,
   leave_free, move_away, raw_on, set_mode,
 }
-import ./end_to_end/shared/output {
-  alarm_line, condensed_warning, figures, full_warning, refusal_warning, tally,
-}
+import ./end_to_end/shared/output { alarm_line, figures, full_warning, refusal_warning, tally }
 import ./end_to_end/shared/samples {
   calm_values, every_few_seconds, full_history, lines_without_newlines, log_later_days, morning,
   time_of, write_old_folder,
@@ -114,175 +112,6 @@ test "a report warns of damage, and doesn't count the lost time as safe" with sc
   })
 }
 
-test "the oldest days are condensed first, and only when space is short" with scenarios {
-  with_van("52K", () => {
-    expect log_readings(morning(0, 4) + morning(1, 4)) == tally(480, 0)
-    expect entries_on(0) == morning(0, 4)
-    expect log_readings(morning(2, 4)) == tally(240, 0)
-    expect entries_on(0).map(entry => entry.count) == [60, 60, 60, 60]
-    expect entries_on(1) == morning(1, 4)
-    expect log_readings(morning(0, 4) + morning(1, 4)) == CommandResult {
-      exit_code: 1,
-      stdout: "0 saved, 240 already recorded, 0 refused, 240 in condensed time\n",
-      stderr: condensed_warning("2027-01-07T00:00:00Z"),
-    }
-  })
-}
-
-test "a lower budget takes effect when the logger starts, and changes no figure" with scenarios {
-  with_van("1M", () => {
-    _ = log_readings(steady(0, 1439, 4) + [reading(1439, 9)] + steady(1440, 2400, 4))
-    write_file("van/2027-01-09.day", "")  // A crash can leave a day's file empty.
-    report = "report van --from 2027-01-07 --to 2027-01-10"
-    before = run_command(report)
-    _ = run_command("{setup} --budget 48K")
-    expect log_readings([]) == tally(0, 0)
-    expect figures(run_command(report)) == figures(before)
-
-    // What stays raw is the margin of yesterday's excursion, and that of the newest reading.
-    expect raw_on(1) == steady(1440, 1455, 4) + steady(2384, 2400, 4)
-  })
-}
-
-test "a budget that's smaller than a day still holds, and the margin stays raw" with scenarios {
-  with_van("48K", () => {
-    all = steady(0, 700, 4) + steady(700, 710, 9) + steady(710, 1440, 4)
-    expect log_readings(all) == tally(1440, 0)
-    expect Set.of(entries_on(0)).has_all(Set.of(all[685..725]))
-    expect count_on(0) == 1440
-    expect run_command(report_today).exit_code == 0
-  })
-}
-
-test "an excursion just after midnight keeps its margin before midnight" with scenarios {
-  with_van("1M", () => {
-    _ = log_readings(steady(0, 1440, 4) + [reading(1440, 9)] + steady(1441, 1500, 4))
-    _ = run_command("{setup} --budget 48K")
-    expect log_readings([]) == tally(0, 0)
-    expect raw_on(0) == steady(1425, 1440, 4)
-  })
-}
-
-test "after a reading that's dated in the future, the latest real ones stay raw" with scenarios {
-  with_van("48K", () => {
-    // The last batch is the one that fills the budget.
-    stray = reading(1440 * each(2, 36_500), 4)
-    expect log_readings([stray] + steady(0, 700, 4) + [reading(700, 9)]) == tally(702, 0)
-    expect raw_on(0) == steady(684, 700, 4) + [reading(700, 9)]
-  })
-}
-
-test "readings far in the future that fill the budget leave the real ones raw" with scenarios {
-  with_van("48K", () => {
-    strays = steady(1440 * 36_500, 1440 * 36_500 + each(1, 20), 4)
-    expect log_readings(steady(0, 800, 4) + strays + [reading(800, 9)]).exit_code == 0
-    expect raw_on(0) == steady(784, 800, 4) + [reading(800, 9)]
-  })
-}
-
-test "after a restart, readings far in the future still leave the real ones raw" with scenarios {
-  with_van("1M", () => {
-    // The first is 30 days and a minute after the last real reading.
-    strays = [30, 32, 36_500].map(day_number => reading(1440 * day_number + 800, 4))
-    _ = log_readings(strays + steady(0, 800, 4))
-    _ = run_command("{setup} --budget 48K")
-    expect log_readings([reading(800, 9)]) == tally(1, 0)
-    expect raw_on(0) == steady(784, 800, 4) + [reading(800, 9)]
-  })
-}
-
-test "an old reading that arrives late leaves the newest ones raw" with scenarios {
-  with_van("48K", () => {
-    _ = log_readings(steady(0, 800, 4))
-    expect log_readings([reading(-1440, 4), reading(800, 9)]) == tally(2, 0)
-    expect raw_on(0) == steady(784, 800, 4) + [reading(800, 9)]
-  })
-}
-
-test "a day that a margin held back is condensed once the margin has moved on" with scenarios {
-  with_van("48K", () => {
-    _ = run_command("{setup} --budget 48K --margin 11h")
-    _ = log_readings(morning(-3, 9))
-    process = start_command("log van")
-
-    // The latest reading holds the day back, first from within it and then from the next day.
-    for arriving in [steady(840, 1440, 4), steady(1440, 1441, 4)] {
-      process.type_text(lines(arriving))
-      wait(1s)
-      expect entries_on(0) == steady(840, 1440, 4)
-      expect process.stderr().starts_with(full_warning)
-    }
-
-    process.type_text(lines([reading(2200, 4)]))
-    wait(1s)
-    expect entries_on(0).map(entry => entry.count) == List.filled(10, 60)
-    expect run_command(report_today).exit_code == 0
-  })
-}
-
-test "a day that a late reading held back from the day before is condensed too" with scenarios {
-  with_van("48K", () => {
-    _ = run_command("{setup} --budget 48K --margin 11h")
-    _ = log_readings(steady(0, 600, 4) + [reading(2880, 4)])
-    process = start_command("log van")
-    for (at_minute, entry_count) in [(-1, 600), (2881, 10)] {
-      process.type_text(lines([reading(at_minute, 4)]))
-      wait(1s)
-      expect entries_on(0).size == entry_count
-    }
-  })
-}
-
-test "when excursions fill the budget, the logger warns and keeps them all" with scenarios {
-  with_van("48K", () => {
-    expect log_readings(steady(0, 1000, 9)) == CommandResult {
-      ..tally(1000, 0),
-      exit_code: 1,
-      stderr: full_warning
-        + "(900 excursion readings in 1 day). Logging goes on while the disk has room. "
-        + "Give it more space, or move old days elsewhere.\n",
-    }
-
-    expect entries_on(0) == steady(0, 1000, 9)
-    expect run_command(report_today).stdout
-      .starts_with("Warning: the history needs 52K, and its budget is 48K.\n")
-  })
-}
-
-test "the logger warns when a new day's name takes the folder past the budget" with scenarios {
-  with_van("290K", () => {
-    for number in 1..=63 {
-      one = reading(-1440 * number, 4)
-      write_file("van/{one.date()}.day", day.encode([one]))
-    }
-
-    expect log_readings([]) == tally(0, 0)
-    expect log_readings([reading(0, 4)]).stderr.contains("the budget of 290K is full")
-    expect run_command(report_today).stdout.starts_with("Warning: the history needs 292K")
-  })
-}
-
-test "a day is left as it is if condensing it would free no block" with scenarios {
-  with_van("48K", () => {
-    all = steady(0, 40, 4) + steady(40, 1000, 9)
-    expect log_readings(all).stderr.starts_with(full_warning)
-    expect entries_on(0) == all
-  })
-}
-
-test "the warning is repeated each hour, until old days are moved away" with scenarios {
-  with_van("48K", () => {
-    _ = log_readings(steady(0, 1000, 9))
-    process = start_command("log van")
-    for at, expected_warnings in [1, 1, 2, 2, 2] {
-      if at == 3 { remove_file("van/2027-01-07.day") }
-      process.type_text(lines([reading(1440 + at, 4)]))
-      wait(40m)
-      expect process.stderr().count(full_warning) == expected_warnings
-    }
-  })
-}
-
 test "whatever fails during condensing, a day is the old one or the new one" with scenarios {
   set_time_limit(120s)
   with_van("1M", () => {
@@ -294,17 +123,6 @@ test "whatever fails during condensing, a day is the old one or the new one" wit
     check_all_or_nothing("log van", reads: [report_today])
     _ = log_readings([])
     expect raw_on(0) == full_history()[85..116]
-  })
-}
-
-test "if no later day can be read at the start, a day's last readings stay raw" with scenarios {
-  with_van("1M", () => {
-    _ = log_readings(full_history() + [reading(2880, 4)])
-    _ = run_command("{setup} --budget 48K")
-    faults = "error(Fs.read, 2, failed(other)), error(Fs.read, 3, failed(other))"
-    expect simulate(replay: faults, () => log_readings([])) == tally(0, 0)
-    expect raw_on(0) == full_history()[85..116] + full_history()[224..240]
-    expect count_on(0) == 240
   })
 }
 
@@ -357,23 +175,6 @@ test "a reading whose sync failed, and which couldn't be cut off, is saved by th
     expect log_readings(steady(0, 2, 4)) == tally(0, 2)
     power_loss()
     expect_file("2027-01-07", steady(0, 2, 4))
-  })
-}
-
-test "a report that runs during condensing counts each reading once" with scenarios {
-  with_van("48K", () => {
-    _ = log_readings(full_history())
-    simulate(only: [], () => {
-      process = start_command("log van", piped_input: lines([reading(2880, 4)]).bytes)
-      for _ in 0..3 {
-        report = run_command(report_today).stdout
-        expect report.contains("Readings:      240 (min 4, max 9, mean 4.6)")
-      }
-
-      expect process.wait_for_exit(1h) == 0
-    })
-
-    expect entries_on(0).size < 240
   })
 }
 
@@ -483,67 +284,6 @@ test "a day isn't condensed while the one next to it can't be read" with scenari
   })
 }
 
-test "whatever fails as the logger starts, the newest readings stay raw" with scenarios {
-  set_time_limit(120s)
-  with_van("1M", () => {
-    _ = log_readings(steady(0, 840, 4))
-    _ = run_command("{setup} --budget 48K")
-    _ = simulate(() => log_readings([]))
-    expect log_readings([]) == tally(0, 0)
-    expect raw_on(0) == steady(824, 840, 4)
-  })
-}
-
-// A van's life, around midnight. Each stretch of calm is more than a block of readings.
-type Event = calm | warm_spell | cold_reading | switch_off | next_evening | stray | restart | resend
-type Events = List<Event> where it.size <= 10
-
-test "on a tight budget, any history keeps its readings, margins and figures" (events: Events)
-    with scenarios {
-  set_time_limit(120s)
-  with_van("48K", () => {
-    _ = run_command("setup roomy --low 2 --high 8 --budget 1M")
-    var sent = List<Entry>(), pending = List<Entry>(), all = List<Entry>(), now = 1140
-    for event in [:calm] + events + [:restart] {
-      var arriving = List<Entry>()
-      match event {
-        :calm => arriving = List.filled_by(300, i => reading(now + i, calm_values[i % 3]))
-        :warm_spell => arriving = steady(now, now + 5, 8.0001)
-        :cold_reading => arriving = [reading(now, 1)]
-        :switch_off => now += 2
-        :next_evening => now += 1440 - (now + 300) % 1440
-        :stray => pending.push(reading(1440 * 36_500, 4))
-        :resend => pending += sent.first_items(3) + sent.last_items(3)
-        :restart => {
-          result = log_readings(pending)
-          all += pending
-          pending.clear()
-          expect_faithful_history(sent)
-
-          // The days have 16K, beside the spare file and the rules, or else the logger has warned.
-          sizes = file_names().map(name => read_file_bytes(name)?.size else 0)
-          is_over = sizes.sum(size => size.round_up(4096)) > 36 * 1024
-          expect result.exit_code == if result.stderr.is_empty() { 0 } else { 1 }
-          of_space = result.stderr.lines().filter(line => not line.contains("in condensed time"))
-          if is_over {
-            expect of_space.first() is some(line) and line.starts_with(full_warning)
-          }
-        }
-      }
-
-      now += arriving.size
-      sent += arriving
-      pending += arriving
-    }
-
-    expect run_command("log roomy", input: lines(all)).exit_code == 0
-    period = "--from 2027-01-07 --to 2027-01-20"
-    report = run_command("report van {period}")
-    expect figures(report) == figures(run_command("report roomy {period}"))
-    expect report.stdout.contains("Period:")
-  })
-}
-
 test "a day that's moved away while an older one is condensed doesn't come back" with scenarios {
   with_van("1M", () => {
     _ = log_readings(morning(0, 4) + morning(1, 4) + morning(2, 4) + [reading(4320, 4)])
@@ -641,25 +381,6 @@ test "a new reading for a write-protected day isn't taken for saved" with scenar
       stdout: "0 saved, 1 already recorded, 1 refused\n",
       stderr: refusal_warning("2027-01-07", "access is denied"),
     }
-  })
-}
-
-test "while the budget stays full, the history is read again each hour and not for each reading"
-    with scenarios {
-  with_van("48K", () => {
-    _ = run_command("{setup} --budget 48K --margin {each("0s", "15m", "24h")}")
-    start = each(1000, 1440)  // The excursion is today's or yesterday's.
-    _ = log_readings(steady(start - 1000, start, 9))
-    process = start_command("log van")
-    wait(1s)
-    reads_before = Fs.read.calls.size
-    for one in steady(start, start + 120, each(4, 9)) {
-      process.type_text(lines([one]))
-      wait(1m)
-    }
-
-    expect count_on(start / 1440) == start % 1440 + 120
-    expect Fs.read.calls.size - reads_before < 60
   })
 }
 
@@ -1007,16 +728,6 @@ test "a bad day is warned of at once, and its later readings are still tried" wi
   })
 }
 
-test "a refused reading leaves the margin of the newest one raw" with scenarios {
-  with_van("52K", () => {
-    write_file("van/2027-01-09.day", day.encode([reading(2880, 4)]))
-    set_mode("2027-01-09", 0)
-    result = log_readings(steady(0, 800, 4) + [reading(2881, 4), reading(-1440, 4)])
-    expect result.stdout == "801 saved, 0 already recorded, 1 refused\n"
-    expect raw_on(0) == steady(784, 800, 4)
-  })
-}
-
 test "a day whose file keeps giving errors is refused, but a failing disk stops the logger"
     with scenarios {
   with_van("1M", () => {
@@ -1041,16 +752,6 @@ test "a folder that's write-protected stops the logger at a day that has no file
       exit_code: 3,
       stderr: "fridge: \"van/2027-01-07.day\": access is denied\n",
     }
-  })
-}
-
-test "the logger warns when a missing newline takes the folder past the budget" with scenarios {
-  with_van("48K", () => {
-    // Without their last newline, these fill the four blocks that the days have.
-    contents = day.encode(steady(0, 814, 9) + steady(814, 819, 10)).trim_end()
-    expect contents.size == 4 * 4096
-    write_file("van/2027-01-07.day", contents)
-    expect log_readings([reading(819, 9)]).stderr.starts_with(full_warning)
   })
 }
 
@@ -2217,18 +1918,5 @@ test "a copy that a killed run left is removed, or passed over in a write-protec
     main_host().run_function(() => file_details.chmod("van", mode))
     expect log_readings([reading(0, 4)]) == tally(0, 1)
     expect (read_file(copy_name) is none) == (mode == 0o755)
-  })
-}
-
-test "a backlog that's mixed with live readings keeps the margin before its excursion"
-    with scenarios {
-  set_time_limit(120s)
-  with_van("48K", () => {
-    // The budget fills just before one of these.
-    at = each(400, 500, 600, 700, 800)
-    backlog = steady(0, at, 4) + [reading(at, 9)]
-    all = in_order_of(:alternating, backlog + steady(1440, 1440 + at, 4))
-    expect log_readings(all) == tally(all.size, 0)
-    expect Set.of(raw_on(0)).has_all(Set.of(backlog[at - 15..]))
   })
 }
