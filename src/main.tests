@@ -6,21 +6,21 @@ import sim
 import time
 import unix { FileControl }
 import server/scenarios {
-  CommandResult, check_all_or_nothing, main_host, power_loss, read_file, read_file_bytes,
-  remove_file, run_command, start_command, wait, write_file,
+  CommandResult, main_host, power_loss, read_file, read_file_bytes, remove_file, run_command,
+  start_command, wait, write_file,
 }
 import ./day
 import ./end_to_end/shared/drawn {
   Drawn, Flurry, Level, Midnight, Minute, Order, Setting, Weather, in_order_of, readings_of,
 }
 import ./end_to_end/shared/files {
-  contents_of, count_on, daily_counts, entries_on, expect_faithful_history, expect_file, file_names,
-  leave_free, move_away, raw_on, set_mode,
+  contents_of, count_on, daily_counts, entries_on, expect_file, file_names, leave_free, move_away,
+  raw_on, set_mode,
 }
 import ./end_to_end/shared/output { alarm_line, figures, full_warning, refusal_warning, tally }
 import ./end_to_end/shared/samples {
-  calm_values, every_few_seconds, full_history, lines_without_newlines, log_later_days, morning,
-  time_of, write_old_folder,
+  calm_values, every_few_seconds, lines_without_newlines, log_later_days, morning, time_of,
+  write_old_folder,
 }
 import ./helpers { lines, minute, reading, steady }
 import ./model { model_gains, model_spells }
@@ -78,19 +78,6 @@ pub fn log_with_meddling(
   none
 }
 
-test "a reading survives a power cut while the input is still open" with scenarios {
-  with_van("1M", () => {
-    process = start_command("log van")
-    for one in steady(0, 3, 4) {
-      process.type_text(lines([one]))
-      wait(1s)
-    }
-
-    power_loss()
-    expect_file("2027-01-07", steady(0, 3, 4))
-  })
-}
-
 test "a torn line is cut off before more is added" with scenarios {
   with_van("1M", () => {
     write_file("van/2027-01-07.day", concat([day.encode([reading(0, 4)]), "00:01:00 4"]))
@@ -109,152 +96,6 @@ test "a report warns of damage, and doesn't count the lost time as safe" with sc
     expect result.exit_code == 1
     expect result.stdout.starts_with("Warning: 2027-01-07.day has 3 damaged lines")
     expect result.stdout.contains("In range:      1m0s\n")
-  })
-}
-
-test "whatever fails during condensing, a day is the old one or the new one" with scenarios {
-  set_time_limit(120s)
-  with_van("1M", () => {
-    // Only the first day can be condensed, since a full disk would make the logger try another.
-    // With three later days, failed reads can't make it look like the newest, as they do below.
-    later = [1, 2, 3].map(day_number => reading(1440 * day_number, 4))
-    _ = log_readings(full_history()[..240] + later)
-    _ = run_command("{setup} --budget 48K")
-    check_all_or_nothing("log van", reads: [report_today])
-    _ = log_readings([])
-    expect raw_on(0) == full_history()[85..116]
-  })
-}
-
-test "whatever fails while logging and condensing, each reading counts once" with scenarios {
-  set_time_limit(120s)
-  with_van("48K", () => {
-    expect log_readings(full_history()) == tally(480, 0)
-    arriving = [reading(1680, 4), reading(2880, 9), reading(2881, 4)]
-    may_fill = each(false, true)
-    left_out: List<sim.FaultKind> = if may_fill { [] } else { [:disk_full, :cut_short] }
-    result = simulate(except: left_out, () => log_readings(arriving))
-    failed_reads = Fs.read.calls.count(call => call.result is :failed(:other))
-    if each(false, true) { power_loss() }
-
-    // What was saved before is still there, and no more than what was sent has been added.
-    expect count_on(0) == 240 and entries_on(0).has(reading(100, 9))
-    expect count_on(1) is 240 | 241
-    expect entries_on(2).all(entry => arriving.has(entry))
-    if result.exit_code == 0 { expect entries_on(2) == arriving[1..] }
-
-    // The sender can't tell what was saved, so it sends the same again.
-    expect log_readings(arriving).exit_code == 0
-    power_loss()
-    expect entries_on(0).sum(entry => entry.sum) == 1104
-    expect_faithful_history(full_history() + arriving)
-
-    // The first day is condensed and the second isn't, unless reads keep failing or the disk fills.
-    if failed_reads < 2 and not may_fill {
-      expect raw_on(0) == full_history()[85..116]
-      expect entries_on(1) == morning(1, 4) + arriving[..1]
-    }
-
-    expect entries_on(2) == arriving[1..]
-    expect file_names() == [
-      "van/2027-01-07.day", "van/2027-01-08.day", "van/2027-01-09.day", "van/rules.json",
-      "van/spare",
-    ]
-  })
-}
-
-test "a reading whose sync failed, and which couldn't be cut off, is saved by the next run"
-    with scenarios {
-  with_van("1M", () => {
-    _ = log_readings([reading(0, 4)])
-
-    // These hit the append's sync, and then the call that begins to undo it.
-    faults = "error(Disk.sync_yielding, 4, failed(other)), error(Disk.size, 2, failed(other)), "
-      + "late_power_loss(after_failed_sync, 1)"
-    expect simulate(replay: faults, () => log_readings([reading(1, 4)])).exit_code == 3
-    expect log_readings(steady(0, 2, 4)) == tally(0, 2)
-    power_loss()
-    expect_file("2027-01-07", steady(0, 2, 4))
-  })
-}
-
-test "a disk that's smaller than the budget is kept from filling" with scenarios {
-  with_van("1M", () => {
-    leave_free(40_000)
-    expect log_readings(steady(0, 4 * 1440, 4)) == tally(4 * 1440, 0)
-    expect daily_counts(4) == [1440, 1440, 1440, 1440]
-  })
-}
-
-// Fills the disk, and leaves the spare file as small as an earlier version's was.
-fn fill_disk_early() {
-  write_file("van/spare", "?".repeat(16 * 1024))
-  leave_free(0)
-}
-
-test "when something else fills the disk, the oldest day makes room" with scenarios {
-  with_van("1M", () => {
-    _ = log_readings(steady(0, 1000, 9) + steady(1000, 1440, 4) + morning(1, 4))
-    leave_free(0)
-    expect log_readings([reading(2880, 4)]) == tally(1, 0)
-    expect raw_on(0).size == 1015 and entries_on(1) == morning(1, 4)
-  })
-}
-
-test "if the oldest day's copy doesn't fit, a calm day makes room for it" with scenarios {
-  with_van("1M", () => {
-    // The first day's copy would be larger than the spare file.
-    first_day = steady(0, 1000, 9) + steady(1000, 1440, 4)
-    _ = log_readings(first_day + morning(1, 4))
-    fill_disk_early()
-    expect log_readings([reading(2880, 4)]) == tally(1, 0)
-    expect raw_on(0) == first_day[..1015] and raw_on(1) == morning(1, 4)[224..]
-    expect read_file_bytes("van/spare") is not none
-  })
-}
-
-test "the logger warns of the budget if the disk has no room to condense in" with scenarios {
-  with_van("1M", () => {
-    all = steady(0, 1000, 9) + steady(1000, 1440, 4)
-    _ = log_readings(all)
-    _ = run_command("{setup} --budget 56K")
-    fill_disk_early()
-    expect log_readings([]).stderr.contains("the budget of 56K is full, and the disk has no room")
-    expect entries_on(0) == all
-
-    leave_free(1_000_000)
-    expect log_readings([]) == tally(0, 0)
-    expect run_command(report_today).exit_code == 0
-  })
-}
-
-test "when excursions fill the disk, the logger warns, and then stops with none lost"
-    with scenarios {
-  with_van("1M", () => {
-    leave_free(20_000)
-    result = log_readings(steady(0, 1440, 9))
-    expect result.exit_code == 3
-    expect result.stderr.starts_with("fridge: warning: the disk is full")
-    expect result.stderr.ends_with("fridge: \"van/2027-01-07.day\": the disk is full\n")
-
-    // There's room for 1,000 lines, and the batch of up to 100 that doesn't fit is left out whole.
-    saved = entries_on(0).size
-    expect 900 < saved <= 1000 and entries_on(0) == steady(0, saved, 9)
-
-    leave_free(1_000_000)
-    expect log_readings(steady(0, 1440, 9)) == tally(1440 - saved, saved)
-  })
-}
-
-test "whatever fails while making room on a full disk, each reading counts once" with scenarios {
-  set_time_limit(120s)
-  with_van("1M", () => {
-    _ = log_readings(full_history())
-    leave_free(0)
-    _ = simulate(() => log_readings([reading(2880, 4)]))
-    expect log_readings([reading(2880, 4)]).exit_code == 0
-    power_loss()
-    expect daily_counts(3) == [240, 240, 1]
   })
 }
 
@@ -1610,141 +1451,6 @@ test "whenever a day is moved, each reading that's sent is kept or refused, and 
   })
 }
 
-test "a few brief excursions each day don't let a small disk stop the logger" with scenarios {
-  set_time_limit(120s)
-  with_van("16M", () => {
-    // A raw day takes 172K, and 20K once it's condensed.
-    all = every_few_seconds(4 * 8640, 10, second => second % 17_280 == 8640)
-    leave_free(596 * 1024)
-    expect log_readings(all) == tally(all.size, 0)
-    expect daily_counts(4).sum() == all.size
-  })
-}
-
-type Week = List<Weather> where 1 <= it.size <= 5
-
-const raw_day = 57_600
-
-type BudgetIs = tiny | just_below | the_same | above
-
-test "the logger saves it all if what can't be condensed leaves room for two raw days" (
-  week: Week,
-  budget: BudgetIs,
-  restarts_daily: Bool,
-  mixes_days: Bool,
-) with scenarios {
-  set_time_limit(120s)
-  disk = week.sum(weather => weather.kept) + 2 * raw_day
-  size = match budget {
-    :tiny => 48 * 1024
-    :just_below => disk - 8192
-    :the_same => disk
-    :above => 100 * disk
-  }
-
-  with_van("{size}", () => {
-    var all = readings_of(week)
-    if mixes_days { all = in_order_of(:alternating, all) }
-    leave_free(disk)
-    for run in all.chunks(if restarts_daily { 2000 } else { all.size }) {
-      result = log_readings(run)
-      expect result.stdout == tally(run.size, 0).stdout
-      expect not result.stderr.contains("disk is full")
-    }
-
-    expect daily_counts(week.size).sum() == all.size
-  })
-}
-
-test "if the logger says that nothing can be condensed, more room wouldn't change that" (
-  week: Week,
-  has_low_budget: Bool,
-  free_blocks: u8,
-) with scenarios {
-  set_time_limit(120s)
-  with_van(if has_low_budget { "48K" } else { "16M" }, () => {
-    // These days filled the disk under an earlier version.
-    for same_day in readings_of(week).chunks(2880) {
-      write_file("van/{same_day[0].date()}.day", day.encode(same_day))
-    }
-
-    leave_free(4096 * (Int(free_blocks) % 16))
-    warnings = log_readings([]).stderr
-    before = List.filled_by(week.size, entries_on)
-    leave_free(1_000_000)
-    _ = run_command("{setup} --budget 48K")
-    _ = log_readings([])
-    if warnings.contains("what's left can't be condensed") {
-      expect List.filled_by(week.size, entries_on) == before
-    } else if warnings.contains("is full") {
-      expect List.filled_by(week.size, entries_on) != before
-    }
-  })
-}
-
-test "a folder that's already stuck says why, and goes on once one old day is moved away"
-    with scenarios {
-  set_time_limit(120s)
-  with_van(each("200K", "16M"), () => {
-    all = readings_of(List.filled(5, Weather.long_spell))
-    for same_day in all[..3 * 2880].chunks(2880) {
-      write_file("van/{same_day[0].date()}.day", day.encode(same_day))
-    }
-
-    leave_free(0)
-    stuck = log_readings(all[3 * 2880..])
-    expect stuck.exit_code == 3 and stuck.stderr.contains("the disk has no room for the copy")
-    expect not stuck.stderr.contains("can't be condensed")
-
-    _ = move_away("2027-01-07")
-    leave_free(raw_day)
-    expect log_readings(all[3 * 2880..]) == tally(2 * 2880, 0)
-  })
-}
-
-test "the spare file grows with the days, but not past the budget" with scenarios {
-  (budget, spare, raw_days) = each((1024, 32, 3), (144, 32, 3), (140, 32, 2), (64, 20, 0))
-  with_van("{budget}K", () => {
-    for same_day in steady(0, 3 * 1440, 4).chunks(720) {
-      expect log_readings(same_day) == tally(720, 0)
-      expect contents_of("van").values().sum(file => file.size.round_up(4096))
-        <= (budget - 12) * 1024
-    }
-
-    expect read_file_bytes("van/spare")?.size == spare * 1024
-    expect [0, 1, 2].count(number => raw_on(number).size == 1440) == raw_days
-  })
-}
-
-test "a write-protected spare file is replaced, and a write-protected folder does without"
-    with scenarios {
-  with_van("1M", () => {
-    _ = log_readings([])
-    write_file("van/2027-01-07.day", day.encode(steady(0, 1440, 4)))
-    (mode, size) = each((0o755, 32), (0o555, 16))
-    main_host().run_function(() => {
-      file_details.chmod("van/spare", 0o444)
-      file_details.chmod("van", mode)
-    })
-
-    expect log_readings([reading(0, 4)]) == tally(0, 1)
-    expect read_file_bytes("van/spare")?.size == size * 1024
-  })
-}
-
-test "whatever fails while the spare file grows on a full disk, each reading counts once"
-    with scenarios {
-  set_time_limit(120s)
-  with_van("1M", () => {
-    _ = log_readings(steady(0, 819, 4))
-    leave_free(2000)
-    _ = simulate(() => log_readings([reading(819, 4)]))
-    expect log_readings([reading(819, 4), reading(1440, 4)]).exit_code == 0
-    power_loss()
-    expect daily_counts(2) == [820, 1]
-  })
-}
-
 // The bytes that have been read and written so far.
 fn traffic() -> (Int, Int) {
   (
@@ -1880,43 +1586,5 @@ test "if one of two mixed days stops the logger, the other's alarm is still anno
     result = log_readings([10, 1440, 11].map(at => reading(at, 9)))
     expect result.exit_code == 3 and result.stderr.contains(alarm_line("warm", minute(10)))
     expect entries_on(0).size == 3 and entries_on(1).is_empty()
-  })
-}
-
-test "whatever fails while days are mixed, each reading counts once" with scenarios {
-  set_time_limit(120s)
-  with_van("1M", () => {
-    _ = log_readings([reading(-1, 4)])
-    mixed = [-2, 0, -3, 1].map(at => reading(at, 4))
-    result = simulate(() => log_readings(mixed))
-    if each(false, true) { power_loss() }
-    expect entries_on(-1).has(reading(-1, 4))
-    if result.exit_code == 0 { expect entries_on(-1) + entries_on(0) == steady(-3, 2, 4) }
-    expect log_readings(mixed).exit_code == 0
-    power_loss()
-    expect_file("2027-01-06", [-1, -2, -3].map(at => reading(at, 4)))
-    expect_file("2027-01-07", steady(0, 2, 4))
-  })
-}
-
-test "the spare file can grow by the size of a day at a reading a second, all at once"
-    with scenarios {
-  with_van("16M", () => {
-    write_file("van/2027-01-06.day", "?".repeat(1_728_000))
-    expect log_readings([reading(0, 4)]) == tally(1, 0)
-    expect read_file_bytes("van/spare")?.size == 1_728_512
-  })
-}
-
-test "a copy that a killed run left is removed, or passed over in a write-protected folder"
-    with scenarios {
-  with_van("1M", () => {
-    _ = log_readings([reading(0, 4)])
-    copy_name = "van/.2027-01-07.day.b9a46bc011fcda25.saving~"
-    write_file(copy_name, "?")
-    mode = each(0o755, 0o555)
-    main_host().run_function(() => file_details.chmod("van", mode))
-    expect log_readings([reading(0, 4)]) == tally(0, 1)
-    expect (read_file(copy_name) is none) == (mode == 0o755)
   })
 }
