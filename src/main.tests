@@ -1,26 +1,21 @@
 // Runs the real main on a simulated machine, for the tests in end_to_end/. That folder has a file
 // for each subject, and the helpers that several subjects use are in end_to_end/shared/.
-import file_details
-import io
 import sim
 import time
 import unix { FileControl }
 import server/scenarios {
-  CommandResult, main_host, power_loss, read_file, read_file_bytes, remove_file, run_command,
-  start_command, wait, write_file,
+  CommandResult, power_loss, read_file, remove_file, run_command, start_command, wait, write_file,
 }
 import ./day
 import ./end_to_end/shared/drawn {
   Drawn, Flurry, Midnight, Order, Setting, Weather, in_order_of, readings_of,
 }
 import ./end_to_end/shared/files {
-  contents_of, count_on, daily_counts, entries_on, expect_file, file_names, leave_free, move_away,
-  set_mode,
+  daily_counts, entries_on, expect_file, leave_free, move_away, set_mode,
 }
-import ./end_to_end/shared/output { alarm_line, figures, full_warning, refusal_warning, tally }
+import ./end_to_end/shared/output { alarm_line, figures, refusal_warning, tally }
 import ./end_to_end/shared/samples {
-  calm_values, every_few_seconds, lines_without_newlines, log_later_days, morning, time_of,
-  write_old_folder,
+  calm_values, every_few_seconds, lines_without_newlines, log_later_days, time_of, write_old_folder,
 }
 import ./helpers { lines, minute, reading, steady }
 import ./model { model_gains, model_spells }
@@ -76,250 +71,6 @@ pub fn log_with_meddling(
   if meddled is not none { return process }
   process.signal(:kill)
   none
-}
-
-test "a day that can't be read stops neither logging nor reports" with scenarios {
-  with_van("52K", () => {
-    _ = log_readings(morning(0, 4) + morning(2, 4))
-    main_host().run_function(() => file_details.chmod("van/2027-01-07.day", 0))
-    warning =
-      "fridge: warning: can't condense 2027-01-07: \"van/2027-01-07.day\": access is denied\n"
-    expect log_readings(morning(3, 4) + morning(4, 4)[..1])
-      == CommandResult { ..tally(241, 0), exit_code: 1, stderr: warning.repeat(2) }
-    expect entries_on(2).size == 4
-    result = run_command(report_today)
-    expect result.exit_code == 1 and result.stdout.contains("Unrecorded:    24h0m0s")
-    expect result.stdout.starts_with("Warning: \"van/2027-01-07.day\": access is denied, so")
-  })
-}
-
-test "a day isn't condensed while the one next to it can't be read" with scenarios {
-  with_van("1M", () => {
-    next_door = reading(each(-1, 1440), 9)
-    _ = log_readings(steady(0, 1440, 4) + [next_door, reading(4000, 4)])
-    _ = run_command("{setup} --budget 48K")
-    main_host().run_function(() => file_details.chmod("van/{next_door.date()}.day", 0))
-    expect log_readings([reading(4001, 4)]).stderr.contains(full_warning)
-    expect entries_on(0) == steady(0, 1440, 4)
-  })
-}
-
-test "a day that's moved away while an older one is condensed doesn't come back" with scenarios {
-  with_van("1M", () => {
-    _ = log_readings(morning(0, 4) + morning(1, 4) + morning(2, 4) + [reading(4320, 4)])
-    _ = run_command("{setup} --budget 48K")
-
-    // By then the logger has listed the days, and hasn't read the third.
-    (result, _) =
-      sim.pause_at_file_operation(20, 1m, () => log_readings([]), _ => move_away("2027-01-09"))
-    expect read_file("van/2027-01-09.day") is none
-    expect result == tally(0, 0)
-  })
-}
-
-test "whenever a day is moved away, the logger goes on and leaves no other in its place"
-    with scenarios {
-  set_time_limit(120s)
-  with_van("48K", () => {
-    days = [0, 1, 2].map(number => morning(number, 4))
-    moved = each(0, 1)
-    date = "{days[moved][0].date()}"
-    _ = log_readings([reading(4320, 4)])
-    var operation = 0, returns = 0
-    loop {
-      operation += 1
-      for one in days { write_file("van/{one[0].date()}.day", day.encode(one)) }
-      (result, some(_)) = sim.pause_at_file_operation(
-        operation,
-        1m,
-        () => log_readings([]),
-        _ => move_away(date),
-      ) else break
-      expect result == tally(0, 0)
-      for number, sent in days {
-        if number == moved and read_file("van/{date}.day") is none { continue }
-        if number == moved { returns += 1 }
-        expect count_on(number) == sent.size
-      }
-    }
-
-    // The last look at the file is four quick operations before the rename. If it's moved just
-    // then, a whole copy comes back.
-    expect returns <= 4 and operation > 20
-  })
-}
-
-test "an old day that's write-protected doesn't stop the logging" with scenarios {
-  with_van("52K", () => {
-    _ = log_readings(morning(0, 4) + morning(2, 4))
-    set_mode("2027-01-07", 0o444)
-    expect log_readings(morning(3, 4) + morning(4, 4)[..1]).stdout == tally(241, 0).stdout
-    expect entries_on(0) == morning(0, 4) and entries_on(2).size == 4
-  })
-}
-
-type Trouble = write_protected | unreadable | garbled | emptied | folder_in_its_place
-
-test "whatever is wrong with an old day, new readings are saved and other days make room"
-    with scenarios {
-  with_van("1M", () => {
-    _ = log_readings(morning(0, 4) + morning(2, 4))
-    var resent = List<Entry>()
-    match each(Trouble.all) {
-      :write_protected => {
-        set_mode("2027-01-07", 0o444)
-        resent = morning(0, 4)[..each(0, 240)]
-      }
-      :unreadable => set_mode("2027-01-07", 0)
-      :garbled => write_file("van/2027-01-07.day", "?\n".repeat(3000))
-      :emptied => write_file("van/2027-01-07.day", "")
-      :folder_in_its_place => {
-        remove_file("van/2027-01-07.day")
-        write_file("van/2027-01-07.day/notes", "")
-      }
-    }
-
-    before = read_file("van/2027-01-07.day")
-
-    // Space runs short, under the budget or on the disk.
-    if each(false, true) { leave_free(4000) } else { _ = run_command("{setup} --budget 48K") }
-    for number in 3..=4 {
-      expect log_readings(resent + morning(number, 4)).stdout == tally(240, resent.size).stdout
-      expect count_on(number) == 240
-    }
-
-    expect entries_on(2).size == 4 and read_file("van/2027-01-07.day") == before
-  })
-}
-
-test "a new reading for a write-protected day isn't taken for saved" with scenarios {
-  with_van("1M", () => {
-    _ = log_readings([reading(0, 4)])
-    set_mode("2027-01-07", 0o444)
-    expect log_readings(steady(0, 2, 4)) == CommandResult {
-      exit_code: 3,
-      stdout: "0 saved, 1 already recorded, 1 refused\n",
-      stderr: refusal_warning("2027-01-07", "access is denied"),
-    }
-  })
-}
-
-test "while yesterday can't be read, the logger warns of the budget, and not at each reading"
-    with scenarios {
-  with_van("48K", () => {
-    _ = log_readings([reading(-1, 4)] + steady(0, 600, 4))
-    set_mode("2027-01-06", 0)
-    process = start_command("log van")
-    for one in steady(600, 660, 4) {
-      process.type_text(lines([one]))
-      wait(1m)
-    }
-
-    expect process.stderr().count(full_warning) == 1
-    expect process.stderr().count("can't condense") == 2
-  })
-}
-
-test "whichever neighbor is bad and whatever is full, each warning comes only once or twice"
-    with scenarios {
-  with_van("1M", () => {
-    _ = log_readings(steady(0, 800, 4))
-    write_file("van/{each("2027-01-06", "2027-01-08")}.day/notes", "")
-    is_disk_full = each(false, true)
-    if is_disk_full { leave_free(0) } else { _ = run_command("{setup} --budget 48K") }
-    process = start_command("log van")
-    for one in steady(800, 850, 4) {
-      process.type_text(lines([one]))
-      wait(1m)
-    }
-
-    warnings = process.stderr()
-    expect warnings.lines().size <= 3 and warnings.contains("can't condense 2027-01-07")
-    expect warnings.contains(if is_disk_full { "the disk is full" } else { full_warning })
-    expect entries_on(0) == steady(0, 850, 4)
-  })
-}
-
-test "a reading for a day that can't be read is refused, and the rest are saved" with scenarios {
-  with_van("1M", () => {
-    write_file("van/2026-02-20.day/note", "A folder in its place makes this day unreadable.\n")
-    input = """
-      2026-02-20T10:00:00Z 5
-      2026-03-02T08:00:00Z 5
-      2026-03-02T08:01:00Z 12
-      2026-02-20T10:01:00Z 5
-      2026-03-02T08:02:00Z 11
-
-      """
-    expect run_command("log van", input: input) == CommandResult {
-      exit_code: 3,
-      stdout: "3 saved, 0 already recorded, 2 refused\n",
-      stderr: refusal_warning("2026-02-20", "it's a folder"),
-    }
-
-    expect run_command("report van --from 2026-03-02 --to 2026-03-02") == CommandResult {
-      stdout: """
-        Period:        2026-03-02T00:00:00Z to 2026-03-03T00:00:00Z
-        Range:         2 to 8
-        In range:      0s
-        Out of range:  2m0s
-        Unrecorded:    23h58m0s
-        Readings:      3 (min 5, max 12, mean 9.3333)
-        Kept raw:      3
-
-        Excursions:
-          2026-03-02T08:00:00Z to 2026-03-02T08:02:00Z, 2m0s, up to 12
-
-        Nothing recorded:
-          2026-03-02T00:00:00Z to 2026-03-02T08:00:00Z, 8h0m0s
-          2026-03-02T08:02:00Z to 2026-03-03T00:00:00Z, 15h58m0s
-
-        """,
-    }
-  })
-}
-
-test "a bad day is warned of at once, and its later readings are still tried" with scenarios {
-  with_van("1M", () => {
-    process = start_command("log van")
-    bad = each(0, 0o444)
-    for at, mode in [0o644, bad, 0o644, bad] {
-      if at > 0 { set_mode("2027-01-07", mode) }
-      process.type_text(lines([reading(at, 4)]))
-      wait(1s)
-      warning = refusal_warning("2027-01-07", "access is denied")
-      expect process.stderr() == if at == 0 { "" } else { warning }
-    }
-
-    expect_file("2027-01-07", [reading(0, 4), reading(2, 4)])
-  })
-}
-
-test "a day whose file keeps giving errors is refused, but a failing disk stops the logger"
-    with scenarios {
-  with_van("1M", () => {
-    _ = log_readings([reading(-1, 4), reading(0, 4)])
-
-    // The third read is yesterday's. It's then tried again, and the rules are read after that.
-    failed_reads = each(1, 2, 3)
-    faults = List.filled_by(failed_reads, i => "error(Fs.read, {3 + i}, failed(other))").join(", ")
-    result = simulate(replay: faults, () => log_readings([reading(-2, 4), reading(1, 9)]))
-    expect result.exit_code == 3 and result.stderr.contains("van/2027-01-06.day")
-    expect result.stdout
-      == if failed_reads == 2 { "1 saved, 0 already recorded, 1 refused\n" } else { "" }
-    expect entries_on(0).has(reading(1, 9)) == (failed_reads == 2)
-  })
-}
-
-test "a folder that's write-protected stops the logger at a day that has no file" with scenarios {
-  with_van("1M", () => {
-    _ = log_readings([])
-    main_host().run_function(() => file_details.chmod("van", 0o555))
-    expect log_readings([reading(0, 4)]) == CommandResult {
-      exit_code: 3,
-      stderr: "fridge: \"van/2027-01-07.day\": access is denied\n",
-    }
-  })
 }
 
 test "an existing folder has both alarms off" with scenarios {
@@ -1016,164 +767,6 @@ test "a reading far in the future counts toward a spell, until its day is moved 
 
     _ = move_away("2099-01-01")
     expect run_command("alarms van --to 2027-01-07") == before
-  })
-}
-
-const lost_folder = "fridge: the folder was renamed, removed or replaced while the logger ran\n"
-
-test "a logger whose folder is replaced stops, and leaves the new one alone" with scenarios {
-  with_van("1M", () => {
-    _ = run_command("setup van --low 2 --high 25 --budget 48K")
-    process = start_command("log van")
-    wait(1s)
-    main_host().run_function(() => io.rename("van", "trial"))
-    expect run_command("{setup} --budget 16M --warm-alarm 30m") == CommandResult {}
-    process.type_text(lines(steady(0, 600, 5) + steady(600, 660, 14) + steady(660, 1440, 5)))
-    wait(1m)
-    expect file_names() == ["van/rules.json"]
-    expect process.exit_code() == 3 and process.stderr() == lost_folder
-  })
-}
-
-type Fate = renamed | removed
-
-test "whenever its folder goes, a logger changes no other, and stops by its next reading"
-    with scenarios {
-  set_time_limit(120s)
-  with_van("1M", () => {
-    (fate, is_replaced) = (each(Fate.all), each(true, false))
-
-    // The logger's rules would condense the other folder's excursion. It has a day to condense as
-    // it starts, a spare file to make, a day to add to and one to begin.
-    _ = run_command("setup first --low 2 --high 25 --budget 48K --warm-alarm 1h")
-    write_file("first/2027-01-07.day", day.encode(steady(0, 700, 14)))
-    write_file("first/2027-01-08.day", day.encode([reading(1440, 5)]))
-    write_file("van/2027-01-07.day", day.encode(steady(0, 700, 14)))
-    (first, other) = (contents_of("first"), contents_of("van"))
-    var operation = 0, stops = 0
-    loop {
-      operation += 1
-      for folder in ["van", "trial"] {
-        main_host().run_function(() => io.remove_tree("./{folder}"))
-      }
-
-      for name, contents in first { write_file("van/{name}", contents) }
-      process = log_with_meddling(operation, [reading(1441, 5), reading(2880, 5)], () => {
-        main_host().run_function(() => match fate {
-          :renamed => io.rename("van", "trial")
-          :removed => io.remove_tree("van")
-        })
-
-        if is_replaced {
-          for name, contents in other { write_file("van/{name}", contents) }
-        }
-      }) else break
-
-      process.type_text(lines([reading(2881, 5)]))
-      process.close_input()
-      if process.wait_for_exit(1m) == 0 {
-        // It hadn't opened a folder yet, so it started with the other one, and went by its rules.
-        expect is_replaced and stops == 0 and entries_on(0) == steady(0, 700, 14)
-        expect fate is :removed or contents_of("trial") == first
-      } else {
-        expect process.exit_code() == 3
-        expect contents_of("van") == if is_replaced { other } else { Map() }
-        expect contents_of("trial").get("2027-01-09.day") != day.encode(steady(2880, 2882, 5))
-
-        // Until it has opened one, the folder is simply missing.
-        if process.stderr() == lost_folder { stops += 1 } else { expect stops == 0 }
-      }
-    }
-
-    expect stops > 50
-  })
-}
-
-test "a logger stops if another folder's rules are copied in, but not if its own are lost"
-    with scenarios {
-  with_van("1M", () => {
-    process = start_command("log van")
-    wait(1s)
-    rules = read_file("van/rules.json") else ""
-    (copied, is_other) = each((rules.replace("8.0", "6.0"), true), (rules, false), ("?", false))
-    remove_file("van/rules.json")
-    process.type_text(lines([reading(0, 7)]))
-    wait(1s)
-    write_file("van/rules.json", copied)
-    process.type_text(lines([reading(1, 7)]))
-    wait(1s)
-    expect process.stderr() == if is_other { lost_folder } else { "" }
-    expect entries_on(0) == steady(0, if is_other { 1 } else { 2 }, 7)
-  })
-}
-
-test "a day that's a link within the folder is read, but not added to" with scenarios {
-  with_van("1M", () => {
-    write_file("van/kept", day.encode([reading(0, 4)]))
-    main_host().run_function(() => file_details.make_symlink("kept", "van/2027-01-07.day"))
-    expect log_readings(steady(0, 2, 4)).stdout == "0 saved, 1 already recorded, 1 refused\n"
-    expect run_command(report_today).stdout.contains("Readings:      1 ")
-  })
-}
-
-test "a day that's moved away while it's being sent again doesn't stop the logger" with scenarios {
-  with_van("16M", "--warm-alarm 30m", () => {
-    _ = log_readings(morning(0, 5))
-
-    // At some of these, the logger has the day's file open, and is about to add to it.
-    process = log_with_meddling(each(30..60), morning(0, 5) + steady(1440, 1500, 14), () => {
-      _ = move_away("2027-01-07")
-    }) else panic("the logger makes that many")
-
-    process.close_input()
-    expect process.wait_for_exit(1m) == 4 and process.stderr() == alarm_line("warm", minute(1440))
-    expect entries_on(1) == steady(1440, 1500, 14)
-  })
-}
-
-test "whenever a day is moved, each reading that's sent is kept or refused, and logging goes on"
-    with scenarios {
-  set_time_limit(120s)
-  with_van("48K", "--warm-alarm 30m", () => {
-    (mode, moved) = each((0o644, 0), (0o444, 0), (0, 0), (0o644, 1))
-    date = "{reading(1440 * moved, 5).date()}"
-
-    // The first day is sent again in part, added to, condensed and gone back to.
-    before = steady(0, 700, 5)
-    resent = steady(690, 700, 5)
-    fresh = steady(700, 710, 5) + steady(1440, 1480, 14) + [reading(710, 5)]
-    var operation = 0
-    loop {
-      operation += 1
-      for name in ["07.day", "08.day"] { remove_file("van/2027-01-{name}") }
-      remove_file("old/{date}.day")
-      write_file("old/notes", "")
-      write_file("van/2027-01-07.day", day.encode(before))
-      write_file("van/2027-01-08.day", "")
-      set_mode("2027-01-07", mode)
-      process = log_with_meddling(operation, resent + fresh, () => {
-        main_host().run_function(() => {
-          io.rename("van/{date}.day", "old/{date}.day")
-          file_details.chmod("old/{date}.day", 0o644)
-        })
-      }) else break
-
-      process.close_input()
-      _ = process.wait_for_exit(1m)
-      counts = process.stdout().words().filter_map(word => word.to_int())
-      expect counts.sum() == resent.size + fresh.size
-      expect process.exit_code() == if counts[2] > 0 { 3 } else { 4 }
-      expect counts[2] == 0 or mode != 0o644
-      expect process.stderr().contains("ALARM: a warm spell")
-
-      // What wasn't refused is in the folder, or in the day that was moved.
-      away = day.decode(reading(1440 * moved, 5).date(), read_file_bytes("old/{date}.day") else [])
-      kept = entries_on(0) + entries_on(1) + away.entries()
-      expect before.all(one => kept.any(entry => entry.covers(one)))
-      expect fresh.count(one => not kept.any(entry => entry.covers(one))) <= counts[2]
-    }
-
-    expect operation > 50
   })
 }
 
