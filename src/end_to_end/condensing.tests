@@ -1,11 +1,12 @@
 // Which days are condensed, and that no reading or figure is lost by it.
 import server/scenarios { CommandResult, read_file_bytes, run_command, start_command, write_file }
+import /src/day
 import /src/helpers { lines, reading, steady }
 import /src/main { log_readings, report_today, setup, with_van }
-import /src/readings { Entry }
+import /src/readings { Entry, Temperature }
 import ./shared/files { entries_on, expect_faithful_history, file_names, raw_on }
-import ./shared/output { condensed_warning, figures, full_warning, tally }
-import ./shared/samples { calm_values, full_history, morning }
+import ./shared/output { alarm_line, condensed_warning, figures, full_warning, tally }
+import ./shared/samples { calm_values, full_history, morning, time_of }
 
 // A van's life, around midnight. Each stretch of calm is more than a block of readings.
 type Event = calm | warm_spell | cold_reading | switch_off | next_evening | stray | restart | resend
@@ -46,6 +47,43 @@ test "a lower budget takes effect when the logger starts, and changes no figure"
 
     // What stays raw is the margin of yesterday's excursion, and that of the newest reading.
     expect raw_on(1) == steady(1440, 1455, 4) + steady(2384, 2400, 4)
+  })
+}
+
+test "a condensed day is reported in full, and a late warm reading takes all of its hour"
+    with scenarios {
+  with_van("48K", "--warm-alarm 30m", () => {
+    start = time_of("2026-03-01T00:00:00Z")
+    all = List.filled_by(850, i => {
+      Entry.raw(start + 1m * i, if i == 300 { 9 } else { Temperature(4 + i % 3) })
+    })
+
+    write_file("van/2026-03-01.day", day.encode(all))
+    expect log_readings([]) == tally(0, 0)
+    expect run_command("report van --from 2026-03-01 --to 2026-03-01") == CommandResult {
+      stdout: """
+        Period:        2026-03-01T00:00:00Z to 2026-03-02T00:00:00Z
+        Range:         2 to 8
+        In range:      14h7m0s
+        Out of range:  2m0s
+        Unrecorded:    9h51m0s
+        Readings:      850 (min 4, max 9, mean 5.0047)
+        Kept raw:      47
+
+        Excursions:
+          2026-03-01T04:59:00Z to 2026-03-01T05:01:00Z, 2m0s, up to 9
+
+        Nothing recorded:
+          2026-03-01T14:09:00Z to 2026-03-02T00:00:00Z, 9h51m0s
+
+        """,
+    }
+
+    expect run_command("log van", input: "2026-03-01T08:30:30Z 8.1\n") == CommandResult {
+      ..tally(1, 0),
+      exit_code: 4,
+      stderr: alarm_line("warm", time_of("2026-03-01T07:59:00Z")),
+    }
   })
 }
 

@@ -3,8 +3,10 @@ import server/scenarios { CommandResult, remove_file, run_command, start_command
 import /src/day
 import /src/helpers { lines, reading, steady }
 import /src/main { log_readings, report_today, setup, with_van }
+import /src/readings { Entry }
 import ./shared/files { count_on, entries_on }
 import ./shared/output { full_warning, tally }
+import ./shared/samples { time_of }
 
 test "when excursions fill the budget, the logger warns and keeps them all" with scenarios {
   with_van("48K", () => {
@@ -19,6 +21,35 @@ test "when excursions fill the budget, the logger warns and keeps them all" with
     expect entries_on(0) == steady(0, 1000, 9)
     expect run_command(report_today).stdout
       .starts_with("Warning: the history needs 52K, and its budget is 48K.\n")
+  })
+}
+
+test "a report on a history that's past its budget warns, and is still whole" with scenarios {
+  with_van("48K", () => {
+    start = time_of("2026-03-01T00:00:00Z")
+    result = log_readings(List.filled_by(850, i => Entry.raw(start + 1m * i, 9)))
+    expect result.exit_code == 1 and result.stdout == tally(850, 0).stdout
+    expect result.stderr.starts_with(full_warning)
+    expect run_command("report van --from 2026-03-01 --to 2026-03-01") == CommandResult {
+      exit_code: 1,
+      stdout: """
+        Warning: the history needs 52K, and its budget is 48K.
+        Period:        2026-03-01T00:00:00Z to 2026-03-02T00:00:00Z
+        Range:         2 to 8
+        In range:      0s
+        Out of range:  14h9m0s
+        Unrecorded:    9h51m0s
+        Readings:      850 (min 9, max 9, mean 9)
+        Kept raw:      850
+
+        Excursions:
+          2026-03-01T00:00:00Z to 2026-03-01T14:09:00Z, 14h9m0s, up to 9
+
+        Nothing recorded:
+          2026-03-01T14:09:00Z to 2026-03-02T00:00:00Z, 9h51m0s
+
+        """,
+    }
   })
 }
 

@@ -43,6 +43,7 @@ fn expected_alarms(
   listed.sorted().map(each => copy each.2)
 }
 
+// Each of these follows two hours of calm, so that there's something to condense beside it.
 type Flurries = List<Flurry> where it.size <= 4
 
 test "an existing folder has both alarms off" with scenarios {

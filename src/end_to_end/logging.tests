@@ -104,6 +104,57 @@ test "a bad line is reported, and logging goes on" with scenarios {
   })
 }
 
+test "untidy input is saved where its meaning is clear, and refused where it isn't" with scenarios {
+  with_van("1M", () => {
+    input = """
+      2026-03-01T08:00:00Z,4.5
+      2026-03-01T08:01:00Z 8.00004\r
+
+      2026-03-01T08:02:00 5
+      2026-03-01T10:02:00+02:00 8.00006
+      2026-03-01T08:03:00Z 100001
+      2026-03-01T08:04:00Z 2
+      2026-03-01T08:07:00Z -0.5
+      2026-03-01T08:08:00Z 4
+      """
+    expect run_command("log van", input: input) == CommandResult {
+      exit_code: 1,
+      stdout: "5 saved, 0 already recorded, 3 refused\n",
+      stderr: """
+        fridge: line 4: expected a time such as 2027-01-07T08:00:00Z
+        fridge: line 6: expected a temperature such as 4.5
+        fridge: line 9: the input ended in the middle of this line
+
+        """,
+    }
+
+    // The report still goes by the range that the readings were saved under.
+    changed = run_command("setup van --low 2 --high 9 --budget 1M")
+    expect changed.exit_code == 3 and changed.stdout == "" and changed.stderr.contains("range")
+    expect run_command("report van --from 2026-03-01 --to 2026-03-01") == CommandResult {
+      stdout: """
+        Period:        2026-03-01T00:00:00Z to 2026-03-02T00:00:00Z
+        Range:         2 to 8
+        In range:      1m0s
+        Out of range:  3m0s
+        Unrecorded:    23h56m0s
+        Readings:      5 (min -0.5, max 8.0001, mean 4.4)
+        Kept raw:      5
+
+        Excursions:
+          2026-03-01T08:01:00Z to 2026-03-01T08:04:00Z, 3m0s, up to 8.0001
+          2026-03-01T08:07:00Z to 2026-03-01T08:07:00Z, 0s, down to -0.5
+
+        Nothing recorded:
+          2026-03-01T00:00:00Z to 2026-03-01T08:00:00Z, 8h0m0s
+          2026-03-01T08:04:00Z to 2026-03-01T08:07:00Z, 3m0s
+          2026-03-01T08:07:00Z to 2026-03-02T00:00:00Z, 15h53m0s
+
+        """,
+    }
+  })
+}
+
 test "a sensor that sends no newline is warned of at once, and once" with scenarios {
   with_van("16M", () => {
     process = start_command("log van")

@@ -27,7 +27,7 @@ pub table Heat | value: Temperature {
 
 pub fn Drawn.reading(self) -> Entry { reading(1440 * @midnight + @offset, @heat.value) }
 
-// Each of these follows two hours of calm, so that there's something to condense beside it.
+// A few readings within minutes of each other.
 pub type Flurry = List<(Offset, Heat)> where it.size <= 6
 
 pub table Setting | option: Str | least: Duration? {
