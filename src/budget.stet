@@ -2,17 +2,15 @@
 import io
 import system
 import time
+import ./candidates { Candidates }
 import ./condense { condense }
 import ./folder { Appended, Folder, Original }
 import ./readings { Entry }
 import ./recent { Recent, long_jump }
 import ./rules { Rules }
-import ./space { DayFile, block, format_size, least_spare, on_disk }
+import ./space { DayFile, format_size, least_spare, on_disk }
 
 const warning_interval = 1h
-
-// Condensing a newer day in an older one's place can't be undone, so one failure isn't enough.
-const max_failures = 2
 
 type Limit = budget | disk
 type TryLater {}
@@ -43,14 +41,7 @@ pub type Keeper {
   rules: Rules,
   needed: Int,
   recent: Recent,
-  // Files that have no block to give up, and won't have unless they change.
-  settled: Set<DayFile>,
-  // Each day's size after its last try, unless the newest or the last reading held it back then.
-  tried_sizes: Map<time.Date, Int> = Map(),
-  // How often each day couldn't be read or replaced.
-  failures: Map<time.Date, Int> = Map(),
-  // The size of each day that may yet be condensed, if it's larger than the smallest spare file.
-  large_days: Map<time.Date, Int> = Map(),
+  candidates: Candidates,
   // For each goal that condensing has failed to meet, the hour of the last reading before each try.
   stuck_in: Map<Goal, Set<Moment?>> = Map(),
   warned_at: Map<Limit, MonotonicTime> = Map(),
@@ -66,13 +57,13 @@ pub type Keeper {
 
 pub fn Keeper.new(folder: Folder, rules: Rules) -> Keeper {
   files = folder.days()
-  var recent = Recent(), settled = Set<DayFile>(), next_day: Moment? = none
+  var recent = Recent(), candidates = Candidates(), next_day: Moment? = none
   for file in reverse files {
     // Only the last day, and those that a long jump may follow, have to be read.
     start = file.date.start_of_day()
     if next_day is not some(next) or next + 24h - start > long_jump {
       day = folder.read(file.date) catch io.Error(_) {
-        _ = settled.add(file)  // It may have the newest readings, so it's left as it is.
+        candidates.settle(file)  // It may have the newest readings, so it's left as it is.
         continue
       }
 
@@ -82,16 +73,15 @@ pub fn Keeper.new(folder: Folder, rules: Rules) -> Keeper {
     next_day = start
   }
 
-  var keeper = Keeper { folder, rules, needed: space.needed(files), recent, settled }
-  for file in files { keeper.note_size(file) }
-  keeper
+  candidates.note_listing(files)
+  Keeper { folder, rules, needed: space.needed(files), recent, candidates }
 }
 
 pub fn Keeper.note_arrivals(edit self, batch: [Entry]) { @recent.note_batch(batch) }
 
 pub fn Keeper.note_growth(edit self, appended: Appended) {
   @needed += appended.growth
-  if appended.grown is some(file) { @note_size(file) }
+  if appended.grown is some(file) { @candidates.note_size(file) }
 }
 
 // Condenses no more than it takes to fit, and warns if that can't be done.
@@ -159,7 +149,7 @@ fn Keeper.meets(self, goal: Goal) -> Bool {
   }
 }
 
-fn Keeper.whole_spare(self) -> Int { on_disk(@large_days.values().max() else least_spare) }
+fn Keeper.whole_spare(self) -> Int { on_disk(max(@candidates.largest, least_spare)) }
 
 fn Keeper.spare_to_hold(self) -> Int {
   space.spare_to_hold(@rules.budget, @needed, @whole_spare(), @folder.spare_size())
@@ -186,7 +176,8 @@ fn Keeper.shrink_until(edit self, goal: Goal, search: Search) -> Shortfall? {
   loop {
     var outcomes = Set<Shrinking>()
     for file in @list_days() {
-      if not @may_shrink(file) or (search is :grown_days and @has_barely_grown(file)) { continue }
+      if not @candidates.is_worth_a_try(file) { continue }
+      if search is :grown_days and @candidates.has_barely_grown(file) { continue }
       outcome = @shrink(file)
       if outcome is not :no_room and @meets(goal) { return none }
       _ = outcomes.add(outcome)
@@ -204,25 +195,8 @@ fn Keeper.shrink_until(edit self, goal: Goal, search: Search) -> Shortfall? {
 fn Keeper.list_days(edit self) -> List<DayFile> {
   files = @folder.days()
   @needed = min(@needed, space.needed(files))
-  @large_days.clear()
-  for file in files { @note_size(file) }
+  @candidates.note_listing(files)
   files
-}
-
-fn Keeper.note_size(edit self, file: DayFile) {
-  if file.size > least_spare and @may_shrink(file) {
-    @large_days[file.date] = file.size
-  } else {
-    _ = @large_days.swap_remove(file.date)
-  }
-}
-
-fn Keeper.may_shrink(self, file: DayFile) -> Bool {
-  file.size > block and not @settled.has(file) and @failures.get(file.date) != max_failures
-}
-
-fn Keeper.has_barely_grown(self, file: DayFile) -> Bool {
-  @tried_sizes.get(file.date) is some(size) and size <= file.size < size + size / 8
 }
 
 // Condenses a day if that frees any disk.
@@ -237,8 +211,7 @@ fn Keeper.shrink(edit self, file: DayFile) -> Shrinking {
   original = found else return @note_moved()
   day = original.day()
   entries = day.entries()
-  recent = @recent.readings() + @recent.last_of_each_day
-  condensed = condense(@rules, entries, entries + neighbors, recent, day.beside_damage())
+  condensed = condense(@rules, entries, entries + neighbors, @recent.all(), day.beside_damage())
   contents = day.encode_with(condensed)
   freed = on_disk(file.size) - on_disk(contents.size)
   if freed > 0 {
@@ -258,14 +231,7 @@ fn Keeper.shrink(edit self, file: DayFile) -> Shrinking {
   }
 
   left = if freed > 0 { DayFile { ..file, size: contents.size } } else { file }
-  if not recent.any(entry => @holds_back(entry, file.date)) { _ = @settled.add(left) }
-  if @recent.readings().any(entry => @holds_back(entry, file.date)) {
-    _ = @tried_sizes.swap_remove(file.date)
-  } else {
-    @tried_sizes[file.date] = left.size
-  }
-
-  @note_size(left)
+  @candidates.note_try(left, @recent.hold_on(file.date, @rules.margin))
   if freed > 0 { :freed } else { :unchanged }
 }
 
@@ -273,9 +239,8 @@ fn Keeper.shrink(edit self, file: DayFile) -> Shrinking {
 fn Keeper.pass_over(edit self, file: DayFile, problem: io.Error) -> Shrinking {
   Log.line("fridge: warning: can't condense {file.date}: {problem}")
   @has_warned = true
-  @failures.increment(file.date)
-  if @failures.get(file.date) != max_failures { fail TryLater {} }
-  @note_size(file)
+  @candidates.note_failure(file)
+  if not @candidates.has_given_up_on(file.date) { fail TryLater {} }
   :unchanged
 }
 
@@ -293,11 +258,6 @@ fn Keeper.read_with_neighbors(self, date: time.Date) -> (Original?, List<Entry>)
   }
 
   (@folder.original(date), neighbors)
-}
-
-// Whether some of the day may be within the margin of this recent reading.
-fn Keeper.holds_back(self, recent: Entry, date: time.Date) -> Bool {
-  time.date(recent.first - @rules.margin) <= date <= time.date(recent.last + @rules.margin)
 }
 
 fn Keeper.may_warn(self, limit: Limit) -> Bool {

@@ -13,13 +13,31 @@ pub type Recent {
   // After the sender's clock has been set back, the next reading follows this one instead.
   pub readonly last_arrival: Entry? = none,
   // If days are mixed, it may follow the last of any day that was in the last batch.
-  pub readonly last_of_each_day: List<Entry> = [],
+  last_of_each_day: List<Entry> = [],
 }
+
+// Which recent readings may have some of a day within their margin.
+pub type Hold =
+  | newest_or_last  // One of `newest_and_last`.
+  | mixed_day       // Only one of `last_of_each_day`.
+  | nothing
 
 pub fn Recent.new() -> Recent { Recent {} }
 
-pub fn Recent.readings(self) -> List<Entry> {
+// The margin around each of these has to stay raw.
+pub fn Recent.all(self) -> List<Entry> { @newest_and_last() + @last_of_each_day }
+
+fn Recent.newest_and_last(self) -> List<Entry> {
   if @last_arrival is some(last) { @ends + [last] } else { @ends }
+}
+
+pub fn Recent.hold_on(self, date: time.Date, margin: Duration) -> Hold {
+  if @newest_and_last().any(entry => reaches(entry, margin, date)) { return :newest_or_last }
+  if @last_of_each_day.any(entry => reaches(entry, margin, date)) { :mixed_day } else { :nothing }
+}
+
+fn reaches(entry: Entry, margin: Duration, date: time.Date) -> Bool {
+  time.date(entry.first - margin) <= date <= time.date(entry.last + margin)
 }
 
 pub fn Recent.note_batch(edit self, batch: [Entry]) {
@@ -34,7 +52,7 @@ pub fn Recent.note_batch(edit self, batch: [Entry]) {
 }
 
 pub fn Recent.note_arrival(edit self, reading: Entry) {
-  claim @readings().has(reading)
+  claim @newest_and_last().has(reading)
 
   @note_saved(reading)
   @last_arrival = reading

@@ -3,7 +3,7 @@ import ./helpers { minute, reading, steady }
 fn after(arrivals: [Entry]) -> Set<Entry> {
   var recent = Recent()
   for one in arrivals { recent.note_arrival(one) }
-  Set.of(recent.readings())
+  Set.of(recent.newest_and_last())
 }
 
 test "of readings in order, only the last is recent" {
@@ -22,4 +22,11 @@ test "the reading before a jump of more than 30 days stays recent" {
   expect after([reading(0, 4), too_late]) == Set.of([reading(0, 4), too_late])
   expect after([reading(0, 4), reading(99_999, 4), reading(1, 4)])
     == Set.of([reading(99_999, 4), reading(1, 4)])
+}
+
+test "a day is held by the newest or last reading's margin, or else by a mixed day's" {
+  var recent = Recent()
+  recent.note_batch([reading(1439, 4), reading(3 * 1440 + 600, 4)])
+  holds = List.filled_by(5, number => recent.hold_on(time.date(minute(1440 * number)), 15m))
+  expect holds == [:mixed_day, :mixed_day, :nothing, :newest_or_last, :nothing]
 }
