@@ -33,7 +33,12 @@ table Shortfall | words: Str {
 // slow.
 type Search = every_day | grown_days
 
-type Shrinking = freed | unchanged | no_room
+// What came of a try at condensing one day.
+type DayResult =
+  | freed
+  | unchanged
+  | moved    // Someone has moved it away, or edited it, since the folder was listed.
+  | no_room  // The disk has no room for its copy.
 
 // Only whoever holds the folder's lock may have one.
 pub type Keeper {
@@ -106,58 +111,37 @@ pub fn Keeper.with_room<T: Owned>(self, size: Int, write: fn() -> T fails io.Err
 
 fn Keeper.fit_budget(edit self) {
   // Someone may have moved old days elsewhere.
-  if not @meets(:budget_and_spare) { @needed = space.needed(@list_days()) }
-  for goal in [Goal.budget, :budget_and_spare] {
-    if @meets(goal) { _ = @stuck_in.swap_remove(goal) }
+  if not @budget_fits_spare() { @needed = space.needed(@list_days()) }
+  if @is_within_budget() { _ = @stuck_in.swap_remove(:budget) }
+  if @budget_fits_spare() { _ = @stuck_in.swap_remove(:budget_and_spare) }
+
+  if not @is_within_budget() and @may_warn(:budget) {
+    if @try_now(:budget, :every_day) is some(shortfall) { return @warn(:budget, shortfall) }
   }
 
-  if not @meets(:budget) and @may_warn(:budget) {
-    if @condense_for(:budget, :every_day) is some(shortfall) { return @warn(:budget, shortfall) }
-  }
-
-  if @pursue(:budget) { _ = @pursue(:budget_and_spare) }
+  if @try_unless_stuck(:budget) { _ = @try_unless_stuck(:budget_and_spare) }
 }
 
 // The disk can fill before the budget does, so this condenses until the spare file fits.
 fn Keeper.fit_disk(edit self) {
-  if @spare_to_hold() > least_spare and @pursue(:whole_spare) { return }
+  if @spare_to_hold() > least_spare and @try_unless_stuck(:whole_spare) { return }
 
   // What room there is goes to new readings.
-  shortfall = @condense_for(:least_spare, :every_day) else return
+  shortfall = @try_now(:least_spare, :every_day) else return
   _ = @folder.resize_spare(0)
   @warn(:disk, shortfall)
 }
 
 // Returns whether the goal is met. A try reads whole days, so after one has failed, there's only
 // another for each hour that readings come from.
-fn Keeper.pursue(edit self, goal: Goal) -> Bool {
-  hours = @stuck_in.get(goal) else return @condense_for(goal, :every_day) is none
-  not hours.has(@last_hour()) and @condense_for(goal, :grown_days) is none
+fn Keeper.try_unless_stuck(edit self, goal: Goal) -> Bool {
+  hours = @stuck_in.get(goal) else return @try_now(goal, :every_day) is none
+  not hours.has(@last_hour()) and @try_now(goal, :grown_days) is none
 }
 
-fn Keeper.last_hour(self) -> Moment? {
-  @recent.last_arrival.map(reading => reading.first.round_down(1h))
-}
-
-// For a goal on the disk, this takes the spare file's room.
-fn Keeper.meets(self, goal: Goal) -> Bool {
-  match goal {
-    :budget => @needed <= @rules.budget
-    :budget_and_spare => space.fits(@rules.budget, @needed, @whole_spare())
-    :whole_spare => @folder.resize_spare(@spare_to_hold())
-    :least_spare => @folder.resize_spare(least_spare)
-  }
-}
-
-fn Keeper.whole_spare(self) -> Int { on_disk(max(@candidates.largest, least_spare)) }
-
-fn Keeper.spare_to_hold(self) -> Int {
-  space.spare_to_hold(@rules.budget, @needed, @whole_spare(), @folder.spare_size())
-}
-
-// This is none once the goal is met.
-fn Keeper.condense_for(edit self, goal: Goal, search: Search) -> Shortfall? {
-  shortfall = if @meets(goal) { none } else { @shrink_until(goal, search) }
+// Condenses if the goal needs that, and notes whether it's stuck. This is none if it's met.
+fn Keeper.try_now(edit self, goal: Goal, search: Search) -> Shortfall? {
+  shortfall = if @take_room_for(goal) { none } else { @condense_oldest_first(goal, search) }
   if shortfall is none {
     _ = @stuck_in.swap_remove(goal)
   } else {
@@ -168,26 +152,53 @@ fn Keeper.condense_for(edit self, goal: Goal, search: Search) -> Shortfall? {
   shortfall
 }
 
-fn Keeper.shrink_until(edit self, goal: Goal, search: Search) -> Shortfall? {
+fn Keeper.last_hour(self) -> Moment? {
+  @recent.last_arrival.map(reading => reading.first.round_down(1h))
+}
+
+// Returns whether there was enough room. The budget's is only counted, but the disk's is taken, by
+// resizing the spare file.
+fn Keeper.take_room_for(self, goal: Goal) -> Bool {
+  match goal {
+    :budget => @is_within_budget()
+    :budget_and_spare => @budget_fits_spare()
+    :whole_spare => @folder.resize_spare(@spare_to_hold())
+    :least_spare => @folder.resize_spare(least_spare)
+  }
+}
+
+fn Keeper.is_within_budget(self) -> Bool { @needed <= @rules.budget }
+
+fn Keeper.budget_fits_spare(self) -> Bool { space.fits(@rules.budget, @needed, @whole_spare()) }
+
+fn Keeper.whole_spare(self) -> Int { on_disk(max(@candidates.largest, least_spare)) }
+
+fn Keeper.spare_to_hold(self) -> Int {
+  space.spare_to_hold(@rules.budget, @needed, @whole_spare(), @folder.spare_size())
+}
+
+// Condenses one day after another, and stops with none as soon as the goal is met.
+fn Keeper.condense_oldest_first(edit self, goal: Goal, search: Search) -> Shortfall? {
   claim if succeeds and result is none and goal is :budget { @needed <= @rules.budget }
   claim if @has_warned and not old @has_warned { Log.line called }
   claim if fails TryLater(_) { @has_warned }
 
   loop {
-    var outcomes = Set<Shrinking>()
+    var results = Set<DayResult>()
     for file in @list_days() {
       if not @candidates.is_worth_a_try(file) { continue }
       if search is :grown_days and @candidates.has_barely_grown(file) { continue }
-      outcome = @shrink(file)
-      if outcome is not :no_room and @meets(goal) { return none }
-      _ = outcomes.add(outcome)
+      day_result = @condense_day(file)
+      if day_result is :moved { _ = @list_days() }  // Others may have gone with it.
+      if day_result is not :no_room and @take_room_for(goal) { return none }
+      _ = results.add(day_result)
     }
 
-    if @meets(goal) { return none }
-    if not outcomes.has(:no_room) { return :nothing_left }
+    if @take_room_for(goal) { return none }
+    if not results.has(:no_room) { return :nothing_left }
 
-    // Calmer days may have made room for a copy that didn't fit.
-    if not outcomes.has(:freed) { return :no_room }
+    // Calmer days, or those that were moved away, may have made room for a copy that didn't fit.
+    if not results.has(:freed) and not results.has(:moved) { return :no_room }
   }
 }
 
@@ -200,7 +211,7 @@ fn Keeper.list_days(edit self) -> List<DayFile> {
 }
 
 // Condenses a day if that frees any disk.
-fn Keeper.shrink(edit self, file: DayFile) -> Shrinking {
+fn Keeper.condense_day(edit self, file: DayFile) -> DayResult {
   claim if @has_warned and not old @has_warned { Log.line called }
   claim if fails TryLater(_) { @has_warned }
 
@@ -208,7 +219,7 @@ fn Keeper.shrink(edit self, file: DayFile) -> Shrinking {
     return @pass_over(file, e)
   }
 
-  original = found else return @note_moved()
+  original = found else return :moved
   day = original.day()
   entries = day.entries()
   condensed = condense(@rules, entries, entries + neighbors, @recent.all(), day.beside_damage())
@@ -221,7 +232,7 @@ fn Keeper.shrink(edit self, file: DayFile) -> Shrinking {
     ) catch io.Error(e) {
       match e.reason {
         :full => return :no_room
-        :changed => return @note_moved()
+        :changed => return :moved
         :denied => return @pass_over(file, e)
         else => fail e
       }
@@ -236,18 +247,12 @@ fn Keeper.shrink(edit self, file: DayFile) -> Shrinking {
 }
 
 // One bad old file mustn't stop the logging, so the run goes on without condensing that day.
-fn Keeper.pass_over(edit self, file: DayFile, problem: io.Error) -> Shrinking {
+fn Keeper.pass_over(edit self, file: DayFile, problem: io.Error) -> DayResult {
   Log.line("fridge: warning: can't condense {file.date}: {problem}")
   @has_warned = true
   @candidates.note_failure(file)
   if not @candidates.has_given_up_on(file.date) { fail TryLater {} }
   :unchanged
-}
-
-// A day has gone since the folder was listed, so others may have too.
-fn Keeper.note_moved(edit self) -> Shrinking {
-  _ = @list_days()
-  :freed
 }
 
 // The day, and the entries of the days on each side of it.
