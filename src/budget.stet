@@ -1,6 +1,5 @@
 // Keeps a folder within its budget and its disk, by condensing the oldest days first.
 import io
-import system
 import time
 import ./candidates { Candidates }
 import ./condense { condense }
@@ -8,11 +7,10 @@ import ./folder { Appended, Folder, Original }
 import ./readings { Entry }
 import ./recent { Recent, long_jump }
 import ./rules { Rules }
-import ./space { DayFile, format_size, least_spare, on_disk }
+import ./space { DayFile, least_spare, on_disk }
+import ./space_warnings { Shortfall, SpaceWarnings }
 
-const warning_interval = 1h
-
-type Limit = budget | disk
+// Stops condensing for now, so that a day that has only failed once keeps its turn.
 type TryLater {}
 
 // What to condense for. The whole spare file is as large as any day that may yet be condensed, so
@@ -22,12 +20,6 @@ type Goal =
   | budget_and_spare  // So is the whole spare file.
   | whole_spare       // The disk has room for that.
   | least_spare       // It has room for the smallest one.
-
-// Why a goal wasn't met.
-table Shortfall | words: Str {
-  nothing_left  | "what's left can't be condensed"
-  no_room       | "the disk has no room for the copy that condensing needs"
-}
 
 // When many days are mixed, each has grown a little at every try, and reading them all would be
 // slow.
@@ -49,12 +41,10 @@ pub type Keeper {
   candidates: Candidates,
   // For each goal that condensing has failed to meet, the hour of the last reading before each try.
   stuck_in: Map<Goal, Set<Moment?>> = Map(),
-  warned_at: Map<Limit, MonotonicTime> = Map(),
-  pub readonly has_warned: Bool = false,
+  pub readonly warnings: SpaceWarnings = SpaceWarnings(),
 }
-  claim @has_warned or @warned_at.is_empty()
   claim every method {
-    @rules == old @rules and if old @has_warned { @has_warned }
+    @rules == old @rules and if old @warnings.has_warned { @warnings.has_warned }
   }
 
   // Making room on the disk can't undo having met the budget.
@@ -91,8 +81,8 @@ pub fn Keeper.note_growth(edit self, appended: Appended) {
 
 // Condenses no more than it takes to fit, and warns if that can't be done.
 pub fn Keeper.fit(edit self) {
-  claim if succeeds { @needed <= @rules.budget or @has_warned }
-  claim if @has_warned and not old @has_warned { Log.line called }
+  claim if succeeds { @needed <= @rules.budget or @warnings.has_warned }
+  claim if @warnings.has_warned and not old @warnings.has_warned { Log.line called }
 
   @fit_budget() catch TryLater(_) {}
   @fit_disk() catch TryLater(_) {}
@@ -115,8 +105,10 @@ fn Keeper.fit_budget(edit self) {
   if @is_within_budget() { _ = @stuck_in.swap_remove(:budget) }
   if @budget_fits_spare() { _ = @stuck_in.swap_remove(:budget_and_spare) }
 
-  if not @is_within_budget() and @may_warn(:budget) {
-    if @try_now(:budget, :every_day) is some(shortfall) { return @warn(:budget, shortfall) }
+  if not @is_within_budget() and @warnings.is_due(:budget) {
+    if @try_now(:budget, :every_day) is some(shortfall) {
+      return @warnings.warn_of_full(@folder, @rules, :budget, shortfall)
+    }
   }
 
   if @try_unless_stuck(:budget) { _ = @try_unless_stuck(:budget_and_spare) }
@@ -129,7 +121,7 @@ fn Keeper.fit_disk(edit self) {
   // What room there is goes to new readings.
   shortfall = @try_now(:least_spare, :every_day) else return
   _ = @folder.resize_spare(0)
-  @warn(:disk, shortfall)
+  @warnings.warn_of_full(@folder, @rules, :disk, shortfall)
 }
 
 // Returns whether the goal is met. A try reads whole days, so after one has failed, there's only
@@ -180,8 +172,8 @@ fn Keeper.spare_to_hold(self) -> Int {
 // Condenses one day after another, and stops with none as soon as the goal is met.
 fn Keeper.condense_oldest_first(edit self, goal: Goal, search: Search) -> Shortfall? {
   claim if succeeds and result is none and goal is :budget { @needed <= @rules.budget }
-  claim if @has_warned and not old @has_warned { Log.line called }
-  claim if fails TryLater(_) { @has_warned }
+  claim if @warnings.has_warned and not old @warnings.has_warned { Log.line called }
+  claim if fails TryLater(_) { @warnings.has_warned }
 
   loop {
     var results = Set<DayResult>()
@@ -212,8 +204,8 @@ fn Keeper.list_days(edit self) -> List<DayFile> {
 
 // Condenses a day if that frees any disk.
 fn Keeper.condense_day(edit self, file: DayFile) -> DayResult {
-  claim if @has_warned and not old @has_warned { Log.line called }
-  claim if fails TryLater(_) { @has_warned }
+  claim if @warnings.has_warned and not old @warnings.has_warned { Log.line called }
+  claim if fails TryLater(_) { @warnings.has_warned }
 
   (found, neighbors) = @read_with_neighbors(file.date) catch io.Error(e) {
     return @pass_over(file, e)
@@ -248,8 +240,7 @@ fn Keeper.condense_day(edit self, file: DayFile) -> DayResult {
 
 // One bad old file mustn't stop the logging, so the run goes on without condensing that day.
 fn Keeper.pass_over(edit self, file: DayFile, problem: io.Error) -> DayResult {
-  Log.line("fridge: warning: can't condense {file.date}: {problem}")
-  @has_warned = true
+  @warnings.warn_of_bad_day(file.date, problem)
   @candidates.note_failure(file)
   if not @candidates.has_given_up_on(file.date) { fail TryLater {} }
   :unchanged
@@ -263,32 +254,4 @@ fn Keeper.read_with_neighbors(self, date: time.Date) -> (Original?, List<Entry>)
   }
 
   (@folder.original(date), neighbors)
-}
-
-fn Keeper.may_warn(self, limit: Limit) -> Bool {
-  @warned_at.get(limit) is not some(then) or Clock.monotonic() - then >= warning_interval
-}
-
-// To be true, this has to follow a try at condensing every day.
-fn Keeper.warn(edit self, limit: Limit, shortfall: Shortfall) {
-  if not @may_warn(limit) { return }
-  files = @folder.days()
-  @warned_at[limit] = Clock.monotonic()
-  @has_warned = true
-  var out_of_range = 0
-  for file in files {
-    day = @folder.read(file.date) catch io.Error(_) { continue }  // This only words the warning.
-    out_of_range += day.entries().count(entry => not @rules.is_calm(entry))
-  }
-
-  what_is_full = match limit {
-    :budget => "the budget of {format_size(@rules.budget)}"
-    :disk => "the disk"
-  }
-
-  message = "{what_is_full} is full, and {shortfall.words} "
-    + "({out_of_range.with_noun("excursion reading", "excursion readings")} in "
-    + "{files.size.with_noun("day", "days")}). Logging goes on while the disk has room. "
-    + "Give it more space, or move old days elsewhere."
-  Log.line("fridge: warning: {system.unquoted_line(message)}")
 }

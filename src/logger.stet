@@ -61,7 +61,7 @@ fn log_input(folder: Folder, rules: Rules) -> Tally {
   if input.finish() is some(refusal) { logger.refuse(refusal) }
   Tally {
     ..logger.tally,
-    has_warned: logger.keeper.has_warned,
+    has_warned: logger.keeper.warnings.has_warned,
     has_alarmed: logger.siren.has_sounded(),
   }
 }
