@@ -3,7 +3,7 @@ import io
 import time
 import ./candidates { Candidates }
 import ./condense { condense }
-import ./folder { Appended, Folder, Original }
+import ./disk/folder { Appended, Folder, Original }
 import ./readings { Entry }
 import ./recent { Recent, long_jump }
 import ./rules { Rules }

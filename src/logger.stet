@@ -4,7 +4,7 @@ import system
 import time
 import ./batches { batches }
 import ./budget { Keeper }
-import ./folder { Appended, Folder, OpenDays }
+import ./disk/folder { Appended, Folder, OpenDays }
 import ./input { Input, Refusal }
 import ./readings { Entry, format_time }
 import ./rules { Rules }

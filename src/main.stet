@@ -5,7 +5,7 @@ import settings
 import time
 import ./alarms { History }
 import ./day { Day }
-import ./folder { Folder }
+import ./disk/folder { Folder }
 import ./local { UtcOffset }
 import ./logger
 import ./readings { Temperature }

@@ -2,7 +2,7 @@
 import io
 import system
 import time
-import ./folder { Folder, OpenDays }
+import ./disk/folder { Folder, OpenDays }
 import ./local { format_local }
 import ./readings { Entry }
 import ./rules { Rules }

@@ -2,7 +2,7 @@
 import io
 import system
 import time
-import ./folder { Folder }
+import ./disk/folder { Folder }
 import ./rules { Rules }
 import ./space { format_size }
 

@@ -1,4 +1,7 @@
-// The folder that holds one fridge's history: its rules, and a file for each day.
+// The folder that holds one fridge's history: its rules, and a file for each day. This file opens
+// it, and makes sure that it's still the same one.
+part day_files, rules_file
+
 import error
 import file_changes
 import file_details
@@ -7,10 +10,10 @@ import io
 import json
 import system
 import time
-import ./day { Day, Status }
-import ./readings { Entry }
-import ./rules { Rules }
-import ./space { DayFile, least_spare }
+import ../day { Day, Status }
+import ../readings { Entry }
+import ../rules { Rules }
+import ../space { DayFile, least_spare }
 
 // Every file is reached through `handle`, so another folder that takes this one's name is never
 // touched. `place` and `rules_file` are as they were when it was opened.
@@ -53,12 +56,6 @@ pub fn OpenDays.close_idle(edit self) {
   @days.retain((_, open) => arrivals - open.last_used <= max_idle)
 }
 
-// A day's file as it was read. Only one of these can be replaced, so a day that has been moved
-// elsewhere can't be saved under its old name.
-pub type Original { date: time.Date, contents: List<u8> }
-
-pub fn Original.day(self) -> Day { day.decode(@date, @contents) }
-
 pub fn Folder.open_to_read(path: Path) -> Folder {
   handle = io.Folder.open_to_read(path) catch io.Error { reason: :missing, .. } {
     fail not_set_up()
@@ -74,10 +71,6 @@ fn Folder.of(take handle: io.Folder, path: Path) -> Folder {
   Folder { handle, path, place: io.real_path(path), rules_file }
 }
 
-fn not_set_up() -> error.Error {
-  error.other("this folder has no rules.json, so run `fridge setup` first")
-}
-
 // Fails unless the folder is still where it was opened, and hasn't been given other rules.
 pub fn Folder.check_is_same(self, rules: Rules) {
   own = @handle.stat() else fail gone()
@@ -87,11 +80,7 @@ pub fn Folder.check_is_same(self, rules: Rules) {
   place = io.real_path(@path) catch io.Error { reason: :missing, .. } { fail gone() }
   if place != @place { fail gone() }
 
-  // Another folder's files may have been copied in. Rules that are merely lost or unreadable are no
-  // reason to stop logging.
-  if @handle.stat("rules.json") == @rules_file { return }
-  saved = @saved_rules() catch _ { none }
-  if saved is some(current) and current != rules { fail gone() }
+  if @has_other_rules(rules) { fail gone() }
 }
 
 fn gone() -> error.Error {
@@ -105,33 +94,6 @@ pub fn Folder.lock(self) -> io.Lock {
   }
 }
 
-pub fn Folder.rules(self) -> Rules { @saved_rules() else fail not_set_up() }
-
-fn Folder.saved_rules(self) -> Rules? {
-  saved = try @contents_of("rules.json")
-  json.decode_saved<Rules>(saved) catch e { fail error.other("rules.json can't be read: {e}") }
-}
-
-// `choose` gets the current rules, if there are any, and returns the new ones.
-pub fn Folder.set_up(self, choose: fn(Rules?) -> Rules) {
-  _lock = @lock()
-  saved = @saved_rules()
-  rules = choose(saved)
-  if saved is some(current) and not current.judges_like(rules) and not @days().is_empty() {
-    fail error.other("the range and --max-gap can't change once there are readings")
-  }
-
-  @handle.save(@resolve("rules.json"), json.encode(rules) + "\n")
-}
-
-// Lists the daily files, oldest first.
-pub fn Folder.days(self) -> List<DayFile> {
-  @handle.list().filter_map(entry => {
-    date = try time.Date.parse(try entry.name.strip_suffix(".day"))
-    DayFile { date, size: entry.stat.size }
-  })
-}
-
 // A handle follows no link, but a file may be a link to another in the folder.
 fn Folder.resolve(self, name: Str) -> Text {
   if @handle.stat(name)?.kind != :link { return name }
@@ -143,17 +105,6 @@ fn Folder.resolve(self, name: Str) -> Text {
 // This is none if there's no such file.
 fn Folder.contents_of(self, name: Str) -> List<u8>? {
   @handle.read(@resolve(name)) catch io.Error { reason: :missing, .. } { none }
-}
-
-fn name_of(date: time.Date) -> Text { "{date}.day" }
-
-// A day that has no file is empty. This needs no lock, since a file only grows or is replaced
-// whole.
-pub fn Folder.read(self, date: time.Date) -> Day { @original(date)?.day() else Day(date) }
-
-// This is none if the day has no file.
-pub fn Folder.original(self, date: time.Date) -> Original? {
-  Original { date, contents: try @contents_of(name_of(date)) }
 }
 
 // Adds the readings that their day doesn't hold yet. All have to be of one day. When it returns
@@ -237,38 +188,6 @@ fn Folder.rewrite(self, date: time.Date) {
   // This is the safest way to add a missing newline, since a torn write of it would spoil its line.
   contents = day.whole_lines(date, original.contents)
   @replace(original, contents) catch io.Error { reason: :full | :changed, .. } {}
-}
-
-// A day's raw readings and summaries share one file, and this swaps it in a single rename. So after
-// a kill or a power cut, each reading is in the old file or the new one, and never in both.
-// It fails with `changed` if the file has been moved away or edited since it was read.
-pub fn Folder.replace(self, original: Original, contents: [u8]) {
-  name = name_of(original.date)
-  options = file_changes.SaveOptions {}
-  file_changes.with_uncommitted_file_in(@handle, name, options, draft => {
-    {
-      draft.file.write_at(0, contents)
-      draft.file.sync()
-    } catch reason {
-      fail @handle.error(name, reason)
-    }
-
-    // The slow part is done, so a day has only an instant in which to be moved and come back.
-    if @contents_of(name) != original.contents { fail @handle.error(name, :changed) }
-    draft.commit_unsynced()
-  })
-
-  @handle.sync()
-}
-
-// Removes any copy that a killed run was writing, and finishes saving any rename that it made.
-pub fn Folder.recover(self) {
-  for name in @handle.list_names() {
-    if not file_trees.is_unfinished(name) { continue }
-    @handle.remove(name, durable: false) catch io.Error { reason: :denied | :not_empty, .. } {}
-  }
-
-  @handle.sync()
 }
 
 pub fn Folder.spare_size(self) -> Int { @handle.stat("spare")?.size else 0 }
