@@ -4,10 +4,11 @@ import time
 import ./candidates { Candidates }
 import ./condense { condense }
 import ./disk/folder { Appended, Folder, Original }
+import ./disk/spare { least_spare }
 import ./readings { Entry }
 import ./recent { Recent, long_jump }
 import ./rules { Rules }
-import ./space { DayFile, least_spare, on_disk }
+import ./space { DayFile, on_disk }
 import ./space_warnings { Shortfall, SpaceWarnings }
 
 // Stops condensing for now, so that a day that has only failed once keeps its turn.
@@ -88,17 +89,6 @@ pub fn Keeper.fit(edit self) {
   @fit_disk() catch TryLater(_) {}
 }
 
-// Runs `write`, and for as long as the disk is full, gives it `size` more of the spare file's room
-// and runs it again.
-pub fn Keeper.with_room<T: Owned>(self, size: Int, write: fn() -> T fails io.Error) -> T {
-  loop {
-    return write() catch io.Error(e) {
-      if e.reason is :full and @folder.release_spare(size) { continue }
-      fail e
-    }
-  }
-}
-
 fn Keeper.fit_budget(edit self) {
   // Someone may have moved old days elsewhere.
   if not @budget_fits_spare() { @needed = space.needed(@list_days()) }
@@ -120,7 +110,7 @@ fn Keeper.fit_disk(edit self) {
 
   // What room there is goes to new readings.
   shortfall = @try_now(:least_spare, :every_day) else return
-  _ = @folder.resize_spare(0)
+  _ = spare.resize(@folder, 0)
   @warnings.warn_of_full(@folder, @rules, :disk, shortfall)
 }
 
@@ -154,19 +144,19 @@ fn Keeper.take_room_for(self, goal: Goal) -> Bool {
   match goal {
     :budget => @is_within_budget()
     :budget_and_spare => @budget_fits_spare()
-    :whole_spare => @folder.resize_spare(@spare_to_hold())
-    :least_spare => @folder.resize_spare(least_spare)
+    :whole_spare => spare.resize(@folder, @spare_to_hold())
+    :least_spare => spare.resize(@folder, least_spare)
   }
 }
 
 fn Keeper.is_within_budget(self) -> Bool { @needed <= @rules.budget }
 
-fn Keeper.budget_fits_spare(self) -> Bool { space.fits(@rules.budget, @needed, @whole_spare()) }
+fn Keeper.budget_fits_spare(self) -> Bool { spare.fits(@rules.budget, @needed, @whole_spare()) }
 
-fn Keeper.whole_spare(self) -> Int { on_disk(max(@candidates.largest, least_spare)) }
+fn Keeper.whole_spare(self) -> Int { spare.whole_size(@candidates.largest) }
 
 fn Keeper.spare_to_hold(self) -> Int {
-  space.spare_to_hold(@rules.budget, @needed, @whole_spare(), @folder.spare_size())
+  spare.size_to_hold(@rules.budget, @needed, @whole_spare(), spare.size_in(@folder))
 }
 
 // Condenses one day after another, and stops with none as soon as the goal is met.
@@ -218,7 +208,8 @@ fn Keeper.condense_day(edit self, file: DayFile) -> DayResult {
   contents = day.encode_with(condensed)
   freed = on_disk(file.size) - on_disk(contents.size)
   if freed > 0 {
-    @with_room(
+    spare.with_room(
+      @folder,
       on_disk(contents.size),
       () => @folder.replace(original, contents),
     ) catch io.Error(e) {

@@ -5,11 +5,11 @@ import time
 import ./batches { batches }
 import ./budget { Keeper }
 import ./disk/folder { Appended, Folder, OpenDays }
+import ./disk/spare { least_spare }
 import ./input { Input, Refusal }
 import ./readings { Entry, format_time }
 import ./rules { Rules }
 import ./siren { Siren }
-import ./space { least_spare }
 
 pub data Tally {
   saved: Int = 0,
@@ -93,7 +93,7 @@ fn Logger.write(edit self, batch: [Entry], edit written: Map<time.Date, Appended
 
   for date, same_day in batch.group_by(reading => reading.date()) {
     var tries = 0
-    appended = @keeper.with_room(least_spare, () => {
+    appended = spare.with_room(@folder, least_spare, () => {
       tries += 1
       @folder.append(edit @open_days, same_day)
     })

@@ -6,11 +6,7 @@ pub data DayFile { date: time.Date, size: Int }
 // Linux's usual file systems give out space in blocks of this size.
 pub const block = 4096
 
-// Condensing has to write before it can free anything, so a file holds at least this much for a
-// full disk.
-pub const least_spare = 16 * 1024
-
-// The part of the budget that's for that much of the spare file, rules.json, the readings that have
+// The part of the budget that's for the smallest spare file, rules.json, the readings that have
 // just arrived and the copy of a day that's being condensed.
 pub const set_aside = 32 * 1024
 
@@ -37,23 +33,6 @@ pub proof fn growth_is_enough(others: [DayFile], before: DayFile, after: DayFile
 
   claim needed(others + [after]) <= needed(others) + growth(0, after.size)
   claim needed(others + [after]) <= needed(others + [before]) + growth(before.size, after.size)
-}
-
-// Whether the budget has room for the history and for a spare file of this size.
-pub fn fits(budget: Int, needed: Int, spare: Int) -> Bool { spare - least_spare <= budget - needed }
-
-// The size to give the spare file, which is `held` now, if condensing may need `wanted`.
-pub fn spare_to_hold(budget: Int, needed: Int, wanted: Int, held: Int) -> Int {
-  require wanted >= least_spare
-
-  // It never takes the folder past the budget, and is only too small where it would.
-  claim if needed <= budget { needed - least_spare + result <= budget }
-  claim result >= wanted or (needed <= budget < needed - least_spare + wanted)
-  claim result >= least_spare
-
-  // Shrinking it only to write it again would wear the disk.
-  if held > wanted and fits(budget, needed, held) { return held }
-  if needed > budget or fits(budget, needed, wanted) { wanted } else { least_spare }
 }
 
 pub fn format_size(size: Int) -> Text { "{size.ceil_div(1024)}K" }

@@ -13,11 +13,11 @@ import time
 import ../day { Day, Status }
 import ../readings { Entry }
 import ../rules { Rules }
-import ../space { DayFile, least_spare }
+import ../space { DayFile }
 
 // Every file is reached through `handle`, so another folder that takes this one's name is never
 // touched. `place` and `rules_file` are as they were when it was opened.
-pub type Folder { handle: io.Folder, path: Path, place: Text, rules_file: io.Stat? }
+pub type Folder { internal handle: io.Folder, path: Path, place: Text, rules_file: io.Stat? }
 
 pub data Appended {
   statuses: List<Status>,      // One for each reading of the batch.
@@ -188,46 +188,4 @@ fn Folder.rewrite(self, date: time.Date) {
   // This is the safest way to add a missing newline, since a torn write of it would spoil its line.
   contents = day.whole_lines(date, original.contents)
   @replace(original, contents) catch io.Error { reason: :full | :changed, .. } {}
-}
-
-pub fn Folder.spare_size(self) -> Int { @handle.stat("spare")?.size else 0 }
-
-// Returns false if the disk has no room for all of it.
-pub fn Folder.resize_spare(self, size: Int) -> Bool {
-  if @spare_size() == size { return true }
-  @write_spare(size) catch io.Error(e) {
-    match e.reason {
-      :full => return false
-      :denied => {}   // The folder is write-protected, so there's no condensing to make room for.
-      :missing => {}  // It was moved away meanwhile, and the next call makes another.
-      else => fail e
-    }
-  }
-
-  true
-}
-
-// Gives up this much of the spare file. Returns false if it had none to give.
-pub fn Folder.release_spare(self, size: Int) -> Bool {
-  held = @spare_size()
-  _ = @resize_spare(max(held - size, 0))
-  @spare_size() < held
-}
-
-fn Folder.write_spare(self, size: Int) {
-  if size == 0 { return @handle.remove("spare") }
-  file = @handle.open_to_write("spare") catch io.Error { reason: :denied | :link, .. } {
-    @handle.remove("spare")  // It may have been write-protected along with the days.
-    @handle.open_to_write("spare")
-  }
-
-  held = file.size()
-  if size < held { file.resize(size) }
-
-  // A disk that compresses its files would give zeros no space.
-  for at in held..size by least_spare { file.add(Random.bytes(min(size - at, least_spare))) }
-  file.sync() catch e {
-    @handle.remove("spare")  // Its size no longer says how much of the disk it holds.
-    fail e
-  }
 }
