@@ -3,7 +3,8 @@ import io
 import time
 import ./candidates { Candidates }
 import ./condense { condense }
-import ./disk/folder { Appended, Folder, Original }
+import ./disk/appending { Appended }
+import ./disk/folder { Folder, Original }
 import ./disk/spare { least_spare }
 import ./readings { Entry }
 import ./recent { Recent, long_jump }

@@ -4,7 +4,9 @@ import system
 import time
 import ./batches { batches }
 import ./budget { Keeper }
-import ./disk/folder { Appended, Folder, OpenDays }
+import ./disk/appending { Appended, append }
+import ./disk/folder { Folder }
+import ./disk/open_days { OpenDays }
 import ./disk/spare { least_spare }
 import ./input { Input, Refusal }
 import ./readings { Entry, format_time }
@@ -95,7 +97,7 @@ fn Logger.write(edit self, batch: [Entry], edit written: Map<time.Date, Appended
     var tries = 0
     appended = spare.with_room(@folder, least_spare, () => {
       tries += 1
-      @folder.append(edit @open_days, same_day)
+      append(@folder, edit @open_days, same_day)
     })
 
     if appended.is_reopened { @siren.forget_day(date) }

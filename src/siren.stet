@@ -2,7 +2,8 @@
 import io
 import system
 import time
-import ./disk/folder { Folder, OpenDays }
+import ./disk/folder { Folder }
+import ./disk/open_days { OpenDays }
 import ./local { format_local }
 import ./readings { Entry }
 import ./rules { Rules }

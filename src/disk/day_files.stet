@@ -3,7 +3,7 @@ part of folder
 
 // A day's file as it was read. Only one of these can be replaced, so a day that has been moved
 // elsewhere can't be saved under its old name.
-pub type Original { date: time.Date, contents: List<u8> }
+pub type Original { date: time.Date, internal contents: List<u8> }
 
 pub fn Original.day(self) -> Day { day.decode(@date, @contents) }
 
@@ -15,7 +15,7 @@ pub fn Folder.days(self) -> List<DayFile> {
   })
 }
 
-fn name_of(date: time.Date) -> Text { "{date}.day" }
+internal fn name_of(date: time.Date) -> Text { "{date}.day" }
 
 // A day that has no file is empty. This needs no lock, since a file only grows or is replaced
 // whole.
