@@ -4,7 +4,7 @@ import time
 import ../day { Day, Status }
 import ../readings { Entry }
 import ../space { DayFile }
-import ./folder { Folder, name_of }
+import ./folder { Folder }
 import ./open_days { OpenDays }
 
 pub data Appended {
@@ -15,47 +15,61 @@ pub data Appended {
   is_reopened: Bool = false,   // The day had to be read, so it may not be as it was last seen.
 }
 
+// Why a write to a day's file failed.
+type Cause =
+  | moved                 // The file was moved away or changed meanwhile.
+  | unreadable(io.Error)  // It can't be read, though other files can.
+  | write_protected(Day)  // It can only be read, and has this.
+  | beyond_the_day        // The disk is full or failing, or the folder is write-protected.
+
 // Adds the readings that their day doesn't hold yet. All have to be of one day. When it returns
 // with no obstacle, they'll survive a power cut.
 pub fn append(folder: Folder, edit open: OpenDays, batch: [Entry]) -> Appended {
   require batch.size > 0
 
-  // If the day is moved away meanwhile, the next try starts a new file.
+  date = batch[0].date()
   loop {
-    // If the file can't even be looked up, the write fails too, and says why.
-    had_file = folder.handle.exists(name_of(batch[0].date())) catch _ { false }
-    return add_to_file(folder, edit open, batch) catch io.Error(e) {
-      if e.reason is :changed { continue }
-      without_writing(folder, batch, e) else if had_file { continue } else { fail e }
+    had_file = folder.has_day(date)
+    return add_to_file(folder, edit open, batch) catch io.Error(problem) {
+      match cause_of(folder, date, had_file, problem) {
+        :moved => continue  // The next try goes by what's there now, or starts a new file.
+        :unreadable(reason) => refuse_new(batch, Day(date), reason)
+        :write_protected(saved) => {
+          folder.sync_day(date)  // A repeat is only "already recorded" once it's on the disk.
+          refuse_new(batch, saved, problem)
+        }
+        :beyond_the_day => fail problem
+      }
     }
   }
 }
 
-// Fails with `problem` again, unless the day's own file can't be read or is write-protected. This
-// is none if there's no such file.
-fn without_writing(folder: Folder, batch: [Entry], problem: io.Error) -> Appended? {
-  if problem.reason is :full { fail problem }
-  date = batch[0].date()
-  found = folder.original(date) catch io.Error(unreadable) {
-    // If another file can't be read either, it's the disk that's failing.
-    _ = folder.contents_of("rules.json") catch _ { fail problem }
-    return Appended { statuses: List.filled(batch.size, Status.new), obstacle: unreadable }
+// The error alone doesn't say, so this looks at the file again. `had_file` is from before the
+// write.
+fn cause_of(folder: Folder, date: time.Date, had_file: Bool, problem: io.Error) -> Cause {
+  if problem.reason is :changed { return :moved }
+  if problem.reason is :full { return :beyond_the_day }
+  found = folder.original(date) catch io.Error(reason) {
+    return if folder.is_readable() { :unreadable(reason) } else { :beyond_the_day }
   }
 
-  original = try found
-  if problem.reason is not :denied | :link { fail problem }
+  match found {
+    none if had_file => :moved
+    some(original) if problem.reason is :denied | :link => :write_protected(original.day())
+    else => :beyond_the_day
+  }
+}
 
-  // Readings may be sent again after their day has been write-protected.
-  saved = original.day()
-  folder.handle.sync(folder.resolve(name_of(date)))
-  Appended { statuses: batch.map(reading => saved.status_of(reading)), obstacle: problem }
+// For a day that can't be written. `saved` is what's known to be in it.
+fn refuse_new(batch: [Entry], saved: Day, reason: io.Error) -> Appended {
+  Appended { statuses: batch.map(reading => saved.status_of(reading)), obstacle: reason }
 }
 
 fn add_to_file(folder: Folder, edit open: OpenDays, batch: [Entry]) -> Appended {
   date = batch[0].date()
   (last, bookmark) = open.take_out(date)
   if bookmark is none { save_fresh_copy(folder, date) }
-  var file = folder.handle.open_appender(name_of(date), bookmark)
+  var file = folder.open_appender(date, bookmark)
   size_before = max(file.size - 1, 0)  // The fresh copy may have gained a newline.
   is_reopened = last is none or file.change is not :same
   var known = take last else Day(date)

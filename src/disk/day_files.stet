@@ -15,7 +15,12 @@ pub fn Folder.days(self) -> List<DayFile> {
   })
 }
 
-internal fn name_of(date: time.Date) -> Text { "{date}.day" }
+fn name_of(date: time.Date) -> Text { "{date}.day" }
+
+// This is false if the file can't even be looked up.
+internal fn Folder.has_day(self, date: time.Date) -> Bool {
+  @handle.exists(name_of(date)) catch _ { false }
+}
 
 // A day that has no file is empty. This needs no lock, since a file only grows or is replaced
 // whole.
@@ -25,6 +30,12 @@ pub fn Folder.read(self, date: time.Date) -> Day { @original(date)?.day() else D
 pub fn Folder.original(self, date: time.Date) -> Original? {
   Original { date, contents: try @contents_of(name_of(date)) }
 }
+
+internal fn Folder.open_appender(self, date: time.Date, take since: io.Bookmark?) -> io.Appender {
+  @handle.open_appender(name_of(date), since)
+}
+
+internal fn Folder.sync_day(self, date: time.Date) { @handle.sync(@resolve(name_of(date))) }
 
 // A day's raw readings and summaries share one file, and this swaps it in a single rename. So after
 // a kill or a power cut, each reading is in the old file or the new one, and never in both.

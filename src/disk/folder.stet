@@ -57,7 +57,7 @@ pub fn Folder.lock(self) -> io.Lock {
 }
 
 // A handle follows no link, but a file may be a link to another in the folder.
-internal fn Folder.resolve(self, name: Str) -> Text {
+fn Folder.resolve(self, name: Str) -> Text {
   if @handle.stat(name)?.kind != :link { return name }
   file_details.resolve_inside_text(@path, name, :follow) catch _ {
     fail @handle.error(name, :denied)
@@ -65,6 +65,6 @@ internal fn Folder.resolve(self, name: Str) -> Text {
 }
 
 // This is none if there's no such file.
-internal fn Folder.contents_of(self, name: Str) -> List<u8>? {
+fn Folder.contents_of(self, name: Str) -> List<u8>? {
   @handle.read(@resolve(name)) catch io.Error { reason: :missing, .. } { none }
 }

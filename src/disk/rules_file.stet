@@ -31,3 +31,9 @@ fn Folder.has_other_rules(self, rules: Rules) -> Bool {
   saved = @saved_rules() catch _ { none }
   saved is some(current) and current != rules
 }
+
+// If even rules.json can't be read, it's the disk that's failing, and not one day's file.
+internal fn Folder.is_readable(self) -> Bool {
+  _ = @contents_of("rules.json") catch _ { return false }
+  true
+}
