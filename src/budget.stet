@@ -209,7 +209,7 @@ fn Keeper.condense_day(edit self, file: DayFile) -> DayResult {
   contents = day.encode_with(condensed)
   freed = on_disk(file.size) - on_disk(contents.size)
   if freed > 0 {
-    spare.with_room(
+    _ = spare.with_room(
       @folder,
       on_disk(contents.size),
       () => @folder.replace(original, contents),

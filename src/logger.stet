@@ -4,10 +4,9 @@ import system
 import time
 import ./batches { batches }
 import ./budget { Keeper }
-import ./disk/appending { Appended, append }
+import ./disk/appending { Outcome, append }
 import ./disk/folder { Folder }
 import ./disk/open_days { OpenDays }
-import ./disk/spare { least_spare }
 import ./input { Input, Refusal }
 import ./readings { Entry, format_time }
 import ./rules { Rules }
@@ -76,7 +75,7 @@ fn Logger.save(edit self, batch: [Entry]) -> List<Entry> {
   }
 
   @folder.check_is_same(@rules)
-  var written = Map<time.Date, Appended>()
+  var written = Map<time.Date, List<Outcome>>()
   @write(batch, edit written) catch e {
     _ = @note(batch, written)  // The days that were saved may have an alarm.
     fail e
@@ -90,26 +89,21 @@ fn Logger.save(edit self, batch: [Entry]) -> List<Entry> {
 }
 
 // It stops after a day that found the disk full, since condensing needs the rest of the spare room.
-fn Logger.write(edit self, batch: [Entry], edit written: Map<time.Date, Appended>) {
+fn Logger.write(edit self, batch: [Entry], edit written: Map<time.Date, List<Outcome>>) {
   claim @tally == old @tally
 
   for date, same_day in batch.group_by(reading => reading.date()) {
-    var tries = 0
-    appended = spare.with_room(@folder, least_spare, () => {
-      tries += 1
-      append(@folder, edit @open_days, same_day)
-    })
-
+    appended = append(@folder, edit @open_days, same_day)
     if appended.is_reopened { @siren.forget_day(date) }
     @keeper.note_growth(appended)
-    written[date] = appended
-    if tries > 1 { return }
+    written[date] = take appended.outcomes
+    if appended.found_disk_full { return }
   }
 }
 
 // Counts and judges the readings in the order that they came. Returns those whose days weren't
 // written.
-fn Logger.note(edit self, batch: [Entry], written: Map<time.Date, Appended>) -> List<Entry> {
+fn Logger.note(edit self, batch: [Entry], written: Map<time.Date, List<Outcome>>) -> List<Entry> {
   claim if succeeds {
     @tally.total() + result.size == (old @tally).total() + batch.size
   }
@@ -118,19 +112,19 @@ fn Logger.note(edit self, batch: [Entry], written: Map<time.Date, Appended>) -> 
   var places = Map<time.Date, Int>()
   for reading in batch {
     date = reading.date()
-    appended = written.get(date) else {
+    outcomes = written.get(date) else {
       rest.push(reading)
       continue
     }
 
     at = places.get(date) else 0
     places[date] = at + 1
-    match appended.statuses[at] {
-      :new if appended.obstacle is some(obstacle) => {
-        @refuse_for_day(date, obstacle)
+    match outcomes[at] {
+      :refused(reason) => {
+        @refuse_for_day(date, reason)
         continue
       }
-      :new => {
+      :saved => {
         @tally.saved += 1
         saved.push(reading)
       }
@@ -159,9 +153,9 @@ fn Logger.note_condensed(edit self, reading: Entry) {
   @tally.in_condensed_time += 1
 }
 
-fn Logger.refuse_for_day(edit self, date: time.Date, obstacle: io.Error) {
+fn Logger.refuse_for_day(edit self, date: time.Date, reason: io.Error) {
   if @tally.bad_days.add(date) {
-    Log.line("fridge: warning: can't save readings for {date}: {obstacle}")
+    Log.line("fridge: warning: can't save readings for {date}: {reason}")
   }
 
   @tally.refused += 1

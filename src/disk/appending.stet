@@ -6,13 +6,21 @@ import ../readings { Entry }
 import ../space { DayFile }
 import ./folder { Folder }
 import ./open_days { OpenDays }
+import ./spare { least_spare }
+
+// What became of a reading.
+pub type Outcome =
+  | saved
+  | repeat
+  | in_condensed_time
+  | refused(io.Error)  // Its day's file can't be read, or is write-protected.
 
 pub data Appended {
-  statuses: List<Status>,      // One for each reading of the batch.
-  growth: Int = 0,             // At least how much more disk the history takes.
-  grown: DayFile? = none,      // The day's file, if it was written.
-  obstacle: io.Error? = none,  // Why the new readings weren't saved, if they weren't.
-  is_reopened: Bool = false,   // The day had to be read, so it may not be as it was last seen.
+  outcomes: List<Outcome>,        // One for each reading of the batch.
+  growth: Int = 0,                // At least how much more disk the history takes.
+  grown: DayFile? = none,         // The day's file, if it was written.
+  is_reopened: Bool = false,      // The day had to be read, so it may not be as it was last seen.
+  found_disk_full: Bool = false,  // It took some of the spare file's room.
 }
 
 // Why a write to a day's file failed.
@@ -22,11 +30,17 @@ type Cause =
   | write_protected(Day)  // It can only be read, and has this.
   | beyond_the_day        // The disk is full or failing, or the folder is write-protected.
 
-// Adds the readings that their day doesn't hold yet. All have to be of one day. When it returns
-// with no obstacle, they'll survive a power cut.
+// Adds the readings that their day doesn't hold yet. All have to be of one day. When it returns,
+// those that it saved will survive a power cut.
 pub fn append(folder: Folder, edit open: OpenDays, batch: [Entry]) -> Appended {
   require batch.size > 0
 
+  (appended, found_disk_full) =
+    spare.with_room(folder, least_spare, () => add_or_refuse(folder, edit open, batch))
+  Appended { ..appended, found_disk_full }
+}
+
+fn add_or_refuse(folder: Folder, edit open: OpenDays, batch: [Entry]) -> Appended {
   date = batch[0].date()
   loop {
     had_file = folder.has_day(date)
@@ -62,7 +76,17 @@ fn cause_of(folder: Folder, date: time.Date, had_file: Bool, problem: io.Error) 
 
 // For a day that can't be written. `saved` is what's known to be in it.
 fn refuse_new(batch: [Entry], saved: Day, reason: io.Error) -> Appended {
-  Appended { statuses: batch.map(reading => saved.status_of(reading)), obstacle: reason }
+  Appended {
+    outcomes: batch.map(reading => outcome_of(saved.status_of(reading), :refused(reason))),
+  }
+}
+
+fn outcome_of(status: Status, take if_new: Outcome) -> Outcome {
+  match status {
+    :new => if_new
+    :repeat => :repeat
+    :in_condensed_time => :in_condensed_time
+  }
 }
 
 fn add_to_file(folder: Folder, edit open: OpenDays, batch: [Entry]) -> Appended {
@@ -80,11 +104,11 @@ fn add_to_file(folder: Folder, edit open: OpenDays, batch: [Entry]) -> Appended 
     if whole.size > contents.size { file.add("\n") } else { file.cut_to(whole.size) }
   }
 
-  var unsaved = List<Entry>(), statuses = List<Status>()
+  var unsaved = List<Entry>(), outcomes = List<Outcome>()
   for reading in batch {
     status = known.add(reading)
     if status is :new { unsaved.push(reading) }
-    statuses.push(status)
+    outcomes.push(outcome_of(status, :saved))
   }
 
   file.add(day.encode(unsaved))
@@ -94,7 +118,7 @@ fn add_to_file(folder: Folder, edit open: OpenDays, batch: [Entry]) -> Appended 
   growth = space.growth(size_before, file.size)
   grown = DayFile { date, size: file.size }
   open.put_back(known, file.into_bookmark(), batch.size)
-  Appended { statuses, growth, grown, is_reopened }
+  Appended { outcomes, growth, grown, is_reopened }
 }
 
 // If a sync failed, and its writer was stopped before it could cut those lines off, they read back

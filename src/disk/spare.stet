@@ -30,13 +30,21 @@ pub fn size_to_hold(budget: Int, needed: Int, wanted: Int, held: Int) -> Int {
 }
 
 // Runs `write`, and for as long as the disk is full, gives it `step` more of the spare file's room
-// and runs it again.
-pub fn with_room<T: Owned>(folder: Folder, step: Int, write: fn() -> T fails io.Error) -> T {
+// and runs it again. Returns its result, and whether the disk was full.
+pub fn with_room<T: Owned>(
+  folder: Folder,
+  step: Int,
+  write: fn() -> T fails io.Error,
+) -> (T, Bool) {
+  var was_full = false
   loop {
-    return write() catch io.Error(e) {
-      if e.reason is :full and release(folder, step) { continue }
-      fail e
+    written = write() catch io.Error(e) {
+      if e.reason is not :full or not release(folder, step) { fail e }
+      was_full = true
+      continue
     }
+
+    return (written, was_full)
   }
 }
 
