@@ -11,18 +11,23 @@ import ./space { DayFile }
 import ./timeline { untangle }
 import ./watch { Alert, Watch, may_pass_through, outline }
 
+// What the watch has of a day.
+type Coverage =
+  | whole             // All of it, since it's open.
+  | outline(Outline)  // Enough to follow a spell that reaches it from an open day.
+  | stale             // It was whole, but may have changed since.
+
+// It holds for as long as the day's file has this size.
+data Outline { file_size: Int, spell_may_pass: Bool }
+
+type Coverages = Map<time.Date, Coverage>
+
 pub type Siren {
   folder: read Folder,
   rules: Rules,
   watch: Watch,
-  // The days that the watch has any of.
-  watched: Set<time.Date> = Set(),
-  // It has all of these, which are open.
-  whole: Set<time.Date> = Set(),
-  // It has an outline of each other day that their spells may reach. This says whether a spell may
-  // pass through it.
-  outlined: Map<DayFile, Bool> = Map(),
-  // If one of those days couldn't be read, the hour of the reading that needed it.
+  days: Coverages = Map(),  // Just those that the watch has any of.
+  // If a day couldn't be read for its outline, the hour of the reading that needed it.
   failed_in: Moment? = none,
   announced: Set<Alert> = Set(),
 }
@@ -34,13 +39,17 @@ pub fn Siren.new(folder: Folder, rules: Rules) -> Siren {
 pub fn Siren.has_sounded(self) -> Bool { not @announced.is_empty() }
 
 // For when a day has been read again, since it may have been condensed or moved away.
-pub fn Siren.forget_day(edit self, date: time.Date) { _ = @whole.swap_remove(date) }
+pub fn Siren.forget_day(edit self, date: time.Date) {
+  if @has_whole(date) { @days[date] = :stale }
+}
+
+fn Siren.has_whole(self, date: time.Date) -> Bool { @days.get(date) is some(:whole) }
 
 // `open` already has the readings in `saved`.
 pub fn Siren.note_saved(edit self, open: OpenDays, saved: [Entry]) {
   if not @rules.has_alarms() or saved.is_empty() { return }
   hour = saved[0].first.round_down(1h)
-  if saved.any(reading => not @whole.has(reading.date())) or (@failed_in else hour) != hour {
+  if saved.any(reading => not @has_whole(reading.date())) or (@failed_in else hour) != hour {
     @catch_up(open, saved, hour)
   }
 
@@ -60,44 +69,69 @@ fn Siren.announce(edit self, alert: Alert) {
 // Brings the watch to the history as it was before these readings were saved.
 fn Siren.catch_up(edit self, open: OpenDays, saved: [Entry], hour: Moment) {
   files = Map.of(@folder.days(), file => (file.date, file))
-  @whole.retain(date => open.has(date) and files.has(date))
-  fresh = Set.of(saved)
-  for reading in saved {
-    date = reading.date()
-    if not @whole.add(date) { continue }
-    @watch.set_day(date, untangle(open.entries(date).filter(entry => not fresh.has(entry))))
+  before = replace(edit @days, Map())
+  for date, coverage in before {
+    if coverage is :whole and open.has(date) and files.has(date) { @days[date] = :whole }
   }
 
-  // From each whole day, go each way as far as a day that no spell passes through.
+  @load_open_days(open, saved)
+  @outline_reached_days(files, before, hour)
+  @drop_unneeded_days(before)
+}
+
+// Gives the watch all of each day that these readings are in, apart from the readings themselves.
+fn Siren.load_open_days(edit self, open: OpenDays, saved: [Entry]) {
+  just_saved = Set.of(saved)
+  for reading in saved {
+    date = reading.date()
+    if @has_whole(date) { continue }
+    @watch.set_day(date, untangle(open.entries(date).filter(entry => not just_saved.has(entry))))
+    @days[date] = :whole
+  }
+}
+
+// From each whole day, goes each way as far as a day that no spell passes through.
+fn Siren.outline_reached_days(
+  edit self,
+  files: Map<time.Date, DayFile>,
+  before: Coverages,
+  hour: Moment,
+) {
   @failed_in = none
-  known = replace(edit @outlined, Map())
-  dates = Set.of(files.keys()).union(@whole).keys().sorted()
+  dates = Set.of(files.keys() + @days.keys()).keys().sorted()
   for sweep in [dates, dates.reversed()] {
     var is_reached = false
     for date in sweep {
-      if @whole.has(date) {
+      if @has_whole(date) {
         is_reached = true
       } else if is_reached and files.get(date) is some(file) {
-        is_reached = @outlined.get(file)
-          else known.get(file)
-          else (@add_outline(date) catch io.Error(_) {
+        found = outline_in(@days, file)
+          else outline_in(before, file)
+          else (@load_outline(file) catch io.Error(_) {
             @failed_in = hour
             continue
           })
 
-        @outlined[file] = is_reached
+        @days[date] = :outline(found)
+        is_reached = found.spell_may_pass
       }
     }
   }
-
-  needed = Set.of(@outlined.map((file, _) => file.date)).union(@whole)
-  for date in @watched.difference(needed) { @watch.set_day(date, []) }
-  @watched = needed
 }
 
-// Returns whether a spell may pass through the day.
-fn Siren.add_outline(edit self, date: time.Date) -> Bool {
-  entries = outline(@rules, untangle(@folder.read(date).entries()))
-  @watch.set_day(date, entries)
-  may_pass_through(@rules, entries)
+fn outline_in(days: Coverages, file: DayFile) -> Outline? {
+  some(:outline(known)) = days.get(file.date) else return none
+  if known.file_size == file.size { known } else { none }
+}
+
+fn Siren.load_outline(edit self, file: DayFile) -> Outline {
+  entries = outline(@rules, untangle(@folder.read(file.date).entries()))
+  @watch.set_day(file.date, entries)
+  Outline { file_size: file.size, spell_may_pass: may_pass_through(@rules, entries) }
+}
+
+fn Siren.drop_unneeded_days(edit self, before: Coverages) {
+  for date, _ in before {
+    if not @days.has(date) { @watch.set_day(date, []) }
+  }
 }

@@ -20,10 +20,15 @@ pub type Watch {
 }
 
 pub fn Watch.new(rules: Rules) -> Watch {
-  Watch { rules, spells: Map.of(watched(rules), kind => (kind, SortedMap<Moment, Extent>())) }
+  Watch {
+    rules,
+    spells: Map.of(kinds_with_alarms(rules), kind => (kind, SortedMap<Moment, Extent>())),
+  }
 }
 
-fn watched(rules: Rules) -> List<Kind> { Kind.all.filter(kind => kind.setting(rules) is not none) }
+fn kinds_with_alarms(rules: Rules) -> List<Kind> {
+  Kind.all.filter(kind => kind.setting(rules) is not none)
+}
 
 fn extents(rules: Rules, kind: Kind, entries: [Entry]) -> List<Extent> {
   var spells = Spells(rules, kind)
@@ -138,5 +143,6 @@ pub fn may_pass_through(rules: Rules, entries: [Entry]) -> Bool {
   whole = Extent { from: entries[0].first, to: entries[entries.size - 1].last }
 
   // Two spells can touch at a single moment that's in range.
-  whole.from == whole.to or watched(rules).any(kind => extents(rules, kind, entries) == [whole])
+  whole.from == whole.to
+    or kinds_with_alarms(rules).any(kind => extents(rules, kind, entries) == [whole])
 }
