@@ -70,15 +70,24 @@ pub fn Day.damaged(self) -> List<List<u8>> {
   @lines.filter_map(line => if line is :damaged(text) { copy text } else { none })
 }
 
-// The sound lines that are next to a damaged one.
-pub fn Day.beside_damage(self) -> List<Entry> {
-  var found = List<Entry>()
+// A sound line that's next to a damaged one, and which side of it it's on.
+type Neighbor = above(Entry) | below(Entry)
+
+fn Day.neighbors_of_damage(self) -> List<Neighbor> {
+  var found = List<Neighbor>()
   for at in 1..@lines.size {
-    if @lines[at - 1] is :sound(above) and @lines[at] is :damaged(_) { found.push(above) }
-    if @lines[at - 1] is :damaged(_) and @lines[at] is :sound(below) { found.push(below) }
+    if @lines[at - 1] is :sound(above) and @lines[at] is :damaged(_) { found.push(:above(above)) }
+    if @lines[at - 1] is :damaged(_) and @lines[at] is :sound(below) { found.push(:below(below)) }
   }
 
   found
+}
+
+// The sound lines that are next to a damaged one.
+pub fn Day.beside_damage(self) -> List<Entry> {
+  @neighbors_of_damage().map(neighbor => match neighbor {
+    :above(entry) | :below(entry) => entry
+  })
 }
 
 // A moment of each wait that's beside a damaged line, in order. It's the first of the wait that
@@ -98,15 +107,12 @@ pub fn Day.doubts(self) -> List<Moment> {
     }
   }
 
-  var found = List<Moment>()
-  for at in 1..@lines.size {
-    if @lines[at - 1] is :sound(above) and @lines[at] is :damaged(_) { found.push(above.last) }
-    if @lines[at - 1] is :damaged(_) and @lines[at] is :sound(below) {
-      found.push(below.first - 1us)
-    }
-  }
+  moments = @neighbors_of_damage().map(neighbor => match neighbor {
+    :above(entry) => entry.last
+    :below(entry) => entry.first - 1us
+  })
 
-  found.sorted()
+  moments.sorted()
 }
 
 spec fn is_damage(lines: [Line], from: Int, to: Int) -> Bool {
