@@ -226,20 +226,27 @@ fn is_doubted(span: Span, doubts: [Moment]) -> Bool {
 
 pub const nothing_recorded = "Nothing was recorded.\n"
 
-// If the period has no end, it runs until `now`, so that a logger that has stopped is noticed.
+// Counts the rest of the period as unrecorded. If it has no end, it runs until `now`, so that a
+// logger that has stopped is noticed.
+fn end_period(take ledger: Ledger, period: Period, now: Moment) -> Ledger {
+  claim result.safe == old ledger.safe
+
+  ledger.skip_to(period.end() else now)
+  ledger
+}
+
 pub fn Report.finish(take self, now: Moment) -> Text {
   claim if old @ledger is some(counted) {
     result.contains("In range:      {time.format_duration(counted.safe)}\n")
   }
 
-  var ledger = take @ledger else return nothing_recorded
-  ledger.skip_to(@period.end() else now)
+  ledger = end_period(take @ledger else return nothing_recorded, @period, now)
   var text = """
-    Period:        {describe_ends(ledger.start, ledger.reached, @rules.utc_offset)}
+    {ledger.period_line(@rules.utc_offset)}
     Range:         {format_degrees(@rules.low)} to {format_degrees(@rules.high)}
     In range:      {time.format_duration(ledger.safe)}
     Out of range:  {time.format_duration(ledger.out_of_range)}
-    Unrecorded:    {time.format_duration(ledger.unrecorded)}
+    {ledger.unrecorded_line()}
     Readings:      {if @splits_summary { "unknown" } else { describe_readings(@total) }}
     Kept raw:      {@raw_count}
 
@@ -263,14 +270,15 @@ pub fn Report.finish(take self, now: Moment) -> Text {
 
 // Just the Period and Unrecorded lines of `finish`, if it has them.
 pub fn Report.finish_briefly(take self, now: Moment) -> Text? {
-  var ledger = try take @ledger
-  ledger.skip_to(@period.end() else now)
-  """
-    Period:        {describe_ends(ledger.start, ledger.reached, @rules.utc_offset)}
-    Unrecorded:    {time.format_duration(ledger.unrecorded)}
-
-    """
+  ledger = end_period(try take @ledger, @period, now)
+  "{ledger.period_line(@rules.utc_offset)}\n{ledger.unrecorded_line()}\n"
 }
+
+fn Ledger.period_line(self, offset: UtcOffset) -> Text {
+  "Period:        {describe_ends(@start, @reached, offset)}"
+}
+
+fn Ledger.unrecorded_line(self) -> Text { "Unrecorded:    {time.format_duration(@unrecorded)}" }
 
 fn describe_readings(total: Entry?) -> Text {
   all = total else return "0"
