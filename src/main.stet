@@ -4,14 +4,13 @@ import io
 import settings
 import time
 import ./alarms { History }
-import ./day { Day }
 import ./disk/folder { Folder }
 import ./local { UtcOffset }
 import ./logger
 import ./readings { Temperature }
 import ./report { Period, Report, nothing_recorded }
+import ./report_warnings { ReportWarnings }
 import ./rules { AlarmTime, Budget, Rules }
-import ./space { DayFile, format_size }
 
 // Keeps a fridge's temperature history in a fixed amount of disk.
 type Command =
@@ -125,21 +124,13 @@ fn print_report(folder: Folder, days: Days) -> u8 {
   rules = folder.rules()
   period = days.period(rules)
   files = folder.days()
-  var report = Report(rules, period), warnings = budget_warning(rules, files)
+  var report = Report(rules, period), warnings = ReportWarnings(rules, files)
   for file in files {
-    if not period.needs(file.date) { continue }
-    (day, warning) = read_day(folder, file.date)
-    warnings += warning
-    report.add(day)
+    if period.needs(file.date) { report.add(warnings.read_day(folder, file.date)) }
   }
 
-  if report.splits_summary {
-    warnings += "Warning: the period begins or ends within a summary that was made under another "
-      + "offset, so its readings can't be counted.\n"
-  }
-
-  io.write_stdout(warnings + report.finish(Clock.now().round_down(1s)))
-  if warnings.is_empty() { success } else { needs_attention }
+  if report.splits_summary { warnings.note_split_summary() }
+  print_with(warnings, report.finish(Clock.now().round_down(1s)))
 }
 
 fn print_alarms(folder: Folder, days: Days, detail: Detail) -> u8 {
@@ -154,44 +145,25 @@ fn print_alarms(folder: Folder, days: Days, detail: Detail) -> u8 {
 
   files = folder.days()
   var report = Report(rules, period), history = History(rules, detail.readings)
-  var day_warnings = List<(time.Date, Text)>()
+  var warnings = ReportWarnings(rules, files)
   for file in files {
-    (day, warning) = read_day(folder, file.date)
-    if not warning.is_empty() { day_warnings.push((file.date, warning)) }
+    day = warnings.read_day(folder, file.date)
     if period.needs(file.date) { report.add(day) }
     history.add(day)
   }
 
   listed = history.alarms(period)
-  var warnings = budget_warning(rules, files)
-  for (date, warning) in day_warnings {
-    if period.needs(date) or listed.any(alarm => alarm.reaches(date)) { warnings += warning }
-  }
-
+  warnings.keep_days(date => period.needs(date) or listed.any(alarm => alarm.reaches(date)))
   heading = report.finish_briefly(Clock.now().round_down(1s))
   body = heading.map(lines => lines + history.describe(listed)) else nothing_recorded
-  io.write_stdout(warnings + body)
-  if not listed.is_empty() { return gave_alarm }
+  exit_code = print_with(warnings, body)
+  if listed.is_empty() { exit_code } else { gave_alarm }
+}
+
+// Returns the exit code that the warnings call for.
+fn print_with(warnings: ReportWarnings, body: Str) -> u8 {
+  io.write_stdout(warnings.lines() + body)
   if warnings.is_empty() { success } else { needs_attention }
-}
-
-fn budget_warning(rules: Rules, files: [DayFile]) -> Text {
-  needed = space.needed(files)
-  if needed <= rules.budget { return "" }
-  "Warning: the history needs {format_size(needed)}, "
-    + "and its budget is {format_size(rules.budget)}.\n"
-}
-
-// The day, which is empty if it can't be read, and any warning about it.
-fn read_day(folder: Folder, date: time.Date) -> (Day, Text) {
-  day = folder.read(date) catch io.Error(e) {
-    return (Day(date), "Warning: {e}, so that day counts as unrecorded.\n")
-  }
-
-  damaged = day.damaged()
-  if damaged.is_empty() { return (day, "") }
-  lines = damaged.size.with_noun("damaged line", "damaged lines")
-  (day, "Warning: {date}.day has {lines}, so readings may be missing.\n")
 }
 
 fn run(command: Command) -> u8 {
