@@ -212,12 +212,12 @@ fn decode_line(date: time.Date, line: [u8]) -> Entry? {
   fields = try checked_fields(date, line)
   text = try fields.utf8()
   match text.words().list() {
-    [at, value] => Entry.raw(try parse_clock(date, at), try parse_temperature(value))
+    [at, value] => Entry.raw(try parse_clock(date, at), try parse_exact_temperature(value))
     [first, last, min, max, sum, count] => summary_of(
       try parse_clock(date, first),
       try parse_clock(date, last),
-      try parse_temperature(min),
-      try parse_temperature(max),
+      try parse_exact_temperature(min),
+      try parse_exact_temperature(max),
       try Degrees.read(sum),
       try count.to_int(),
     )
@@ -239,4 +239,5 @@ fn summary_of(
 
 fn parse_clock(date: time.Date, text: Str) -> Moment? { time.parse("{date}T{text}Z") }
 
-fn parse_temperature(text: Str) -> Temperature? { Temperature.of(try Degrees.read(text)) }
+// Unlike input, a file only has what `format_degrees` wrote, so nothing is rounded.
+fn parse_exact_temperature(text: Str) -> Temperature? { Temperature.of(try Degrees.read(text)) }

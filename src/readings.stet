@@ -63,11 +63,11 @@ pub fn parse(line: [u8]) -> Entry {
   words = fields.words().list()
   [when, value] = words else fail Problem.bad_shape
   at = time.parse(when) else fail Problem.bad_time
-  Entry.raw(at, parse_temperature(value) else fail Problem.bad_temperature)
+  Entry.raw(at, parse_rounded_temperature(value) else fail Problem.bad_temperature)
 }
 
 // A script that prints floats may send 4.300000000000001, so extra places are rounded off.
-fn parse_temperature(text: Str) -> Temperature? {
+fn parse_rounded_temperature(text: Str) -> Temperature? {
   Temperature.of(try Degrees.from_float(try text.to_float(), :half_even))
 }
 

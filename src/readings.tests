@@ -12,7 +12,7 @@ test "extra decimal places are rounded off" {
 }
 
 test "a temperature reads back as it's printed" (value: Temperature) {
-  expect parse_temperature(format_degrees(value)) == value
+  expect parse_rounded_temperature(format_degrees(value)) == value
 }
 
 test "anything else is refused" {
