@@ -91,6 +91,10 @@ pub fn Keeper.fit(edit self) {
 }
 
 fn Keeper.fit_budget(edit self) {
+  claim if succeeds { @needed <= @rules.budget or @warnings.has_warned }
+  claim if @warnings.has_warned and not old @warnings.has_warned { Log.line called }
+  claim if fails TryLater(_) { @warnings.has_warned }
+
   // Someone may have moved old days elsewhere.
   if not @budget_fits_spare() { @needed = space.needed(@list_days()) }
   if @is_within_budget() { _ = @stuck_in.swap_remove(:budget) }

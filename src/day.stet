@@ -74,6 +74,14 @@ pub fn Day.damaged(self) -> List<List<u8>> {
 type Neighbor = above(Entry) | below(Entry)
 
 fn Day.neighbors_of_damage(self) -> List<Neighbor> {
+  claim every at in 1..@lines.size {
+    if @lines[at - 1] is :sound(above) and @lines[at] is :damaged(_) { result.has(:above(above)) }
+  }
+
+  claim every at in 1..@lines.size {
+    if @lines[at - 1] is :damaged(_) and @lines[at] is :sound(below) { result.has(:below(below)) }
+  }
+
   var found = List<Neighbor>()
   for at in 1..@lines.size {
     if @lines[at - 1] is :sound(above) and @lines[at] is :damaged(_) { found.push(:above(above)) }
