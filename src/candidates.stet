@@ -38,7 +38,11 @@ pub fn Candidates.has_given_up_on(self, date: time.Date) -> Bool {
 pub fn Candidates.note_listing(edit self, files: [DayFile]) {
   for _, edit day in @days { day.size = 0 }
   @largest = 0
-  for file in files { @note_size(file) }
+  for file in files {
+    if not @is_worth_a_try(file) { continue }
+    @days.get_or_insert(file.date, Candidate {}).size = file.size
+    @largest = max(@largest, file.size)
+  }
 }
 
 pub fn Candidates.note_size(edit self, file: DayFile) {

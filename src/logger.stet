@@ -109,7 +109,7 @@ fn Logger.note(edit self, batch: [Entry], written: Map<time.Date, List<Outcome>>
   }
 
   var held = List<Entry>(), saved = List<Entry>(), rest = List<Entry>()
-  var places = Map<time.Date, Int>()
+  var noted_counts = Map<time.Date, Int>()
   for reading in batch {
     date = reading.date()
     outcomes = written.get(date) else {
@@ -117,9 +117,9 @@ fn Logger.note(edit self, batch: [Entry], written: Map<time.Date, List<Outcome>>
       continue
     }
 
-    at = places.get(date) else 0
-    places[date] = at + 1
-    match outcomes[at] {
+    edit noted = noted_counts.get_or_insert(date, 0)
+    noted += 1
+    match outcomes[noted - 1] {
       :refused(reason) => {
         @refuse_for_day(date, reason)
         continue

@@ -13,7 +13,7 @@ pub type Outcome =
   | saved
   | repeat
   | in_condensed_time
-  | refused(io.Error)  // Its day's file can't be read, or is write-protected.
+  | refused(Frozen<io.Error>)  // Its day's file can't be read, or is write-protected.
 
 pub data Appended {
   outcomes: List<Outcome>,        // One for each reading of the batch.
@@ -75,10 +75,9 @@ fn cause_of(folder: Folder, date: time.Date, had_file: Bool, problem: io.Error) 
 }
 
 // For a day that can't be written. `saved` is what's known to be in it.
-fn refuse_new(batch: [Entry], saved: Day, reason: io.Error) -> Appended {
-  Appended {
-    outcomes: batch.map(reading => outcome_of(saved.status_of(reading), :refused(reason))),
-  }
+fn refuse_new(batch: [Entry], saved: Day, take reason: io.Error) -> Appended {
+  refused = Outcome.refused(Frozen.of(reason))
+  Appended { outcomes: batch.map(reading => outcome_of(saved.status_of(reading), refused)) }
 }
 
 fn outcome_of(status: Status, take if_new: Outcome) -> Outcome {
