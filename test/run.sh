@@ -1,5 +1,5 @@
 #!/bin/sh
-# Runs the built program, $PROGRAM, on README.md's example, and on a named pipe.
+# Runs the built program, $PROGRAM, on a few readings, and on a named pipe.
 set -eu
 
 "$PROGRAM" setup van --low 2 --high 8 --budget 16M
